@@ -1,0 +1,19 @@
+# Notes
+
+## Open questions
+- **Which boundaries are permitted?** The spec doesn't say. Here they're the multiples of one power
+  of two, counted from the record's start. It's the largest alignment of any field, unless
+  `--boundary` gives another. A boundary may fall inside a field that has its default.
+- **What would the original order take?** Here it's the declared order with the same defaults and
+  the same boundary, and with its tails trimmed too. That's harder to beat than whole records are.
+- **Which value is the default?** Here it's a field's commonest value in the sample. Defaults are
+  chosen before the order, and aren't searched along with it.
+
+## Rules that must always hold
+1. Every shortened record reads back with all its original values.
+2. A record ends at the first permitted boundary after its last nondefault field.
+3. The proposed layout never takes more bytes on the sample than the original order would.
+4. Every field has one fixed, aligned offset, and no two fields share a byte.
+5. A value that can't be stored exactly is refused, and is never cut or rounded.
+6. The savings that I'm told are those of the file that was written.
+7. Records that are damaged, or are read with another layout, are refused and not misread.
