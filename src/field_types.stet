@@ -1,0 +1,215 @@
+// The types that a field can have, and how each turns a cell of text into bytes and back.
+//
+// Numbers are little-endian, a date is its days since 1970-01-01, and text is padded with zeros.
+// A type that ends in ? may be blank, and gives up one number to mean that.
+import time
+
+pub type ByteCount = Int where 1 <= it <= 1 << 32
+pub type Alignment = Int where it == 1 or it == 2 or it == 4 or it == 8
+type NumberSize = Alignment
+
+pub type Scalar = unsigned(NumberSize) | signed(NumberSize) | bool | date
+pub type FieldType = required(Scalar) | optional(Scalar) | text(ByteCount)
+
+pub fn FieldType.parse(name: Str) -> FieldType? {
+  if name.strip_prefix("text(")?.strip_suffix(")") is some(digits) {
+    return :text(try ByteCount.of(try digits.parse_digits(10)))
+  }
+
+  if name.strip_suffix("?") is some(scalar) { return :optional(try parse_scalar(scalar)) }
+  :required(try parse_scalar(name))
+}
+
+table parse_scalar(name: Str) -> Scalar? {
+  "u8"   => :unsigned(1)
+  "u16"  => :unsigned(2)
+  "u32"  => :unsigned(4)
+  "u64"  => :unsigned(8)
+  "i8"   => :signed(1)
+  "i16"  => :signed(2)
+  "i32"  => :signed(4)
+  "i64"  => :signed(8)
+  "bool" => :bool
+  "date" => :date
+  else   => none
+}
+
+pub fn FieldType.name(self) -> Text {
+  match self {
+    :required(scalar) => scalar.name()
+    :optional(scalar) => "{scalar.name()}?"
+    :text(size) => "text({size})"
+  }
+}
+
+pub fn FieldType.size(self) -> ByteCount {
+  match self {
+    :required(scalar) | :optional(scalar) => scalar.size()
+    :text(size) => size
+  }
+}
+
+pub fn FieldType.alignment(self) -> Alignment {
+  match self {
+    :required(scalar) | :optional(scalar) => scalar.size()
+    :text(_) => 1
+  }
+}
+
+pub fn FieldType.may_be_blank(self) -> Bool { self is not :required(_) }
+
+// Says which cells this type accepts, for an error message.
+pub fn FieldType.expectation(self) -> Text {
+  match self {
+    :required(scalar) => scalar.expectation(is_optional: false)
+    :optional(scalar) => "{scalar.expectation(is_optional: true)}, or a blank"
+    :text(size) => "text of at most {size.with_noun("byte", "bytes")}, with no NUL character"
+  }
+}
+
+// Appends the cell's bytes. Returns false, and appends nothing, if `decode` wouldn't give back
+// exactly this cell. So 007 isn't a number, as it would lose its zeros.
+pub fn FieldType.encode(self, cell: Str, edit out: List<u8>) -> Bool {
+  claim out.size == old out.size + if result { @size() } else { 0 }
+
+  match self {
+    :text(size) => {
+      if cell.size > size or cell.has(0) { return false }
+      out.extend(cell)
+      out.grow_by(size - cell.size, 0)
+    }
+    :required(scalar) => scalar.store(scalar.parse(cell) else return false, edit out)
+    :optional(scalar) => {
+      blank = scalar.blank()
+      number = if cell.is_empty() { blank } else { scalar.parse(cell) else return false }
+      if number == blank and not cell.is_empty() { return false }
+      scalar.store(number, edit out)
+    }
+  }
+
+  true
+}
+
+// Appends the cell that these bytes stand for. Returns false if no cell is stored that way.
+pub fn FieldType.decode(self, value: [u8], edit out: Text) -> Bool {
+  require value.size == @size()
+
+  match self {
+    :text(_) => {
+      end = value.find_or_end(0)
+      if not is_all_zeros(value[end..]) { return false }
+      out.add(value[..end].utf8() else return false)
+      true
+    }
+    :required(scalar) => scalar.show(scalar.load(value), edit out)
+    :optional(scalar) => {
+      number = scalar.load(value)
+      number == scalar.blank() or scalar.show(number, edit out)
+    }
+  }
+}
+
+// The value of a field that's blank, or zero if it can't be blank.
+pub fn FieldType.empty_value(self) -> List<u8> {
+  claim result.size == @size()
+
+  var value = List<u8>()
+  if self is :optional(scalar) { scalar.store(scalar.blank(), edit value) }
+  value.grow_to(@size(), 0)
+  value
+}
+
+// This has no early exit, so that it's vectorized.
+fn is_all_zeros(bytes: [u8]) -> Bool {
+  var bits = u8(0)
+  for byte in bytes { bits |= byte }
+  bits == 0
+}
+
+fn Scalar.name(self) -> Text {
+  match self {
+    :unsigned(size) => "u{8 * size}"
+    :signed(size) => "i{8 * size}"
+    :bool => "bool"
+    :date => "date"
+  }
+}
+
+fn Scalar.size(self) -> NumberSize {
+  match self {
+    :unsigned(size) | :signed(size) => size
+    :bool => 1
+    :date => 4
+  }
+}
+
+fn Scalar.is_signed(self) -> Bool { self is :signed(_) | :date }
+
+fn Scalar.lowest(self) -> i128 {
+  if @is_signed() { -(i128(1) << (8 * @size() - 1)) } else { 0 }
+}
+
+fn Scalar.highest(self) -> i128 { @lowest() + (i128(1) << (8 * @size())) - 1 }
+
+fn Scalar.blank(self) -> i128 {
+  if @is_signed() { @lowest() } else { @highest() }
+}
+
+fn Scalar.expectation(self, is_optional: Bool) -> Text {
+  match self {
+    :unsigned(_) | :signed(_) => {
+      lowest = @lowest() + Int(is_optional and @is_signed())
+      highest = @highest() - Int(is_optional and not @is_signed())
+      "a whole number from {lowest} to {highest} with no + or leading zeros"
+    }
+    :bool => "true or false"
+    :date => "a date such as 2027-01-31"
+  }
+}
+
+fn Scalar.parse(self, cell: Str) -> i128? {
+  match self {
+    :unsigned(_) | :signed(_) => {
+      number = try parse_plain_number(cell)
+      if @lowest() <= number <= @highest() { number } else { none }
+    }
+    :bool => if cell == "true" { 1 } else if cell == "false" { 0 } else { none }
+    :date => i128((try time.Date.parse(cell)).day_number())
+  }
+}
+
+// Accepts a number only as it would be printed.
+fn parse_plain_number(cell: Str) -> i128? {
+  if cell == "0" { return 0 }
+  digits = cell.trim_prefix("-")
+  if digits.starts_with("0") { return none }
+  magnitude = i128(try digits.to_u64())
+  if digits.size < cell.size { -magnitude } else { magnitude }
+}
+
+fn Scalar.show(self, number: i128, edit out: Text) -> Bool {
+  match self {
+    :unsigned(_) => out.add("{u64(number)}")
+    :signed(_) => out.add_int(Int(number))
+    :bool => {
+      if number > 1 { return false }
+      out.add(if number == 1 { "true" } else { "false" })
+    }
+    :date => {
+      day = time.DayNumber.of(Int(number)) else return false
+      out.add("{time.Date.from_day_number(day)}")
+    }
+  }
+
+  true
+}
+
+fn Scalar.store(self, number: i128, edit out: List<u8>) {
+  // Wrapping gives a negative number its two's complement.
+  out.extend(u64.wrap(number).le_bytes()[..@size()])
+}
+
+fn Scalar.load(self, value: [u8]) -> i128 {
+  bits = i128(value.load_le64_padded())
+  if bits > @highest() { bits - (i128(1) << (8 * @size())) } else { bits }
+}
