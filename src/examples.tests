@@ -1,0 +1,66 @@
+// Generated schemas and records for the other tests, and a plain model of a record's size.
+import random
+import ./declarations { Field }
+import ./field_types { FieldType }
+import ./layouts { Schema }
+
+const type_names: List<Text> = [
+  "u8", "i16?", "u32", "u64?", "bool", "date?", "text(1)", "text(3)", "text(10)", "text(21)",
+]
+
+pub fn any_fields(count: Size, edit rng: random.Rng) -> List<Field> {
+  List.filled_by(count, column => {
+    type_name = type_names[rng.below(type_names.size)]
+    Field { name: "f{column}", field_type: FieldType.parse(type_name) else panic("that's a type") }
+  })
+}
+
+// One of only three cells, so that values often repeat. Some need quotes in a CSV file.
+pub fn any_cell(field: Field, edit rng: random.Rng) -> Text {
+  choices: List<Text> = match field.field_type {
+    :text(1) => ["", "\"", "\n"]
+    :text(_) => ["", "\u{feff}", "a,b"]
+    :required(:bool) => ["false", "false", "true"]
+    :required(_) => ["0", "1", "255"]
+    :optional(:date) => ["", "1970-01-01", "2027-01-08"]
+    :optional(_) => ["", "0", "256"]
+  }
+
+  choices[rng.below(3)]
+}
+
+pub fn value_of(field: Field, cell: Str) -> List<u8> {
+  var value = List<u8>()
+  if not field.field_type.encode(cell, edit value) { panic("{cell} doesn't suit {field.name}") }
+  value
+}
+
+pub fn any_values(fields: [Field], edit rng: random.Rng) -> List<List<u8>> {
+  fields.map(field => value_of(field, any_cell(field, edit rng)))
+}
+
+pub fn any_schema(count: Size, edit rng: random.Rng) -> Schema {
+  fields = any_fields(count, edit rng)
+  defaults = any_values(fields, edit rng)
+  Schema { fields, defaults, boundary: 1 << rng.below(5) }
+}
+
+pub fn any_order(count: Size, edit rng: random.Rng) -> List<Size> {
+  var order: List<Size> = List.filled_by(count, column => column)
+  rng.shuffle(edit order)
+  order
+}
+
+// Follows the spec a byte at a time, and calls nothing of the layout's.
+pub fn plain_size(schema: Schema, order: [Size], filled: [Size]) -> Int {
+  var at = 0, size = 0
+  for column in order {
+    field_type = schema.fields[column].field_type
+    while at % field_type.alignment() != 0 { at += 1 }
+    at += field_type.size()
+    if filled.has(column) { size = at }
+  }
+
+  while size % schema.boundary != 0 { size += 1 }
+  size
+}

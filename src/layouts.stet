@@ -1,0 +1,111 @@
+// Gives each field a fixed offset, and shortens and reads single records.
+//
+// A record's *values* are the bytes of each field, listed by column. A field is *filled* if its
+// value isn't its default.
+import ./declarations { Field }
+
+// Records may end only at multiples of this.
+pub type Boundary = Int where 1 <= it <= 1 << 32 and it.is_power_of_two(), "must be a power of two"
+
+// All that a layout says apart from the order, so the layouts that are compared share one.
+pub data Schema { fields: List<Field>, defaults: List<List<u8>>, boundary: Boundary }
+  where defaults.size == fields.size
+    and every column in 0..fields.size { defaults[column].size == fields[column].field_type.size() }
+
+// The smallest boundary at which records that follow each other keep their fields aligned.
+pub fn natural_boundary(fields: [Field]) -> Boundary {
+  fields.map(field => field.field_type.alignment()).max() else 1
+}
+
+pub fn Schema.declared_order(self) -> List<Size> { List.filled_by(@fields.size, column => column) }
+
+// Lists the columns of a record's filled fields.
+pub fn Schema.filled_columns(self, values: [[u8]]) -> List<Size> {
+  require values.size == @fields.size
+  claim every column in result { column < values.size and values[column] != @defaults[column] }
+  claim every column in 0..values.size { values[column] == @defaults[column] or result.has(column) }
+
+  var filled = List<Size>()
+  for column, value in values {
+    if value != @defaults[column] { filled.push(column) }
+  }
+
+  filled
+}
+
+// A field's bytes in a record, from `offset` up to `end`.
+pub data Slot { offset: Size, end: Size }
+
+// `order` lists the columns from the first field to the last, and `slots` is listed by column.
+pub type Layout {
+  pub readonly schema: Schema,
+  pub readonly order: List<Size>,
+  pub readonly slots: List<Slot>,
+}
+  claim @slots.size == @schema.fields.size
+  claim every column, slot in @slots { is_slot_for(slot, @schema.fields[column]) }
+  claim every a in 0..@slots.size {
+    every b in 0..@slots.size { a == b or are_apart(@slots[a], @slots[b]) }
+  }
+
+spec fn is_slot_for(slot: Slot, field: Field) -> Bool {
+  slot.end == slot.offset + field.field_type.size()
+    and slot.offset % field.field_type.alignment() == 0
+}
+
+spec fn are_apart(a: Slot, b: Slot) -> Bool { a.end <= b.offset or b.end <= a.offset }
+
+// Puts each field at the first aligned offset after the one before it.
+pub fn Layout.new(take schema: Schema, take order: List<Size>) -> Layout {
+  require is_order(order, schema.fields.size)
+  claim result.schema == old schema and result.order == old order
+
+  var slots = List.filled(order.size, Slot { offset: 0, end: 0 }), end: Size = 0
+  for column in order {
+    field_type = schema.fields[column].field_type
+    offset = end.round_up(field_type.alignment())
+    end = offset + field_type.size()
+    slots[column] = Slot { offset, end }
+  }
+
+  Layout { schema, order, slots }
+}
+
+// Whether `order` has each of `count` columns once.
+pub fn is_order(order: [Size], count: Size) -> Bool {
+  order.size == count
+    and order.all(column => column < count)
+    and every column in 0..count { order.has(column) }
+}
+
+// The size of a record that leaves nothing off.
+pub fn Layout.full_size(self) -> Size { @trimmed_size(@order) }
+
+// The size of a record that has these fields filled.
+pub fn Layout.trimmed_size(self, filled: [Size]) -> Size {
+  var end: Size = 0
+  for column in filled { end = max(end, @slots[column].end) }
+  end.round_up(@schema.boundary)
+}
+
+// Appends a record to `out` without its tail of defaults, and returns its size.
+pub fn Layout.shorten(self, values: [[u8]], edit out: List<u8>) -> Size {
+  size = @trimmed_size(@schema.filled_columns(values))
+  start = out.size
+  out.grow_by(size, 0)
+  @write(values, edit out[start..])
+  size
+}
+
+// Writes each field that the record has room for. Any other bytes are left as they are.
+fn Layout.write(self, values: [[u8]], edit record: [u8]) {
+  for column, slot in @slots {
+    if slot.end <= record.size { record[slot.offset..slot.end].copy_from(values[column]) }
+  }
+}
+
+// Reads one field of a shortened record. One that isn't wholly in the record has its default.
+pub fn Layout.value(self, record: [u8], column: Size) -> [u8] {
+  slot = @slots[column]
+  if slot.end <= record.size { record[slot.offset..slot.end] } else { @schema.defaults[column] }
+}
