@@ -1,4 +1,5 @@
 // Generated schemas and records for the other tests, and a plain model of a record's size.
+import csv
 import random
 import ./declarations { Field }
 import ./field_types { FieldType }
@@ -63,4 +64,15 @@ pub fn plain_size(schema: Schema, order: [Size], filled: [Size]) -> Int {
 
   while size % schema.boundary != 0 { size += 1 }
   size
+}
+
+pub fn any_rows(fields: [Field], count: Size, edit rng: random.Rng) -> List<List<Text>> {
+  List.filled_by(count, _ => fields.map(field => any_cell(field, edit rng)))
+}
+
+pub fn csv_file(fields: [Field], rows: [List<Text>]) -> Text {
+  var text = ""
+  csv.add_exact_row(edit text, fields.map(field => field.name), ',', line_ending: :lf)
+  for row in rows { csv.add_exact_row(edit text, row, ',', line_ending: :lf) }
+  text
 }

@@ -1,0 +1,66 @@
+import random
+import ./examples
+
+fn read(declared: Str, text: Str, batch_bytes: Size = 1 << 20) -> Sample {
+  parse(declarations.parse(declared), text, batch_bytes)
+}
+
+fn Sample.records(self) -> List<List<List<u8>>> {
+  var records = List<List<List<u8>>>()
+  for batch in @batches {
+    batch.each_record(values => records.push(values.map(value => copy value)))
+  }
+
+  records
+}
+
+const two_fields = "a: u8\nb: text(2)"
+
+test "columns are matched by name, and blank lines are skipped" {
+  sample = read(two_fields, "\u{feff}b,a\r\nx,1\r\n\r\n,2")
+  expect sample.records() == [[[1], ['x', 0]], [[2], [0, 0]]]
+}
+
+test "with only one field, a blank line is a record" {
+  expect read("a: u8?", "a\n1\n\n2\n", each(1, 100)).records() == [[[1]], [[255]], [[2]]]
+}
+
+test "a byte-order mark is kept at the start of a later batch" {
+  expect read("a: text(3)", "a\n\u{feff}\n", 1).records() == [[[0xef, 0xbb, 0xbf]]]
+}
+
+test "the header has to name each field once" {
+  expect read(two_fields, "") fails InputError { message: "there's no header row", .. }
+  expect read(two_fields, "a\n") fails InputError { message: `there's no column for "b"`, .. }
+  expect read(two_fields, "a,b,a\n") fails InputError { message: `the column "a" is repeated`, .. }
+  expect read(two_fields, "a,c\n") fails InputError { message: `the column "c" isn't declared`, .. }
+}
+
+test "the first bad row is reported with its line, whatever batch it's in" {
+  bad_row = each("256,x", ",x", "1,xyz", "1", "1,x,", "1,x\"", "1,\"x")
+  text = "a,b\n1,\"\n\"\n\n{bad_row}\n300,x\n"
+  expect read(two_fields, text, each(1, 7, 100)) fails InputError { line: some(5), .. }
+}
+
+test "the commonest value needn't be a majority, and a tie goes to a blank or the first seen" {
+  expect read("a: u8?", "a\n1\n2\n\n2\n3\n").commonest_values() == [[2]]
+  expect read("a: u8?", "a\n1\n2\n\n").commonest_values() == [[255]]
+  expect read("a: u8", "a\n3\n0\n0\n3\n").commonest_values() == [[3]]
+  expect read("a: u8", "a\n").commonest_values() == [[0]]
+}
+
+test "every record is kept, and no value is commoner than the one chosen" (seed: u32) {
+  var rng = random.new(seed)
+  fields = examples.any_fields(1 + rng.below(5), edit rng)
+  rows = examples.any_rows(fields, rng.below(20), edit rng)
+  sample = parse(fields, examples.csv_file(fields, rows), 1 + rng.below(60))
+  records = rows.map(row => List.filled_by(row.size, at => examples.value_of(fields[at], row[at])))
+  expect sample.records() == records and sample.record_count() == rows.size
+
+  for column, chosen in sample.commonest_values() {
+    most = records.count(record => record[column] == chosen)
+    for rival in records {
+      expect records.count(record => record[column] == rival[column]) <= most
+    }
+  }
+}
