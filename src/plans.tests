@@ -1,0 +1,53 @@
+import random
+import ./declarations
+import ./examples
+
+fn plan_for(declared: Str, text: Str, boundary: Boundary = 1) -> Plan {
+  make(samples.parse(declarations.parse(declared), text), boundary)
+}
+
+test "a field that's seldom filled moves to the tail" {
+  plan = plan_for("note: text(8)\nid: u8", "note,id\n,1\n,2\n,3\nhi,4\n")
+  expect plan.proposed.order == [1, 0]
+  expect plan.patterns == [
+    Pattern { filled: [], count: 1 },
+    Pattern { filled: [1], count: 2 },
+    Pattern { filled: [0, 1], count: 1 },
+  ]
+  expect total_size(plan.original, plan.patterns) == 27
+  expect total_size(plan.proposed, plan.patterns) == 11
+}
+
+test "fields that are filled together stay together" {
+  // Each field is filled twice, so sorting by how often would leave them as they are.
+  plan = plan_for("a: u8?\nb: u8?\nc: u8?\nd: u8?", "a,b,c,d\n1,,1,\n1,,1,\n,1,,1\n,1,,1\n,,,\n")
+  expect total_size(plan.original, plan.patterns) == 14
+  expect total_size(plan.proposed, plan.patterns) == 12
+}
+
+test "the declared order is kept unless another is shorter" {
+  plan = plan_for("a: u8?\nb: u8?", "a,b\n1,\n1,\n,\n,1\n", boundary: each(1, 2))
+  expect decide(plan.original.schema, plan.patterns, [1, 0]).proposed.order == [0, 1]
+  expect plan_for("a: u8\nb: u64", "a,b\n").proposed.order == [0, 1]
+}
+
+test "the totals match the plain model's, and the proposal is never longer" (seed: u32) {
+  var rng = random.new(seed)
+  fields = examples.any_fields(1 + rng.below(8), edit rng)
+  rows = examples.any_rows(fields, rng.below(12), edit rng)
+  sample = samples.parse(fields, examples.csv_file(fields, rows), 1 + rng.below(60))
+  plan = make(sample, 1 << rng.below(5))
+
+  schema = plan.proposed.schema
+  declared: List<Size> = List.filled_by(fields.size, column => column)
+  var before = 0, after = 0
+  for row in rows {
+    filled = declared.filter(at => examples.value_of(fields[at], row[at]) != schema.defaults[at])
+    before += examples.plain_size(schema, declared, filled)
+    after += examples.plain_size(schema, plan.proposed.order, filled)
+  }
+
+  expect total_size(plan.original, plan.patterns) == before
+  expect total_size(plan.proposed, plan.patterns) == after
+  expect after <= before
+}
