@@ -1,0 +1,69 @@
+// Writes a layout as JSON, for people and other programs, and reads it back.
+import json { Json }
+import ./declarations { Field, InputError }
+import ./field_types { FieldType }
+import ./layouts { Boundary, Layout, Schema }
+
+// The fields are listed by offset.
+data SavedLayout { boundary: Boundary, fields: List<SavedField> }
+data SavedField { name: Text, type_name: Text, column: Size, offset: Size, size: Size, cell: Text }
+
+SavedLayout is Json { is_saved = true }
+
+SavedField is Json {
+  type_name as "type"
+  cell as "default"
+}
+
+pub fn encode(layout: Layout) -> Text { "{json.pretty(json.encode(to_saved(layout)))}\n" }
+
+// Accepts only what `encode` could have written, apart from how the JSON is spelled.
+pub fn decode(text: Str) -> Layout fails InputError {
+  saved = json.decode_strict<SavedLayout>(text) catch e { fail invalid("{e}") }
+  if saved.fields.is_empty() { fail invalid("there are no fields") }
+  order: List<Size> = saved.fields.map(field => field.column)
+  if not layouts.is_order(order, order.size) { fail invalid("a column is missing or repeated") }
+
+  var fields = List<Field>(), defaults = List<List<u8>>()
+  for field in saved.fields.sorted_by(field => field.column) {
+    field_type =
+      FieldType.parse(field.type_name) else fail invalid("\"{field.name}\" has an unknown type")
+    var value = List<u8>()
+    if not field_type.encode(field.cell, edit value) {
+      fail invalid("the default of \"{field.name}\" must be {field_type.expectation()}")
+    }
+
+    fields.push(Field { name: field.name, field_type })
+    defaults.push(value)
+  }
+
+  layout = Layout.new(Schema { fields, defaults, boundary: saved.boundary }, order)
+  if to_saved(layout) != saved {
+    fail invalid("the offsets and sizes don't follow from the types")
+  }
+
+  layout
+}
+
+fn invalid(message: Str) -> InputError { InputError { line: none, message } }
+
+fn to_saved(layout: Layout) -> SavedLayout {
+  fields = layout.order.map(column => {
+    field = layout.schema.fields[column]
+    var cell = ""
+    if not field.field_type.decode(layout.schema.defaults[column], edit cell) {
+      panic("a default is a value of its field's type")
+    }
+
+    SavedField {
+      name: field.name,
+      type_name: field.field_type.name(),
+      column,
+      offset: layout.slots[column].offset,
+      size: field.field_type.size(),
+      cell,
+    }
+  })
+
+  SavedLayout { boundary: layout.schema.boundary, fields }
+}
