@@ -1,0 +1,139 @@
+// Writes shortened records to a file, and turns such a file back into CSV.
+//
+//   8 bytes   the signature. Eight is the largest alignment, so the first record is aligned
+//   …         the records, one after another
+//   …         each record's length in boundaries, which takes `length_size` bytes
+//   8 bytes   the number of records
+//   4 bytes   the layout's fingerprint
+//   4 bytes   the CRC-32 of everything before it
+//
+// Numbers are little-endian. The lengths are kept apart so that they cost no padding.
+import crc
+import csv
+import parallel
+import ./layouts { Layout, Schema }
+import ./samples { Batch, Sample }
+
+const signature = "TAILS 1\n"
+const trailer_size = 16
+const records_per_job = 4096
+
+pub table Problem | message: Str {
+  not_records     | "it isn't a file of shortened records"
+  damaged         | "it's damaged or incomplete"
+  other_layout    | "it was written with another layout"
+}
+
+// The bytes that a file has besides its records. This doesn't depend on the order of the fields,
+// so shorter records always make a shorter file.
+pub fn overhead(schema: Schema, record_count: Size) -> Int {
+  signature.size + record_count * length_size(schema) + trailer_size
+}
+
+// The bytes that a length needs, if the order has the most padding that any could.
+fn length_size(schema: Schema) -> Int {
+  longest = schema.fields.sum(field => field.field_type.size() + field.field_type.alignment() - 1)
+  u64(longest.ceil_div(schema.boundary)).bit_width().ceil_div(8)
+}
+
+fn fingerprint(layout: Layout) -> u32 {
+  var checksum = crc.crc32(0, u64(layout.schema.boundary).le_bytes())
+  for column, field in layout.schema.fields {
+    offset = layout.slots[column].offset
+    checksum = crc.crc32(checksum, "{field.name}: {field.field_type.name()} at {offset}\n")
+    checksum = crc.crc32(checksum, layout.schema.defaults[column])
+  }
+
+  checksum
+}
+
+// Returns the file in pieces, which spares copying them into one list.
+pub fn encode(layout: Layout, sample: Sample) -> List<List<u8>> {
+  var pieces: List<List<u8>> = [copy signature.bytes], ending = List<u8>()
+  converted = parallel.map(sample.batches, batch => encode_batch(layout, batch))
+  for (records, lengths) in take converted {
+    pieces.push(records)
+    ending.extend(lengths)
+  }
+
+  ending.put_le64(u64(sample.record_count()))
+  ending.put_le32(fingerprint(layout))
+  pieces.push(ending)
+
+  var checksum = u32(0)
+  for piece in pieces { checksum = crc.crc32(checksum, piece) }
+  pieces.push(copy checksum.le_bytes()[..])
+  pieces
+}
+
+fn encode_batch(layout: Layout, batch: Batch) -> (List<u8>, List<u8>) {
+  width = length_size(layout.schema)
+  var records = List<u8>(), lengths = List<u8>()
+  batch.each_record(values => {
+    size = layout.shorten(values, edit records)
+    lengths.extend(u64(size / layout.schema.boundary).le_bytes()[..width])
+  })
+
+  (records, lengths)
+}
+
+// Returns the CSV in pieces, with a header and with the columns in their declared order.
+pub fn decode(layout: Layout, file: [u8]) -> List<Text> fails Problem {
+  records = split(layout, file)
+  var header = ""
+  csv.add_exact_row(edit header, layout.schema.fields.map(field => field.name), ',', :lf)
+
+  var pieces = parallel.filled_by(records.size.ceil_div(records_per_job), job => {
+    csv_rows(layout, records[job * records_per_job..].first_items(records_per_job))
+  })
+
+  pieces.insert(0, header)
+  pieces
+}
+
+// Checks the file, and finds its records.
+fn split(layout: Layout, file: [u8]) -> List<[u8]> fails Problem {
+  if not file.starts_with(signature) { fail :not_records }
+  trailer = file.size - trailer_size
+  if trailer < signature.size { fail :damaged }
+  if crc.crc32(0, file[..trailer + 12]) != file.load_le32(trailer + 12) { fail :damaged }
+  if fingerprint(layout) != file.load_le32(trailer + 8) { fail :other_layout }
+
+  // A file can have a true checksum and still lie, so every size is checked before it's used.
+  body = file[signature.size..trailer]
+  width = length_size(layout.schema)
+  count = file.load_le64(trailer)
+  if count > body.size / width { fail :damaged }
+  lengths_start = body.size - Int(count) * width
+
+  boundary = layout.schema.boundary
+  longest = layout.full_size() / boundary
+  var records = List<[u8]>(), rest = body[..lengths_start]
+  for length_bytes in body[lengths_start..].chunks(width) {
+    length = length_bytes.load_le64_padded()
+    if length > longest { fail :damaged }
+    size = Int(length) * boundary
+    if size > rest.size { fail :damaged }
+    records.push(rest[..size])
+    rest = rest[size..]
+  }
+
+  if not rest.is_empty() { fail :damaged }
+  records
+}
+
+fn csv_rows(layout: Layout, records: [[u8]]) -> Text fails Problem {
+  var rows = "", cells: List<Text> = List.filled(layout.slots.size, "")
+  for record in records {
+    for column, field in layout.schema.fields {
+      cells[column].clear()
+      if not field.field_type.decode(layout.value(record, column), edit cells[column]) {
+        fail :damaged
+      }
+    }
+
+    csv.add_exact_row(edit rows, cells, ',', :lf)
+  }
+
+  rows
+}

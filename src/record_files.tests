@@ -1,0 +1,105 @@
+import random
+import ./declarations
+import ./examples
+import ./patterns
+
+const small_csv = "bins,is_urgent\n,false\n258,false\n,true\n"
+
+fn sample_of(declared: Str, text: Str) -> Sample {
+  samples.parse(declarations.parse(declared), text)
+}
+
+fn small_sample() -> Sample { sample_of("bins: u16?\nis_urgent: bool", small_csv) }
+
+fn layout_of(sample: Sample, order: List<Size>, boundary: layouts.Boundary = 2) -> Layout {
+  Layout.new(Schema { fields: sample.fields, defaults: sample.commonest_values(), boundary }, order)
+}
+
+fn small_layout() -> Layout { layout_of(small_sample(), [0, 1]) }
+fn small_file() -> List<u8> { encode(small_layout(), small_sample()).join([]) }
+
+// Changes a byte, and gives the file a checksum to match.
+fn forged(at: Size, byte: u8) -> List<u8> {
+  var file = small_file()
+  file[at] = byte
+  file.store_le32(file.size - 4, crc.crc32(0, file[..file.size - 4]))
+  file
+}
+
+test "the format, worked by hand" {
+  file = small_file()
+  expect file.size == 33 and file[..8] == "TAILS 1\n".bytes
+  expect file[8..14] == [2, 1, 255, 255, 1, 0]
+  expect file[14..17] == [0, 1, 2]
+  expect file.load_le64(17) == 3
+  expect decode(small_layout(), file).join("") == small_csv
+}
+
+fn problem_with(layout: Layout, file: [u8]) -> Problem? {
+  _ = decode(layout, file) catch problem { return problem }
+  none
+}
+
+test "a file that's cut short or has a changed bit is refused" {
+  for at in 0..small_file().size {
+    problem: Problem = if at < 8 { :not_records } else { :damaged }
+    expect problem_with(small_layout(), small_file()[..at]) == problem
+    for bit in 0..8 {
+      var file = small_file()
+      file[at] ^= u8(1) << bit
+      expect problem_with(small_layout(), file) == problem
+    }
+  }
+}
+
+test "a file that's read with another layout is refused" {
+  other = each(
+    layout_of(small_sample(), [1, 0]),
+    layout_of(small_sample(), [0, 1], boundary: 1),
+    layout_of(sample_of("bins: u16?\nis_urgent: bool", "bins,is_urgent\n,true"), [0, 1]),
+    layout_of(sample_of("bins: u16\nis_urgent: bool", "bins,is_urgent\n65535,false"), [0, 1]),
+  )
+  expect decode(other, small_file()) fails :other_layout
+}
+
+test "impossible lengths, counts and values are refused, even with a true checksum" {
+  (at, byte) = each((12, 2), (14, 1), (15, 0), (16, 3), (17, 2), (17, 10), (24, 255))
+  expect decode(small_layout(), forged(at, u8(byte))) fails :damaged
+}
+
+test "no forged byte causes a panic" {
+  for at in 0..small_file().size {
+    for byte in 0..256 { _ = problem_with(small_layout(), forged(at, u8(byte))) }
+  }
+}
+
+test "the longest record's length fits, on each side of a wider length" {
+  size = each(255, 256, 65_535, 65_536)
+  text = "note\n\"\"\n{"x".repeat(size)}\n"
+  sample = sample_of("note: text({size})", text)
+  layout = layout_of(sample, [0], boundary: 1)
+  expect length_size(layout.schema) == 1 + Int(size > 255) + Int(size > 65_535)
+  expect decode(layout, encode(layout, sample).join([])).join("") == text
+}
+
+test "records keep their order across jobs" {
+  text = "id\n" + List.filled_by(2 * records_per_job + 1, id => "{id}\n").join("")
+  sample = sample_of("id: u16", text)
+  layout = layout_of(sample, [0])
+  expect decode(layout, encode(layout, sample).join([])).join("") == text
+}
+
+test "any sample reads back with any layout, from a file of the predicted size" (seed: u32) {
+  var rng = random.new(seed)
+  count = 1 + rng.below(9)
+  schema = examples.any_schema(count, edit rng)
+  layout = Layout.new(schema, examples.any_order(count, edit rng))
+  text = examples.csv_file(schema.fields, examples.any_rows(schema.fields, rng.below(12), edit rng))
+  sample = samples.parse(schema.fields, text, 1 + rng.below(60))
+
+  file = encode(layout, sample).join([])
+  expect decode(layout, file).join("") == text
+  expect file.size
+    == patterns.total_size(layout, patterns.find(schema, sample))
+      + overhead(schema, sample.record_count())
+}
