@@ -67,9 +67,13 @@ test "impossible lengths, counts and values are refused, even with a true checks
   expect decode(small_layout(), forged(at, u8(byte))) fails :damaged
 }
 
-test "no forged byte causes a panic" {
-  for at in 0..small_file().size {
-    for byte in 0..256 { _ = problem_with(small_layout(), forged(at, u8(byte))) }
+test "a forged byte is accepted only in a value or in padding" {
+  file = small_file()
+  for at in 0..file.size - 4 {
+    for byte in 0..256 {
+      is_possible = byte == file[at] or at is 8..=11 | 13 or (at == 12 and byte == 0)
+      expect (problem_with(small_layout(), forged(at, u8(byte))) is none) == is_possible
+    }
   }
 }
 
