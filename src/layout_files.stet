@@ -50,18 +50,13 @@ fn invalid(message: Str) -> InputError { InputError { line: none, message } }
 fn to_saved(layout: Layout) -> SavedLayout {
   fields = layout.order.map(column => {
     field = layout.schema.fields[column]
-    var cell = ""
-    if not field.field_type.decode(layout.schema.defaults[column], edit cell) {
-      panic("a default is a value of its field's type")
-    }
-
     SavedField {
       name: field.name,
       type_name: field.field_type.name(),
       column,
       offset: layout.slots[column].offset,
       size: field.field_type.size(),
-      cell,
+      cell: layout.schema.default_cell(column),
     }
   })
 

@@ -19,6 +19,16 @@ pub fn natural_boundary(fields: [Field]) -> Boundary {
 
 pub fn Schema.declared_order(self) -> List<Size> { List.filled_by(@fields.size, column => column) }
 
+// A field's default, as it would be written in a CSV file.
+pub fn Schema.default_cell(self, column: Size) -> Text {
+  var cell = ""
+  if not @fields[column].field_type.decode(@defaults[column], edit cell) {
+    panic("a default is a value of its field's type")
+  }
+
+  cell
+}
+
 // Lists the columns of a record's filled fields.
 pub fn Schema.filled_columns(self, values: [[u8]]) -> List<Size> {
   require values.size == @fields.size

@@ -1,0 +1,68 @@
+// Reports what a plan saves on its sample, and why the fields are where they are.
+import unicode
+import ./patterns
+import ./plans { Plan }
+import ./record_files
+
+pub fn report(plan: Plan) -> Text {
+  schema = plan.proposed.schema
+  count = plan.patterns.sum(pattern => pattern.count)
+  overhead = record_files.overhead(schema, count)
+
+  // Whole records are all one size, so they're charged nothing for lengths.
+  whole = count * plan.original.full_size()
+  original = patterns.total_size(plan.original, plan.patterns)
+  proposed = patterns.total_size(plan.proposed, plan.patterns)
+  sizes = unicode.format_table(
+    [
+      ["Bytes", "Records", "File"],
+      ["Original order, whole", whole.with_commas(), whole.with_commas()],
+      ["Original order, trimmed", original.with_commas(), (original + overhead).with_commas()],
+      ["Proposed order, trimmed", proposed.with_commas(), (proposed + overhead).with_commas()],
+    ],
+    [:left, :right, :right],
+  )
+
+  lines: List<Text> = [
+    "Records: {count.with_commas()}",
+    "Patterns of filled fields: {plan.patterns.size.with_commas()}",
+    "Boundary: {bytes(schema.boundary)}\n",
+    sizes,
+    "Against whole records, the file {change(whole, proposed + overhead)}.",
+    "Against the original order trimmed, it {change(original + overhead, proposed + overhead)}.\n",
+    field_table(plan),
+  ]
+  lines.join("\n")
+}
+
+fn change(before: Int, after: Int) -> Text {
+  if after == before { return "saves nothing" }
+  if after > before { return "costs {bytes(after - before)} more" }
+
+  // The share is rounded down, so that it never overstates the saving.
+  tenths = Int(i128(before - after) * 1000 / before)
+  "saves {bytes(before - after)} ({tenths / 10}.{tenths % 10}%)"
+}
+
+fn bytes(count: Int) -> Text {
+  "{count.with_commas()} {if count == 1 { "byte" } else { "bytes" }}"
+}
+
+fn field_table(plan: Plan) -> Text {
+  layout = plan.proposed
+  fill_counts = patterns.fill_counts(layout.schema, plan.patterns)
+  var rows: List<List<Text>> = [["Offset", "Field", "Type", "Filled", "Default"]]
+  for column in layout.order {
+    field = layout.schema.fields[column]
+    cell = layout.schema.default_cell(column)
+    rows.push([
+      "{layout.slots[column].offset}",
+      field.name,
+      field.field_type.name(),
+      fill_counts[column].with_commas(),
+      if cell.is_empty() { "(blank)" } else { cell },
+    ])
+  }
+
+  unicode.format_table(rows, [:right, :left, :left, :right])
+}
