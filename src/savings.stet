@@ -1,24 +1,32 @@
 // Reports what a plan saves on its sample, and why the fields are where they are.
 import unicode
-import ./patterns
+import ./layouts { Layout }
+import ./patterns { Pattern }
 import ./plans { Plan }
 import ./record_files
+
+// The size of the records file that these records make.
+pub fn file_size(layout: Layout, found: [Pattern]) -> Int {
+  count = found.sum(pattern => pattern.count)
+  patterns.total_size(layout, found) + record_files.overhead(layout.schema, count)
+}
 
 pub fn report(plan: Plan) -> Text {
   schema = plan.proposed.schema
   count = plan.patterns.sum(pattern => pattern.count)
-  overhead = record_files.overhead(schema, count)
 
   // Whole records are all one size, so they're charged nothing for lengths.
   whole = count * plan.original.full_size()
   original = patterns.total_size(plan.original, plan.patterns)
   proposed = patterns.total_size(plan.proposed, plan.patterns)
+  original_file = file_size(plan.original, plan.patterns)
+  proposed_file = file_size(plan.proposed, plan.patterns)
   sizes = unicode.format_table(
     [
       ["Bytes", "Records", "File"],
       ["Original order, whole", whole.with_commas(), whole.with_commas()],
-      ["Original order, trimmed", original.with_commas(), (original + overhead).with_commas()],
-      ["Proposed order, trimmed", proposed.with_commas(), (proposed + overhead).with_commas()],
+      ["Original order, trimmed", original.with_commas(), original_file.with_commas()],
+      ["Proposed order, trimmed", proposed.with_commas(), proposed_file.with_commas()],
     ],
     [:left, :right, :right],
   )
@@ -28,8 +36,8 @@ pub fn report(plan: Plan) -> Text {
     "Patterns of filled fields: {plan.patterns.size.with_commas()}",
     "Boundary: {bytes(schema.boundary)}\n",
     sizes,
-    "Against whole records, the file {change(whole, proposed + overhead)}.",
-    "Against the original order trimmed, it {change(original + overhead, proposed + overhead)}.\n",
+    "Against whole records, the file {change(whole, proposed_file)}.",
+    "Against the original order trimmed, it {change(original_file, proposed_file)}.\n",
     field_table(plan),
   ]
   lines.join("\n")
