@@ -4,6 +4,7 @@ import ./greedy
 import ./layouts { Boundary, Layout, Schema }
 import ./patterns { Pattern, total_size }
 import ./samples { Sample }
+import ./search
 
 // `original` has the declared order, and the same defaults and boundary as `proposed`.
 pub type Plan {
@@ -15,7 +16,7 @@ pub type Plan {
 pub fn make(sample: Sample, boundary: Boundary) -> Plan {
   schema = Schema { fields: sample.fields, defaults: sample.commonest_values(), boundary }
   found = patterns.find(schema, sample)
-  decide(schema, found, greedy.order(schema, found))
+  decide(schema, found, search.improve(schema, found, greedy.order(schema, found)))
 }
 
 // Keeps the declared order unless `order` takes fewer bytes.
