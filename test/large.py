@@ -1,0 +1,120 @@
+#!/usr/bin/env python3
+"""Runs the built program, $PROGRAM, on large samples, and checks its files with a reader of our own.
+
+That reader follows README.md's account of the formats, as another program would.
+"""
+import csv
+import datetime
+import json
+import os
+import pathlib
+import random
+import struct
+import subprocess
+import sys
+import zlib
+
+EXAMPLE = pathlib.Path(__file__).resolve().parent.parent / "example"
+
+
+def run(*arguments):
+    return subprocess.run([os.environ["PROGRAM"], *arguments], check=True, stdout=subprocess.PIPE).stdout
+
+
+def alignment(field):
+    return 1 if field["type"].startswith("text") else field["size"]
+
+
+def round_up(number, step):
+    return -(-number // step) * step
+
+
+def cell_of(field, value):
+    kind = field["type"]
+    if kind.startswith("text"):
+        return value.rstrip(b"\0").decode()
+    is_signed = kind.startswith(("i", "date"))
+    number = int.from_bytes(value, "little", signed=is_signed)
+    bits = 8 * len(value)
+    if kind.endswith("?") and number == (-(1 << bits - 1) if is_signed else (1 << bits) - 1):
+        return ""
+    if kind.startswith("date"):
+        return str(datetime.date(1970, 1, 1) + datetime.timedelta(number))
+    return ["false", "true"][number] if kind.startswith("bool") else str(number)
+
+
+def split_records(layout, file):
+    count, _, checksum = struct.unpack("<QII", file[-16:])
+    assert file[:8] == b"TAILS 1\n" and checksum == zlib.crc32(file[:-4])
+    longest = sum(field["size"] + alignment(field) - 1 for field in layout["fields"])
+    width = round_up((round_up(longest, layout["boundary"]) // layout["boundary"]).bit_length(), 8) // 8
+    lengths_start = len(file) - 16 - count * width
+    start = 8
+    for at in range(lengths_start, len(file) - 16, width):
+        size = int.from_bytes(file[at : at + width], "little") * layout["boundary"]
+        yield file[start : start + size]
+        start += size
+    assert start == lengths_start
+
+
+def check(declarations, sample, *options):
+    report = run("plan", declarations, sample, "--out", "out", *options).decode()
+    assert run("read", "out/layout.json", "out/records.bin") == pathlib.Path(sample).read_bytes()
+    layout = json.loads(pathlib.Path("out/layout.json").read_text())
+    file = pathlib.Path("out/records.bin").read_bytes()
+    fields = sorted(layout["fields"], key=lambda field: field["column"])
+
+    end = 0
+    for field in fields:
+        assert field["offset"] % alignment(field) == 0
+        end = field["original_end"] = round_up(end, alignment(field)) + field["size"]
+
+    original = proposed = 0
+    with open(sample, newline="") as text:
+        rows = csv.reader(text)
+        assert next(rows) == [field["name"] for field in fields]
+        for row, record in zip(rows, split_records(layout, file), strict=True):
+            filled_end = original_end = 0
+            for field, cell in zip(fields, row):
+                end = field["offset"] + field["size"]
+                is_there = end <= len(record)
+                assert cell == (cell_of(field, record[field["offset"] : end]) if is_there else field["default"])
+                if cell != field["default"]:
+                    filled_end, original_end = max(filled_end, end), field["original_end"]
+            assert len(record) == round_up(filled_end, layout["boundary"])
+            proposed += len(record)
+            original += round_up(original_end, layout["boundary"])
+
+    assert proposed < original
+    lines = [" ".join(line.split()) for line in report.splitlines()]
+    assert f"Proposed order, trimmed {proposed:,} {len(file):,}" in lines
+    assert f"Original order, trimmed {original:,} {len(file) - proposed + original:,}" in lines
+    return file
+
+
+def check_many_records():
+    with open("many.csv", "w") as out:
+        subprocess.run([sys.executable, EXAMPLE / "make_requests.py", "200000"], check=True, stdout=out)
+    file = check(EXAMPLE / "requests.fields", "many.csv")
+
+    # The threads finish in another order each time, and that mustn't show.
+    run("plan", EXAMPLE / "requests.fields", "many.csv", "--out", "again")
+    assert pathlib.Path("again/records.bin").read_bytes() == file
+
+
+def check_many_fields():
+    rng = random.Random(1)
+    names = [f"f{column}" for column in range(1000)]
+    kinds = ["i8?", "u16?", "i32?", "i64?", "text(3)", "text(25)"]
+    pathlib.Path("wide.fields").write_text("".join(f"{name}: {rng.choice(kinds)}\n" for name in names))
+    groups = [set(rng.sample(names, 5)) for _ in range(300)]
+    with open("wide.csv", "w") as out:
+        print(",".join(names), file=out)
+        for group in rng.choices(groups, k=2000):
+            print(",".join(str(rng.randrange(100)) if name in group else "" for name in names), file=out)
+    check("wide.fields", "wide.csv", "--boundary", "1")
+
+
+check(EXAMPLE / "requests.fields", EXAMPLE / "requests.csv")
+check_many_records()
+check_many_fields()
