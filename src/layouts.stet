@@ -58,6 +58,10 @@ pub type Layout {
     every b in 0..@slots.size { a == b or are_apart(@slots[a], @slots[b]) }
   }
 
+  // No layout is padded more than it has to be, so the original order is a fair one to beat.
+  claim @order.size == @slots.size and every column in @order { column < @slots.size }
+  claim is_packed(@schema.fields, @order, @slots, @order.size)
+
 spec fn is_slot_for(slot: Slot, field: Field) -> Bool {
   slot.end == slot.offset + field.field_type.size()
     and slot.offset % field.field_type.alignment() == 0
@@ -71,7 +75,16 @@ pub fn Layout.new(take schema: Schema, take order: List<Size>) -> Layout {
   claim result.schema == old schema and result.order == old order
 
   var slots = List.filled(order.size, Slot { offset: 0, end: 0 }), end: Size = 0
-  for column in order {
+  for at, column in order {
+    invariant end == end_before(order, slots, at)
+    invariant every i in 0..at { is_slot_for(slots[order[i]], schema.fields[order[i]]) }
+    invariant every i in 0..at { slots[order[i]].end <= end }
+    invariant every j in 0..at {
+      every i in 0..j { slots[order[i]].end <= slots[order[j]].offset }
+    }
+
+    invariant is_packed(schema.fields, order, slots, at)
+
     field_type = schema.fields[column].field_type
     offset = end.round_up(field_type.alignment())
     end = offset + field_type.size()
@@ -81,10 +94,23 @@ pub fn Layout.new(take schema: Schema, take order: List<Size>) -> Layout {
   Layout { schema, order, slots }
 }
 
+// Whether the first `count` fields follow each other, with no more padding than they need.
+spec fn is_packed(fields: [Field], order: [Size], slots: [Slot], count: Int) -> Bool {
+  every at in 0..count {
+    0
+      <= slots[order[at]].offset - end_before(order, slots, at)
+      < fields[order[at]].field_type.alignment()
+  }
+}
+
+spec fn end_before(order: [Size], slots: [Slot], at: Int) -> Int {
+  if at == 0 { 0 } else { slots[order[at - 1]].end }
+}
+
 // Whether `order` has each of `count` columns once.
 pub fn is_order(order: [Size], count: Size) -> Bool {
   order.size == count
-    and order.all(column => column < count)
+    and (every at in 0..count { order[at] < count and not order[..at].has(order[at]) })
     and every column in 0..count { order.has(column) }
 }
 
@@ -93,13 +119,55 @@ pub fn Layout.full_size(self) -> Size { @trimmed_size(@order) }
 
 // The size of a record that has these fields filled.
 pub fn Layout.trimmed_size(self, filled: [Size]) -> Size {
+  require every column in filled { column < @slots.size }
+
+  // It's a boundary, every filled field fits before it, and they wouldn't before the previous one.
+  claim result % @schema.boundary == 0
+  claim every column in filled { @slots[column].end <= result }
+  claim result == 0 or any column in filled { @slots[column].end > result - @schema.boundary }
+  claim result == @exact_size(filled)
+
   var end: Size = 0
-  for column in filled { end = max(end, @slots[column].end) }
+  for at, column in filled {
+    invariant end == @last_end(filled[..at])
+
+    end = max(end, @slots[column].end)
+  }
+
   end.round_up(@schema.boundary)
+}
+
+// The same size, for claims that add up many of them.
+pub spec fn Layout.exact_size(self, filled: [Size]) -> Int {
+  @last_end(filled).round_up(@schema.boundary)
+}
+
+spec fn Layout.last_end(self, filled: [Size]) -> Int {
+  column = filled.last() else return 0
+  max(@last_end(filled[..filled.size - 1]), @slots.get(column)?.end else 0)
 }
 
 // Appends a record to `out` without its tail of defaults, and returns its size.
 pub fn Layout.shorten(self, values: [[u8]], edit out: List<u8>) -> Size {
+  require values.size == @slots.size
+  claim out.size == old out.size + result and out[..old out.size] == old out
+
+  // The record reads back with all its values.
+  claim every column in 0..values.size { @value(out[old out.size..], column) == values[column] }
+
+  // It ends at the first boundary after its last filled field.
+  claim result % @schema.boundary == 0
+  claim every column in 0..values.size {
+    values[column] == @schema.defaults[column] or @slots[column].end <= result
+  }
+
+  claim result == 0 or any column in 0..values.size {
+    values[column] != @schema.defaults[column] and @slots[column].end > result - @schema.boundary
+  }
+
+  // Plans are compared by this size.
+  claim result == @exact_size(@schema.filled_columns(values))
+
   size = @trimmed_size(@schema.filled_columns(values))
   start = out.size
   out.grow_by(size, 0)
@@ -109,13 +177,25 @@ pub fn Layout.shorten(self, values: [[u8]], edit out: List<u8>) -> Size {
 
 // Writes each field that the record has room for. Any other bytes are left as they are.
 fn Layout.write(self, values: [[u8]], edit record: [u8]) {
+  require values.size == @slots.size
+  claim every column in 0..values.size { holds(record, @slots[column], values[column]) }
+
   for column, slot in @slots {
+    invariant every done in 0..column { holds(record, @slots[done], values[done]) }
+
     if slot.end <= record.size { record[slot.offset..slot.end].copy_from(values[column]) }
   }
 }
 
+spec fn holds(record: [u8], slot: Slot, value: [u8]) -> Bool {
+  slot.end > record.size or record[slot.offset..slot.end] == value
+}
+
 // Reads one field of a shortened record. One that isn't wholly in the record has its default.
 pub fn Layout.value(self, record: [u8], column: Size) -> [u8] {
+  require column < @slots.size
+  claim never panics
+
   slot = @slots[column]
   if slot.end <= record.size { record[slot.offset..slot.end] } else { @schema.defaults[column] }
 }

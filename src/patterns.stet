@@ -24,7 +24,20 @@ pub fn find(schema: Schema, sample: Sample) -> List<Pattern> {
 
 // The bytes that these records take once they're shortened.
 pub fn total_size(layout: Layout, patterns: [Pattern]) -> Int {
-  patterns.sum(pattern => pattern.count * layout.trimmed_size(pattern.filled))
+  claim result == exact_total(layout, patterns)
+
+  var total = 0
+  for at, pattern in patterns {
+    invariant total == exact_total(layout, patterns[..at])
+
+    total += pattern.count * layout.trimmed_size(pattern.filled)
+  }
+
+  total
+}
+
+pub spec fn exact_total(layout: Layout, patterns: [Pattern]) -> Int {
+  patterns.sum(pattern => pattern.count * layout.exact_size(pattern.filled))
 }
 
 // How many records fill each field, listed by column.

@@ -12,6 +12,9 @@ pub type Plan {
   pub readonly proposed: Layout,
   pub readonly patterns: List<Pattern>,
 }
+  claim @proposed.schema == @original.schema
+  claim every at, column in @original.order { column == at }
+  claim patterns.exact_total(@proposed, @patterns) <= patterns.exact_total(@original, @patterns)
 
 pub fn make(sample: Sample, boundary: Boundary) -> Plan {
   schema = Schema { fields: sample.fields, defaults: sample.commonest_values(), boundary }
