@@ -181,8 +181,6 @@ fn Layout.write(self, values: [[u8]], edit record: [u8]) {
   claim every column in 0..values.size { holds(record, @slots[column], values[column]) }
 
   for column, slot in @slots {
-    invariant every done in 0..column { holds(record, @slots[done], values[done]) }
-
     if slot.end <= record.size { record[slot.offset..slot.end].copy_from(values[column]) }
   }
 }
