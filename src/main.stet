@@ -58,14 +58,20 @@ fn run_plan(declared: Path, sampled: Path, options: PlanOptions) {
     panic("the file has the size that was planned")
   }
 
-  // Each file is replaced whole. If the run stops between them, the fingerprint in records.bin
-  // keeps it from being read with the wrong layout.
   report = savings.report(plan)
-  io.make_folders(folder)
-  io.save_with("{folder}/records.bin", add => for piece in pieces { add(piece) })
-  io.save("{folder}/layout.json", layout_files.encode(plan.proposed))
-  io.save("{folder}/savings.txt", report)
+  save_outputs(folder, pieces, layout_files.encode(plan.proposed), report)
   io.with_stdout(add => add(report))
+}
+
+// Each file is replaced whole, but a run may stop between them. Then the fingerprint keeps the
+// records from being read with the wrong layout, and there's no report to misdescribe them.
+fn save_outputs(folder: Path, records: [List<u8>], layout: Str, report: Str) {
+  io.make_folders(folder)
+  _lock = io.lock("{folder}/")
+  io.remove("{folder}/savings.txt")
+  io.save_with("{folder}/records.bin", add => for piece in records { add(piece) })
+  io.save("{folder}/layout.json", layout)
+  io.save("{folder}/savings.txt", report)
 }
 
 fn run_read(layout_path: Path, records_path: Path) {

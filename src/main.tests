@@ -1,5 +1,7 @@
 // These tests run the real main on a simulated machine.
-import server/scenarios { CommandResult, read_file, read_file_bytes, run_command, write_file }
+import server/scenarios {
+  CommandResult, check_concurrent, read_file, read_file_bytes, run_command, write_file,
+}
 
 const declared = "note: text(40)\nid: u16\n"
 const sample = "note,id\n,1\n,2\n,3\n\"a, b\",4\n"
@@ -73,5 +75,20 @@ test "records aren't read with another run's layout" with scenarios {
     expect run_command("read a/layout.json in.csv")
       == failure(1, "in.csv: it isn't a file of shortened records")
     expect run_command("read in.csv a/records.bin").exit_code == 1
+  })
+}
+
+test "two plans for one folder act as if one ran after the other" with scenarios {
+  with_tool(() => {
+    check_concurrent("plan fields in.csv -o out", "plan fields in.csv -o out --boundary 8")
+  })
+}
+
+test "a run that stops partway leaves no report of an earlier one" with scenarios {
+  with_tool(() => {
+    write_file("out/savings.txt", "an earlier report")
+    write_file("out/layout.json/obstacle", "")
+    expect run_command("plan fields in.csv -o out").exit_code == 2
+    expect read_file("out/records.bin") is not none and read_file("out/savings.txt") is none
   })
 }
