@@ -17,3 +17,17 @@
 5. A value that can't be stored exactly is refused, and is never cut or rounded.
 6. The savings that I'm told are those of the file that was written.
 7. Records that are damaged, or are read with another layout, are refused and not misread.
+
+## Other rules
+- If values tie as the commonest, a blank wins, and otherwise the one that appears first.
+- A sample with no records keeps the declared order, with blanks and zeros as its defaults.
+- Blank lines in a sample are skipped, unless there's only one field, when each is a record.
+- The first bad row stops the run before anything is written.
+- `read` prints the columns in declared order, with LF line endings and only the quotes it needs.
+- A field's name can't contain `#`, or begin or end with a space. A text field holds at most 4 GiB.
+- Padding is zeros, and so is the part of a default field that lies before a record's end when the
+  rest of it doesn't.
+- With a boundary below the largest alignment, fields are aligned in the record but not in the file.
+- Whole records are charged nothing for lengths or a header, so trimming can be reported as a loss.
+- `plan` replaces an earlier run's files, but never one of its own inputs. If it stops partway,
+  there's no savings.txt, and it has to be run again.
