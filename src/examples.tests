@@ -1,9 +1,10 @@
-// Generated schemas and records for the other tests, and a plain model of a record's size.
+// Generated schemas and records for the other tests, and a plain model of their sizes.
 import csv
 import random
 import ./declarations { Field }
 import ./field_types { FieldType }
 import ./layouts { Schema }
+import ./patterns { Pattern }
 
 const type_names: List<Text> = [
   "u8", "i16?", "u32", "u64?", "bool", "date?", "text(1)", "text(3)", "text(10)", "text(21)",
@@ -64,6 +65,24 @@ pub fn plain_size(schema: Schema, order: [Size], filled: [Size]) -> Int {
 
   while size % schema.boundary != 0 { size += 1 }
   size
+}
+
+pub fn any_patterns(field_count: Size, count: Size, edit rng: random.Rng) -> List<Pattern> {
+  columns: List<Size> = List.filled_by(field_count, column => column)
+  List.filled_by(count, _ => {
+    Pattern { filled: columns.filter(_ => rng.below(3) == 0), count: 1 + rng.below(1000) }
+  })
+}
+
+pub fn plain_total(schema: Schema, found: [Pattern], order: [Size]) -> Int {
+  found.sum(pattern => pattern.count * plain_size(schema, order, pattern.filled))
+}
+
+// Tries every order that begins with `first`.
+pub fn least_total(schema: Schema, found: [Pattern], first: List<Size>) -> Int {
+  rest = schema.declared_order().filter(column => not first.has(column))
+  rest.map(column => least_total(schema, found, first + [column])).min()
+    else plain_total(schema, found, first)
 }
 
 pub fn any_rows(fields: [Field], count: Size, edit rng: random.Rng) -> List<List<Text>> {

@@ -57,7 +57,8 @@ def split_records(layout, file):
     assert start == lengths_start
 
 
-def check(declarations, sample, *options):
+def check(declarations, sample, *options, at_most):
+    """`at_most` is what the records take today. The search repeats exactly, so more is a step back."""
     report = run("plan", declarations, sample, "--out", "out", *options).decode()
     assert run("read", "out/layout.json", "out/records.bin") == pathlib.Path(sample).read_bytes()
     layout = json.loads(pathlib.Path("out/layout.json").read_text())
@@ -86,6 +87,7 @@ def check(declarations, sample, *options):
             original += round_up(original_end, layout["boundary"])
 
     assert proposed < original
+    assert proposed <= at_most, f"{sample} now takes {proposed:,} bytes, and took {at_most:,}"
     lines = [" ".join(line.split()) for line in report.splitlines()]
     assert f"Proposed order, trimmed {proposed:,} {len(file):,}" in lines
     assert f"Original order, trimmed {original:,} {len(file) - proposed + original:,}" in lines
@@ -95,7 +97,7 @@ def check(declarations, sample, *options):
 def check_many_records():
     with open("many.csv", "w") as out:
         subprocess.run([sys.executable, EXAMPLE / "make_requests.py", "200000"], check=True, stdout=out)
-    file = check(EXAMPLE / "requests.fields", "many.csv")
+    file = check(EXAMPLE / "requests.fields", "many.csv", at_most=21_731_880)
 
     # The threads finish in another order each time, and that mustn't show.
     run("plan", EXAMPLE / "requests.fields", "many.csv", "--out", "again")
@@ -112,9 +114,9 @@ def check_many_fields():
         print(",".join(names), file=out)
         for group in rng.choices(groups, k=2000):
             print(",".join(str(rng.randrange(100)) if name in group else "" for name in names), file=out)
-    check("wide.fields", "wide.csv", "--boundary", "1")
+    check("wide.fields", "wide.csv", "--boundary", "1", at_most=4_332_612)
 
 
-check(EXAMPLE / "requests.fields", EXAMPLE / "requests.csv")
+check(EXAMPLE / "requests.fields", EXAMPLE / "requests.csv", at_most=22_448)
 check_many_records()
 check_many_fields()
