@@ -78,6 +78,21 @@ test "records aren't read with another run's layout" with scenarios {
   })
 }
 
+test "values aren't put under the wrong headings if a layout's names are exchanged" with scenarios {
+  with_tool(() => {
+    write_file("fields", "paid: u8\nowed: u8\n")
+    write_file("in.csv", "paid,owed\n0,0\n1,2\n")
+    expect run_command("plan fields in.csv -o out").exit_code == 0
+    layout = read_file("out/layout.json") else panic("plan wrote it")
+    write_file(
+      "other.json",
+      layout.replace("paid", "?").replace("owed", "paid").replace("?", "owed"),
+    )
+    expect run_command("read other.json out/records.bin")
+      == failure(1, "out/records.bin: it was written with another layout")
+  })
+}
+
 test "two plans for one folder act as if one ran after the other" with scenarios {
   with_tool(() => {
     check_concurrent("plan fields in.csv -o out", "plan fields in.csv -o out --boundary 8")

@@ -32,6 +32,9 @@ test "the format, worked by hand" {
   expect file[8..14] == [2, 1, 255, 255, 1, 0]
   expect file[14..17] == [0, 1, 2]
   expect file.load_le64(17) == 3
+  described =
+    concat([u64(2).le_bytes(), "bins: u16? at 0\n", [255, 255], "is_urgent: bool at 2\n", [0]])
+  expect file.load_le32(25) == crc.crc32(0, described)
   expect decode(small_layout(), file).join("") == small_csv
 }
 
@@ -60,6 +63,33 @@ test "a file that's read with another layout is refused" {
     layout_of(sample_of("bins: u16\nis_urgent: bool", "bins,is_urgent\n65535,false"), [0, 1]),
   )
   expect decode(other, small_file()) fails :other_layout
+}
+
+type Change = rename | exchange_names | retype | redefault | reorder | rebound
+
+// Changes just one thing about a layout whose fields are all one byte.
+fn changed(layout: Layout, change: Change, column: Size, other: Size) -> Layout {
+  var fields = copy layout.schema.fields, defaults = copy layout.schema.defaults
+  var boundary = layout.schema.boundary, order = copy layout.order
+  match change {
+    :rename => fields[column].name.add("s")
+    :exchange_names => fields.swap(column, other)
+    :retype => fields[column].field_type = :required(:signed(1))
+    :redefault => defaults[column] = [9]
+    :reorder => order.swap(column, other)
+    :rebound => boundary *= 2
+  }
+
+  Layout.new(Schema { fields, defaults, boundary }, order)
+}
+
+test "a layout is refused if any one thing about any field differs" {
+  // The fields differ only in name, so nothing but the fingerprint can tell the layouts apart.
+  sample = sample_of("a: u8\nb: u8\nc: u8", "a,b,c\n0,0,0\n1,2,3\n")
+  layout = layout_of(sample, [2, 0, 1])
+  column = each(0..3)
+  other = changed(layout, each(Change.all), column, (column + 1) % 3)
+  expect decode(other, encode(layout, sample).join([])) fails :other_layout
 }
 
 test "impossible lengths, counts and values are refused, even with a true checksum" {
