@@ -67,10 +67,68 @@ pub fn FieldType.expectation(self) -> Text {
   }
 }
 
+// The cell that these bytes stand for, or none if no cell is stored that way. This is README.md's
+// table of types, and `encode` and `decode` are each proved to follow it.
+pub spec fn FieldType.cell_of(self, value: [u8]) -> List<u8>? {
+  opaque
+  if value.size != @size() { return none }
+  match self {
+    :text(_) => {
+      end = value.find_or_end(0)
+      is_padded = every byte in value[end..] { byte == 0 }
+      if is_padded and is_utf8(value[..end]) { value[..end] } else { none }
+    }
+    :required(scalar) => scalar.spelling(scalar.number_in(value))
+    :optional(scalar) => {
+      number = scalar.number_in(value)
+      if number == scalar.blank() { [] } else { scalar.spelling(number) }
+    }
+  }
+}
+
+// A cell has only one set of bytes. So a field counts as its default just when its cell is the
+// same.
+pub proof fn one_value_for_each_cell(field_type: FieldType, a: [u8], b: [u8]) {
+  require field_type.cell_of(a) is not none, field_type.cell_of(a) == field_type.cell_of(b)
+  claim a == b
+
+  unfold field_type.cell_of(a)
+  unfold field_type.cell_of(b)
+  little_endian_same(a, b)
+  if field_type is :required(scalar) | :optional(scalar) {
+    one_number_for_each_spelling(scalar, scalar.number_in(a), scalar.number_in(b))
+  }
+}
+
+proof fn one_number_for_each_spelling(scalar: Scalar, a: Int, b: Int) {
+  claim if scalar.spelling(a) is some(cell) and scalar.spelling(b) == some(cell) { a == b }
+}
+
+spec fn Scalar.number_in(self, value: [u8]) -> Int {
+  bits = little_endian(value)
+  if @is_signed() and 2 * bits >= pow256(@size()) { bits - pow256(@size()) } else { bits }
+}
+
+spec fn Scalar.spelling(self, number: Int) -> List<u8>? {
+  match self {
+    :unsigned(_) | :signed(_) => signed_decimal(number)
+    :bool => if number == 0 { "false".bytes } else if number == 1 { "true".bytes } else { none }
+    :date => {
+      date = time.date_of_epoch_day(number)
+      if time.epoch_day(date) == number { time.date_text(date) } else { none }
+    }
+  }
+}
+
 // Appends the cell's bytes. Returns false, and appends nothing, if `decode` wouldn't give back
 // exactly this cell. So 007 isn't a number, as it would lose its zeros.
 pub fn FieldType.encode(self, cell: Str, edit out: List<u8>) -> Bool {
   claim out.size == old out.size + if result { @size() } else { 0 }
+  claim out[..old out.size] == old out
+
+  // A cell is stored exactly, and is refused only if no bytes stand for it.
+  claim if result { @cell_of(out[old out.size..]) == some(cell.bytes) }
+  claim every value: List<u8> { result or @cell_of(value) != some(cell.bytes) }
 
   match self {
     :text(size) => {
@@ -93,6 +151,8 @@ pub fn FieldType.encode(self, cell: Str, edit out: List<u8>) -> Bool {
 // Appends the cell that these bytes stand for. Returns false if no cell is stored that way.
 pub fn FieldType.decode(self, value: [u8], edit out: Text) -> Bool {
   require value.size == @size()
+  claim result == (@cell_of(value) is not none)
+  claim if @cell_of(value) is some(cell) { out.bytes == (old out).bytes + cell }
 
   match self {
     :text(_) => {
@@ -112,6 +172,7 @@ pub fn FieldType.decode(self, value: [u8], edit out: Text) -> Bool {
 // The value of a field that's blank, or zero if it can't be blank.
 pub fn FieldType.empty_value(self) -> List<u8> {
   claim result.size == @size()
+  claim if @may_be_blank() { @cell_of(result) == some([]) }
 
   var value = List<u8>()
   if self is :optional(scalar) { scalar.store(scalar.blank(), edit value) }
@@ -121,6 +182,8 @@ pub fn FieldType.empty_value(self) -> List<u8> {
 
 // This has no early exit, so that it's vectorized.
 fn is_all_zeros(bytes: [u8]) -> Bool {
+  claim result == every byte in bytes { byte == 0 }
+
   var bits = u8(0)
   for byte in bytes { bits |= byte }
   bits == 0
@@ -168,6 +231,16 @@ fn Scalar.expectation(self, is_optional: Bool) -> Text {
 }
 
 fn Scalar.parse(self, cell: Str) -> i128? {
+  claim if result is some(number) {
+    @lowest() <= number <= @highest() and @spelling(number) == some(cell.bytes)
+  }
+
+  claim every number: i128 {
+    if @lowest() <= number <= @highest() and @spelling(number) == some(cell.bytes) {
+      result == some(number)
+    }
+  }
+
   match self {
     :unsigned(_) | :signed(_) => {
       number = try parse_plain_number(cell)
@@ -180,14 +253,26 @@ fn Scalar.parse(self, cell: Str) -> i128? {
 
 // Accepts a number only as it would be printed.
 fn parse_plain_number(cell: Str) -> i128? {
+  claim if result is some(number) { signed_decimal(number) == cell.bytes }
+  claim every number: i128 {
+    if -(1 << 64) < number < 1 << 64 and signed_decimal(number) == cell.bytes {
+      result == some(number)
+    }
+  }
+
   if cell == "0" { return 0 }
   digits = cell.trim_prefix("-")
   if digits.starts_with("0") { return none }
   magnitude = i128(try digits.to_u64())
+  proof one_decimal(digits.bytes)
   if digits.size < cell.size { -magnitude } else { magnitude }
 }
 
 fn Scalar.show(self, number: i128, edit out: Text) -> Bool {
+  proved require @lowest() <= number <= @highest()
+  claim result == (@spelling(number) is not none)
+  claim if @spelling(number) is some(cell) { out.bytes == (old out).bytes + cell }
+
   match self {
     :unsigned(_) => out.add("{u64(number)}")
     :signed(_) => out.add_int(Int(number))
@@ -205,11 +290,18 @@ fn Scalar.show(self, number: i128, edit out: Text) -> Bool {
 }
 
 fn Scalar.store(self, number: i128, edit out: List<u8>) {
+  proved require @lowest() <= number <= @highest()
+  claim out.size == old out.size + @size() and out[..old out.size] == old out
+  claim @number_in(out[old out.size..]) == number
+
   // Wrapping gives a negative number its two's complement.
   out.extend(u64.wrap(number).le_bytes()[..@size()])
 }
 
 fn Scalar.load(self, value: [u8]) -> i128 {
+  proved require value.size == @size()
+  claim result == @number_in(value) and @lowest() <= result <= @highest()
+
   bits = i128(value.load_le64_padded())
   if bits > @highest() { bits - (i128(1) << (8 * @size())) } else { bits }
 }
