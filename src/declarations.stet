@@ -9,9 +9,19 @@ pub data InputError { line: Int?, message: Text }
 
 const type_names = "u8 to u64, i8 to i64, bool or date, with ? if it may be blank, or text(BYTES)"
 
+pub spec fn have_distinct_names(fields: [Field]) -> Bool {
+  every j in 0..fields.size {
+    every i in 0..j { fields[i].name != fields[j].name }
+  }
+}
+
 pub fn parse(text: Str) -> List<Field> fails InputError {
+  claim if succeeds { result.size > 0 and have_distinct_names(result) }
+
   var fields = List<Field>(), names = Set<Text>()
   for index, whole_line in without_byte_order_mark(text).lines() {
+    invariant have_distinct_names(fields) and every field in fields { names.has(field.name) }
+
     content = whole_line.cut('#').0.trim()
     if content.is_empty() { continue }
 

@@ -6,15 +6,60 @@ import csv
 import parallel
 import csv/split
 import ./declarations { Field, InputError }
+import ./field_types { FieldType }
 
 pub type Sample { pub readonly fields: List<Field>, pub readonly batches: List<Batch> }
+  claim every batch in @batches { batch.suits(@fields) }
+
 pub type Batch { pub readonly record_count: Size, columns: List<Column> }
 
 // A field's cells in one batch. `values` has the bytes for each of `rows`, and the rest are blank.
 type Column { blank: List<u8>, rows: List<u32> = [], values: List<u8> = [] }
+  claim @values.size == @rows.size * @blank.size
+  claim every j in 0..@rows.size {
+    every i in 0..j { @rows[i] < @rows[j] }
+  }
+
+// Every record of the sample in order, each as its values listed by column.
+pub spec fn Sample.records(self) -> List<List<List<u8>>> {
+  @batches.flat_map(batch => batch.records())
+}
+
+pub spec fn Batch.records(self) -> List<List<List<u8>>> {
+  claim result.size == @record_count
+  claim every row in 0..@record_count { result[row] == @record(row) }
+
+  range_list(0, @record_count).map(row => @record(row))
+}
+
+pub spec fn Batch.record(self, row: Int) -> List<List<u8>> {
+  @columns.map(column => column.value(row))
+}
+
+spec fn Column.value(self, row: Int) -> List<u8> {
+  opaque
+  at = @rows.find_where(stored => stored == row) else return @blank
+  @values[at * @blank.size..(at + 1) * @blank.size]
+}
+
+// Whether every record has a value for each field, and each value stands for a cell.
+pub spec fn Batch.suits(self, fields: [Field]) -> Bool {
+  @columns.size == fields.size
+    and every index, column in @columns { column.suits(fields[index].field_type, @record_count) }
+}
+
+spec fn Column.suits(self, field_type: FieldType, count: Int) -> Bool {
+  @blank.size == field_type.size()
+    and (not field_type.may_be_blank() or field_type.cell_of(@blank) == some([]))
+    and (every row in @rows { row < count })
+    and every row in 0..count { field_type.cell_of(@value(row)) is not none }
+}
 
 // The header names each field once, in any order. `batch_bytes` doesn't affect the records.
 pub fn parse(fields: [Field], file: Str, batch_bytes: Size = 1 << 20) -> Sample fails InputError {
+  proved require declarations.have_distinct_names(fields)
+  claim if succeeds { result.fields == fields }
+
   text = declarations.without_byte_order_mark(file)
   columns = read_header(fields, text)
   bounds: List<Size> = [0] + split.split_offsets(text.bytes, batch_bytes) + [text.size]
@@ -32,16 +77,51 @@ pub fn parse(fields: [Field], file: Str, batch_bytes: Size = 1 << 20) -> Sample 
   Sample { fields: copy fields, batches }
 }
 
-// Returns the column of the field that each cell of a row belongs to.
 fn read_header(fields: [Field], text: Str) -> List<Size> {
+  proved require declarations.have_distinct_names(fields)
+  claim if succeeds { is_one_for_each(result, fields.size) }
+
   var reader = csv.reader_with_blank_lines(text, ',')
   if not next_row(edit reader) {
     fail InputError { line: none, message: "there's no header row" }
   }
 
+  match_columns(fields, reader.row)
+}
+
+// Returns the column of the field that each cell of a row belongs to.
+fn match_columns(fields: [Field], names: [Text]) -> List<Size> {
+  proved require declarations.have_distinct_names(fields)
+  claim if succeeds {
+    is_one_for_each(result, fields.size) and result.size == names.size
+  }
+
+  claim if succeeds {
+    every index, name in names { fields[result[index]].name == name }
+  }
+
   var unseen = Map<Text, Size>(), columns = List<Size>()
-  for column, field in fields { unseen[field.name] = column }
-  for name in reader.row {
+  for column, field in fields {
+    invariant unseen.size == column
+      and every at in 0..column { unseen.get(fields[at].name) == some(at) }
+    invariant every name, at in unseen { at < column and fields[at].name == name }
+
+    unseen[field.name] = column
+  }
+
+  for index, name in names {
+    invariant columns.size == index and unseen.size + index == fields.size
+    invariant every key, at in unseen { at < fields.size and fields[at].name == key }
+    invariant every i, at in columns {
+      at < fields.size and fields[at].name == names[i] and not unseen.has(names[i])
+    }
+
+    invariant every j in 0..index {
+      every i in 0..j { columns[i] != columns[j] }
+    }
+
+    invariant every at, field in fields { unseen.has(field.name) or columns.has(at) }
+
     column = unseen.swap_remove(name) else {
       problem = if fields.any(field => field.name == name) {
         "is repeated"
@@ -62,6 +142,15 @@ fn read_header(fields: [Field], text: Str) -> List<Size> {
   columns
 }
 
+spec fn is_one_for_each(columns: [Size], count: Int) -> Bool {
+  columns.size == count
+    and (every column in columns { column < count })
+    and (every j in 0..count {
+      every i in 0..j { columns[i] != columns[j] }
+    })
+    and every column in 0..count { columns.has(column) }
+}
+
 fn next_row(edit reader: csv.Reader) -> Bool {
   reader.next() catch e {
     fail InputError { line: e.line, message: "{e.kind.message()}" }
@@ -70,6 +159,9 @@ fn next_row(edit reader: csv.Reader) -> Bool {
 
 // A failure's line is counted from the start of `text`.
 fn read_batch(fields: [Field], columns: [Size], text: Str, has_header: Bool) -> Batch {
+  proved require is_one_for_each(columns, fields.size)
+  claim if succeeds { result.suits(fields) }
+
   var batch = Batch {
     record_count: 0,
     columns: fields.map(field => Column { blank: field.field_type.empty_value() }),
@@ -80,6 +172,8 @@ fn read_batch(fields: [Field], columns: [Size], text: Str, has_header: Bool) -> 
   var reader = csv.reader_with_blank_lines(text, ',')
   if has_header { _ = next_row(edit reader) }
   while next_row(edit reader) {
+    invariant batch.suits(fields)
+
     if reader.row.size == columns.size {
       batch.add(fields, columns, reader.row, reader.line)
     } else if reader.row != [""] {
@@ -92,19 +186,57 @@ fn read_batch(fields: [Field], columns: [Size], text: Str, has_header: Bool) -> 
 }
 
 fn Batch.add(edit self, fields: [Field], columns: [Size], cells: [Text], line: Int) {
-  for index, cell in cells {
-    field = fields[columns[index]]
-    if cell.is_empty() and field.field_type.may_be_blank() { continue }
+  proved require is_one_for_each(columns, fields.size), cells.size == columns.size, @suits(fields)
 
-    edit column = @columns[columns[index]]
-    if not field.field_type.encode(cell, edit column.values) {
-      fail InputError { line, message: "\"{field.name}\" must be {field.field_type.expectation()}" }
+  // The row becomes one more record, with each cell in its own field, and no other record changes.
+  spec last = old @record_count
+  claim if succeeds { @record_count == last + 1 and @suits(fields) }
+  claim if succeeds {
+    every index, column in columns {
+      fields[column].field_type.cell_of(@record(last)[column]) == some(cells[index].bytes)
+    }
+  }
+
+  claim if succeeds {
+    every row in 0..last { @record(row) == (old self).record(row) }
+  }
+
+  for index, cell in cells {
+    invariant @record_count == last and @columns.size == fields.size
+    invariant every i in index..columns.size { @columns[columns[i]] == (old @columns)[columns[i]] }
+    invariant every i in 0..index {
+      @columns[columns[i]].extends(
+        (old @columns)[columns[i]],
+        fields[columns[i]].field_type,
+        cells[i],
+        last,
+      )
     }
 
-    column.rows.push(u32(@record_count))
+    field = fields[columns[index]]
+    if not @columns[columns[index]].add(field.field_type, cell, @record_count) {
+      fail InputError { line, message: "\"{field.name}\" must be {field.field_type.expectation()}" }
+    }
   }
 
   @record_count += 1
+}
+
+// Adds the cell of the record after the last one. Returns false if the type refuses it.
+inline fn Column.add(edit self, field_type: FieldType, cell: Str, row: Size) -> Bool {
+  proved require @suits(field_type, row)
+  claim if result { @extends(old self, field_type, cell, row) }
+
+  if cell.is_empty() and field_type.may_be_blank() { return true }
+  if not field_type.encode(cell, edit @values) { return false }
+  @rows.push(u32(row))
+  true
+}
+
+spec fn Column.extends(self, before: Column, field_type: FieldType, cell: [u8], row: Int) -> Bool {
+  @suits(field_type, row + 1)
+    and field_type.cell_of(@value(row)) == some(cell)
+    and every earlier in 0..row { @value(earlier) == before.value(earlier) }
 }
 
 // Calls `visit` with the values of each record in turn, listed by column.

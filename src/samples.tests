@@ -5,7 +5,7 @@ fn read(declared: Str, text: Str, batch_bytes: Size = 1 << 20) -> Sample {
   parse(declarations.parse(declared), text, batch_bytes)
 }
 
-fn Sample.records(self) -> List<List<List<u8>>> {
+fn Sample.visited(self) -> List<List<List<u8>>> {
   var records = List<List<List<u8>>>()
   for batch in @batches {
     batch.each_record(values => records.push(values.map(value => copy value)))
@@ -18,15 +18,15 @@ const two_fields = "a: u8\nb: text(2)"
 
 test "columns are matched by name, and blank lines are skipped" {
   sample = read(two_fields, "\u{feff}b,a\r\nx,1\r\n\r\n,2")
-  expect sample.records() == [[[1], ['x', 0]], [[2], [0, 0]]]
+  expect sample.visited() == [[[1], ['x', 0]], [[2], [0, 0]]]
 }
 
 test "with only one field, a blank line is a record" {
-  expect read("a: u8?", "a\n1\n\n2\n", each(1, 100)).records() == [[[1]], [[255]], [[2]]]
+  expect read("a: u8?", "a\n1\n\n2\n", each(1, 100)).visited() == [[[1]], [[255]], [[2]]]
 }
 
 test "a byte-order mark is kept at the start of a later batch" {
-  expect read("a: text(3)", "a\n\u{feff}\n", 1).records() == [[[0xef, 0xbb, 0xbf]]]
+  expect read("a: text(3)", "a\n\u{feff}\n", 1).visited() == [[[0xef, 0xbb, 0xbf]]]
 }
 
 test "the header has to name each field once" {
@@ -55,7 +55,7 @@ test "every record is kept, and no value is commoner than the one chosen" (seed:
   rows = examples.any_rows(fields, rng.below(20), edit rng)
   sample = parse(fields, examples.csv_file(fields, rows), 1 + rng.below(60))
   records = rows.map(row => List.filled_by(row.size, at => examples.value_of(fields[at], row[at])))
-  expect sample.records() == records and sample.record_count() == rows.size
+  expect sample.visited() == records and sample.record_count() == rows.size
 
   for column, chosen in sample.commonest_values() {
     most = records.count(record => record[column] == chosen)
