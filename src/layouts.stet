@@ -34,13 +34,24 @@ pub fn Schema.filled_columns(self, values: [[u8]]) -> List<Size> {
   require values.size == @fields.size
   claim every column in result { column < values.size and values[column] != @defaults[column] }
   claim every column in 0..values.size { values[column] == @defaults[column] or result.has(column) }
+  claim result == @filled_in(values)
 
   var filled = List<Size>()
   for column, value in values {
+    invariant filled == @filled_in(values[..column])
+
     if value != @defaults[column] { filled.push(column) }
   }
 
   filled
+}
+
+// The same columns, for claims that add up many records.
+pub spec fn Schema.filled_in(self, values: [[u8]]) -> List<Size> {
+  value = values.last() else return []
+  column = values.size - 1
+  earlier = @filled_in(values[..column])
+  if column < @defaults.size and value != @defaults[column] { earlier + [column] } else { earlier }
 }
 
 // A field's bytes in a record, from `offset` up to `end`.
@@ -139,7 +150,22 @@ pub fn Layout.trimmed_size(self, filled: [Size]) -> Size {
 
 // The same size, for claims that add up many of them.
 pub spec fn Layout.exact_size(self, filled: [Size]) -> Int {
-  @last_end(filled).round_up(@schema.boundary)
+  (@last_end(filled) + @schema.boundary - 1) / @schema.boundary * @schema.boundary
+}
+
+// The bytes that these records take in all, with each one shortened by itself.
+pub spec fn Layout.exact_total(self, records: [List<List<u8>>]) -> Int {
+  records.sum(values => @exact_size(@schema.filled_in(values)))
+}
+
+pub proof fn totals_add_up(layout: Layout, a: [List<List<u8>>], b: [List<List<u8>>]) {
+  claim layout.exact_total(a + b) == layout.exact_total(a) + layout.exact_total(b)
+}
+
+pub proof fn total_with_next(layout: Layout, records: [List<List<u8>>], at: Int) {
+  require 0 <= at < records.size
+  claim layout.exact_total(records[..at + 1])
+    == layout.exact_total(records[..at]) + layout.exact_size(layout.schema.filled_in(records[at]))
 }
 
 spec fn Layout.last_end(self, filled: [Size]) -> Int {
@@ -166,7 +192,7 @@ pub fn Layout.shorten(self, values: [[u8]], edit out: List<u8>) -> Size {
   }
 
   // Plans are compared by this size.
-  claim result == @exact_size(@schema.filled_columns(values))
+  claim result == @exact_size(@schema.filled_in(values))
 
   size = @trimmed_size(@schema.filled_columns(values))
   start = out.size

@@ -1,26 +1,133 @@
 // Groups records by the fields that they fill together, since only that decides a record's size.
 import parallel
 import ./layouts { Layout, Schema }
-import ./samples { Sample }
+import ./samples { Batch, Sample }
 
 // `count` records fill just the fields in the columns `filled`.
 pub data Pattern { filled: List<Size>, count: Size }
 
+// Whether the patterns have as many records as these, and as many bytes in any order of the fields.
+pub spec fn stand_for(patterns: [Pattern], schema: Schema, records: [List<List<u8>>]) -> Bool {
+  record_count(patterns) == records.size and every layout: Layout {
+    layout.schema != schema or exact_total(layout, patterns) == layout.exact_total(records)
+  }
+}
+
 // Lists the sample's patterns in the order that they first appear.
 pub fn find(schema: Schema, sample: Sample) -> List<Pattern> {
-  counts_by_batch = parallel.map(sample.batches, batch => {
-    var counts = Map<List<Size>, Int>()
-    batch.each_record(values => counts.increment(schema.filled_columns(values)))
-    counts
-  })
+  claim stand_for(result, schema, sample.records())
 
-  var totals = Map<List<Size>, Int>()
-  for counts in counts_by_batch {
-    for filled, count in counts { totals.get_or_insert(filled, 0) += count }
+  found_by_batch = parallel.map(sample.batches, batch => find_in_batch(schema, batch))
+  var tally = Tally {}
+  for at, found in found_by_batch {
+    spec done = sample.batches[..at].flat_map(batch => batch.records())
+
+    invariant stand_for(tally.listed(), schema, done)
+
+    spec next = sample.batches[at].records()
+    prove stand_for(found, schema, next)
+    tally.add_all(found)
+    prove sample.batches[..at + 1].flat_map(batch => batch.records()) == done + next
+    prove every layout: Layout {
+      layout.exact_total(done + next) == layout.exact_total(done) + layout.exact_total(next)
+    } by {
+      layouts.totals_add_up(layout, done, next)
+    }
   }
 
-  totals.map((filled, count) => Pattern { filled, count })
+  tally.patterns()
 }
+
+fn find_in_batch(schema: Schema, batch: Batch) -> List<Pattern> {
+  claim stand_for(result, schema, batch.records())
+
+  var tally = Tally {}
+  batch.each_record((row, values) => {
+    invariant stand_for(tally.listed(), schema, batch.records()[..row])
+
+    tally.add(schema.filled_columns(values), 1)
+    spec records = batch.records()
+    prove records[row] == values
+    prove every layout: Layout {
+      layout.exact_total(records[..row + 1])
+        == layout.exact_total(records[..row])
+          + layout.exact_size(layout.schema.filled_in(records[row]))
+    } by {
+      layouts.total_with_next(layout, records, row)
+    }
+  })
+
+  tally.patterns()
+}
+
+// How many records fill each list of columns.
+type Tally { counts: Map<List<Size>, Size> = Map() }
+
+spec fn Tally.listed(self) -> List<Pattern> {
+  @counts.entry_list().map(entry => Pattern { filled: entry.key, count: entry.value })
+}
+
+fn Tally.patterns(self) -> List<Pattern> {
+  claim result == @listed()
+
+  @counts.map((filled, count) => Pattern { filled, count })
+}
+
+fn Tally.add(edit self, filled: [Size], count: Size) {
+  spec before = (old self).listed()
+  claim record_count(@listed()) == record_count(before) + count
+  claim every layout: Layout {
+    exact_total(layout, @listed())
+      == exact_total(layout, before) + count * layout.exact_size(filled)
+  } by {
+    total_after_adding(layout, before, @listed(), Pattern { filled, count })
+  }
+
+  @counts.get_or_insert(filled, 0) += count
+  prove is_added(before, @listed(), Pattern { filled, count })
+}
+
+fn Tally.add_all(edit self, found: [Pattern]) {
+  spec before = (old self).listed()
+  claim record_count(@listed()) == record_count(before) + record_count(found)
+  claim every layout: Layout {
+    exact_total(layout, @listed()) == exact_total(layout, before) + exact_total(layout, found)
+  }
+
+  for at, pattern in found {
+    invariant record_count(@listed()) == record_count(before) + record_count(found[..at])
+    invariant every layout: Layout {
+      exact_total(layout, @listed())
+        == exact_total(layout, before) + exact_total(layout, found[..at])
+    }
+
+    @add(pattern.filled, pattern.count)
+    prove every layout: Layout {
+      exact_total(layout, found[..at + 1])
+        == exact_total(layout, found[..at]) + pattern.count * layout.exact_size(pattern.filled)
+    } by {
+      total_after_adding(layout, found[..at], found[..at + 1], pattern)
+    }
+  }
+}
+
+// Whether `after` has one more pattern, either at the end or merged with its like.
+spec fn is_added(before: [Pattern], after: [Pattern], added: Pattern) -> Bool {
+  at = before.find_where(pattern => pattern.filled == added.filled)
+    else return after == before + [added]
+  after.size == before.size
+    and after == before.with_item_at(at, after[at])
+    and after[at].filled == added.filled
+    and after[at].count == before[at].count + added.count
+}
+
+proof fn total_after_adding(layout: Layout, before: [Pattern], after: [Pattern], added: Pattern) {
+  require after == before + [added] or is_added(before, after, added)
+  claim exact_total(layout, after)
+    == exact_total(layout, before) + added.count * layout.exact_size(added.filled)
+}
+
+pub spec fn record_count(patterns: [Pattern]) -> Int { patterns.sum(pattern => pattern.count) }
 
 // The bytes that these records take once they're shortened.
 pub fn total_size(layout: Layout, patterns: [Pattern]) -> Int {

@@ -17,6 +17,14 @@ pub type Plan {
   claim patterns.exact_total(@proposed, @patterns) <= patterns.exact_total(@original, @patterns)
 
 pub fn make(sample: Sample, boundary: Boundary) -> Plan {
+  spec records = sample.records()
+  claim result.original.schema.fields == sample.fields
+    and result.original.schema.boundary == boundary
+  claim patterns.stand_for(result.patterns, result.original.schema, records)
+
+  // The sample's own records never take more bytes than they would in the declared order.
+  claim result.proposed.exact_total(records) <= result.original.exact_total(records)
+
   schema = Schema { fields: sample.fields, defaults: sample.commonest_values(), boundary }
   found = patterns.find(schema, sample)
   decide(schema, found, search.improve(schema, found, greedy.order(schema, found)))
@@ -24,6 +32,8 @@ pub fn make(sample: Sample, boundary: Boundary) -> Plan {
 
 // Keeps the declared order unless `order` takes fewer bytes.
 fn decide(schema: Schema, take found: List<Pattern>, take order: List<Size>) -> Plan {
+  claim result.original.schema == schema and result.patterns == old found
+
   original = Layout.new(schema, schema.declared_order())
   candidate = Layout.new(schema, order)
   is_shorter = total_size(candidate, found) < total_size(original, found)

@@ -69,7 +69,7 @@ pub fn encode(layout: Layout, sample: Sample) -> List<List<u8>> {
 fn encode_batch(layout: Layout, batch: Batch) -> (List<u8>, List<u8>) {
   width = length_size(layout.schema)
   var records = List<u8>(), lengths = List<u8>()
-  batch.each_record(values => {
+  batch.each_record((_, values) => {
     size = layout.shorten(values, edit records)
     lengths.extend(u64(size / layout.schema.boundary).le_bytes()[..width])
   })

@@ -239,12 +239,20 @@ spec fn Column.extends(self, before: Column, field_type: FieldType, cell: [u8], 
     and every earlier in 0..row { @value(earlier) == before.value(earlier) }
 }
 
-// Calls `visit` with the values of each record in turn, listed by column.
-pub fn Batch.each_record(self, visit: fn([[u8]])) {
+// Calls `visit` with each record's row and its values, listed by column.
+pub fn Batch.each_record(self, visit: fn(Int, [[u8]])) {
   var values: List<[u8]> = @columns.map(column => column.blank[..])
   var used = List.filled(@columns.size, 0)
   for row in 0..@record_count {
+    invariant values.size == @columns.size and used.size == @columns.size
+    invariant every i, column in @columns { column.has_before(row, used[i]) }
+
     for index, column in @columns {
+      invariant values.size == @columns.size and used.size == @columns.size
+      invariant every i in 0..index { @columns[i].has_before(row + 1, used[i]) }
+      invariant every i in index..@columns.size { @columns[i].has_before(row, used[i]) }
+      invariant every i in 0..index { values[i] == @columns[i].value(row) }
+
       at = used[index]
       if at < column.rows.size and column.rows[at] == row {
         size = column.blank.size
@@ -255,11 +263,20 @@ pub fn Batch.each_record(self, visit: fn([[u8]])) {
       }
     }
 
-    visit(values)
+    visit(row, values)
   }
 }
 
-pub fn Sample.record_count(self) -> Size { @batches.sum(batch => batch.record_count) }
+// Whether just `count` of the stored values are for earlier rows.
+spec fn Column.has_before(self, row: Int, count: Int) -> Bool {
+  0 <= count <= @rows.size and every at, stored in @rows { (at < count) == (stored < row) }
+}
+
+pub fn Sample.record_count(self) -> Size {
+  claim result == @records().size
+
+  @batches.sum(batch => batch.record_count)
+}
 
 // Lists each field's commonest value. A tie goes to a blank, and otherwise to the first one seen.
 pub fn Sample.commonest_values(self) -> List<List<u8>> {

@@ -8,7 +8,7 @@ fn read(declared: Str, text: Str, batch_bytes: Size = 1 << 20) -> Sample {
 fn Sample.visited(self) -> List<List<List<u8>>> {
   var records = List<List<List<u8>>>()
   for batch in @batches {
-    batch.each_record(values => records.push(values.map(value => copy value)))
+    batch.each_record((_, values) => records.push(values.map(value => copy value)))
   }
 
   records
