@@ -19,6 +19,11 @@ pub fn natural_boundary(fields: [Field]) -> Boundary {
 
 pub fn Schema.declared_order(self) -> List<Size> { List.filled_by(@fields.size, column => column) }
 
+// Where the last field would end if the order had the most padding that any could.
+pub spec fn Schema.most_bytes(self) -> Int { @fields.sum(field => room_for(field)) }
+
+spec fn room_for(field: Field) -> Int { field.field_type.size() + field.field_type.alignment() - 1 }
+
 // A field's default, as it would be written in a CSV file.
 pub fn Schema.default_cell(self, column: Size) -> Text {
   var cell = ""
@@ -72,6 +77,8 @@ pub type Layout {
   // No layout is padded more than it has to be, so the original order is a fair one to beat.
   claim @order.size == @slots.size and every column in @order { column < @slots.size }
   claim is_packed(@schema.fields, @order, @slots, @order.size)
+  claim every column in 0..@slots.size { @order.has(column) }
+  claim every slot in @slots { slot.end <= @schema.most_bytes() }
 
 spec fn is_slot_for(slot: Slot, field: Field) -> Bool {
   slot.end == slot.offset + field.field_type.size()
@@ -86,6 +93,7 @@ pub fn Layout.new(take schema: Schema, take order: List<Size>) -> Layout {
   claim result.schema == old schema and result.order == old order
 
   var slots = List.filled(order.size, Slot { offset: 0, end: 0 }), end: Size = 0
+  spec var rooms = schema.fields.map(field => room_for(field))  // A placed field's is 0.
   for at, column in order {
     invariant end == end_before(order, slots, at)
     invariant every i in 0..at { is_slot_for(slots[order[i]], schema.fields[order[i]]) }
@@ -95,11 +103,15 @@ pub fn Layout.new(take schema: Schema, take order: List<Size>) -> Layout {
     }
 
     invariant is_packed(schema.fields, order, slots, at)
+    invariant rooms.size == order.size and end + rooms.sum() <= schema.most_bytes()
+    invariant every room in rooms { room >= 0 }
+    invariant every i in at..order.size { rooms[order[i]] == room_for(schema.fields[order[i]]) }
 
     field_type = schema.fields[column].field_type
     offset = end.round_up(field_type.alignment())
     end = offset + field_type.size()
     slots[column] = Slot { offset, end }
+    spec rooms = rooms.with_item_at(column, 0)
   }
 
   Layout { schema, order, slots }
@@ -126,7 +138,11 @@ pub fn is_order(order: [Size], count: Size) -> Bool {
 }
 
 // The size of a record that leaves nothing off.
-pub fn Layout.full_size(self) -> Size { @trimmed_size(@order) }
+pub fn Layout.full_size(self) -> Size {
+  claim result == @exact_size(@order)
+
+  @trimmed_size(@order)
+}
 
 // The size of a record that has these fields filled.
 pub fn Layout.trimmed_size(self, filled: [Size]) -> Size {
@@ -168,7 +184,23 @@ pub proof fn total_with_next(layout: Layout, records: [List<List<u8>>], at: Int)
     == layout.exact_total(records[..at]) + layout.exact_size(layout.schema.filled_in(records[at]))
 }
 
+// No record is longer than a full one, or than the longest that any order could make.
+pub proof fn size_is_bounded(layout: Layout, filled: [Size]) {
+  spec boundary = layout.schema.boundary
+  claim 0 <= layout.exact_size(filled) <= layout.exact_size(layout.order)
+  claim layout.exact_size(filled) % boundary == 0
+  claim layout.exact_size(filled) / boundary
+    <= (layout.schema.most_bytes() + boundary - 1) / boundary
+
+  prove layout.last_end(filled) <= layout.last_end(layout.order)
+  prove layout.last_end(filled) <= layout.schema.most_bytes()
+}
+
 spec fn Layout.last_end(self, filled: [Size]) -> Int {
+  claim result >= 0
+    and every column in filled { column >= @slots.size or @slots[column].end <= result }
+  claim result == 0 or any slot in @slots { slot.end == result }
+
   column = filled.last() else return 0
   max(@last_end(filled[..filled.size - 1]), @slots.get(column)?.end else 0)
 }

@@ -32,8 +32,26 @@ pub fn overhead(schema: Schema, record_count: Size) -> Int {
 
 // The bytes that a length needs, if the order has the most padding that any could.
 fn length_size(schema: Schema) -> Int {
+  claim result == length_width(schema) and result <= 8
+
   longest = schema.fields.sum(field => field.field_type.size() + field.field_type.alignment() - 1)
-  u64(longest.ceil_div(schema.boundary)).bit_width().ceil_div(8)
+  byte_count(u64(longest.ceil_div(schema.boundary)))
+}
+
+fn byte_count(number: u64) -> Int {
+  claim result == bytes_to_hold(number) and result <= 8
+
+  number.bit_width().ceil_div(8)
+}
+
+spec fn length_width(schema: Schema) -> Int {
+  bytes_to_hold((schema.most_bytes() + schema.boundary - 1) / schema.boundary)
+}
+
+spec fn bytes_to_hold(number: Int) -> Int {
+  claim result >= 0 and number < pow256(result)
+
+  if number <= 0 { 0 } else { 1 + bytes_to_hold(number / 256) }
 }
 
 fn fingerprint(layout: Layout) -> u32 {
@@ -71,10 +89,20 @@ fn encode_batch(layout: Layout, batch: Batch) -> (List<u8>, List<u8>) {
   var records = List<u8>(), lengths = List<u8>()
   batch.each_record((_, values) => {
     size = layout.shorten(values, edit records)
-    lengths.extend(u64(size / layout.schema.boundary).le_bytes()[..width])
+    proof layouts.size_is_bounded(layout, layout.schema.filled_in(values))
+    put_length(edit lengths, size / layout.schema.boundary, width)
   })
 
   (records, lengths)
+}
+
+fn put_length(edit out: List<u8>, length: Size, width: Size) {
+  // Only zeros are cut off.
+  proved require width <= 8 and length < pow256(width)
+  claim out.size == old out.size + width and out[..old out.size] == old out
+  claim little_endian(out[old out.size..]) == length
+
+  out.extend(u64(length).le_bytes()[..width])
 }
 
 // Returns the CSV in pieces, with a header and with the columns in their declared order.
