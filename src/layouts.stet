@@ -225,6 +225,7 @@ pub fn Layout.shorten(self, values: [[u8]], edit out: List<u8>) -> Size {
 
   // Plans are compared by this size.
   claim result == @exact_size(@schema.filled_in(values))
+  claim out[old out.size..] == @record_of(values)
 
   size = @trimmed_size(@schema.filled_columns(values))
   start = out.size
@@ -233,12 +234,34 @@ pub fn Layout.shorten(self, values: [[u8]], edit out: List<u8>) -> Size {
   size
 }
 
+// The bytes of a shortened record. Those that belong to no whole field are zeros.
+pub spec fn Layout.record_of(self, values: [[u8]]) -> List<u8> {
+  opaque
+
+  claim result.size == @exact_size(@schema.filled_in(values))
+
+  @written(repeated_byte(0, @exact_size(@schema.filled_in(values))), values)
+}
+
+spec fn Layout.written(self, record: [u8], values: [[u8]]) -> List<u8> {
+  claim result.size == record.size
+
+  value = values.last() else return record
+  earlier = @written(record, values[..values.size - 1])
+  slot = @slots.get(values.size - 1) else return earlier
+  if slot.end > record.size or slot.offset + value.size != slot.end { return earlier }
+  earlier[..slot.offset] + value + earlier[slot.end..]
+}
+
 // Writes each field that the record has room for. Any other bytes are left as they are.
 fn Layout.write(self, values: [[u8]], edit record: [u8]) {
   require values.size == @slots.size
   claim every column in 0..values.size { holds(record, @slots[column], values[column]) }
+  claim record == @written(old record, values)
 
   for column, slot in @slots {
+    invariant record == @written(old record, values[..column])
+
     if slot.end <= record.size { record[slot.offset..slot.end].copy_from(values[column]) }
   }
 }

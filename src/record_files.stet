@@ -8,6 +8,8 @@
 //   4 bytes   the CRC-32 of everything before it
 //
 // Numbers are little-endian. The lengths are kept apart so that they cost no padding.
+part proofs/record_files
+
 import crc
 import csv
 import parallel
@@ -27,7 +29,13 @@ pub table Problem | message: Str {
 // The bytes that a file has besides its records. This doesn't depend on the order of the fields,
 // so shorter records always make a shorter file.
 pub fn overhead(schema: Schema, record_count: Size) -> Int {
+  claim result == exact_overhead(schema, record_count)
+
   signature.size + record_count * length_size(schema) + trailer_size
+}
+
+pub spec fn exact_overhead(schema: Schema, record_count: Int) -> Int {
+  8 + record_count * length_width(schema) + 16
 }
 
 // The bytes that a length needs, if the order has the most padding that any could.
@@ -65,44 +73,114 @@ fn fingerprint(layout: Layout) -> u32 {
   checksum
 }
 
+// The file that holds these shortened records, where `mark` is the layout's fingerprint.
+spec fn file_of(schema: Schema, mark: u32, records: [List<u8>]) -> List<u8> {
+  checked = signature.bytes
+    + joined(records)
+    + lengths_of(schema, records)
+    + bytes_of(records.size, 8)
+    + bytes_of(mark, 4)
+  checked + bytes_of(crc.crc32_of(0, checked), 4)
+}
+
+spec fn lengths_of(schema: Schema, records: [List<u8>]) -> List<u8> {
+  records.flat_map(record => bytes_of(record.size / schema.boundary, length_width(schema)))
+}
+
+// The lowest `count` bytes of a number, in little-endian.
+spec fn bytes_of(number: Int, count: Int) -> List<u8> {
+  decreases count
+  claim result.size == max(count, 0)
+  claim if 0 <= number < pow256(count) { little_endian(result) == number }
+
+  if count <= 0 or number < 0 { return repeated_byte(0, max(count, 0)) }
+  [u8(number % 256)] + bytes_of(number / 256, count - 1)
+}
+
+spec fn joined(pieces: [List<u8>]) -> List<u8> { pieces.flat_map(piece => piece) }
+
+spec fn shortened(layout: Layout, records: [List<List<u8>>]) -> List<List<u8>> {
+  records.map(values => layout.record_of(values))
+}
+
 // Returns the file in pieces, which spares copying them into one list.
 pub fn encode(layout: Layout, sample: Sample) -> List<List<u8>> {
+  claim joined(result)
+    == file_of(layout.schema, fingerprint(layout), shortened(layout, sample.records()))
+  claim result.sum(piece => piece.size)
+      == layout.exact_total(sample.records())
+        + exact_overhead(layout.schema, sample.records().size) by {
+    size_of_joined(result)
+    size_of_file(layout, fingerprint(layout), sample.records())
+  }
+
   var pieces: List<List<u8>> = [copy signature.bytes], ending = List<u8>()
   converted = parallel.map(sample.batches, batch => encode_batch(layout, batch))
-  for (records, lengths) in take converted {
+  for at, (records, lengths) in take converted {
+    spec done = sample.batches[..at].flat_map(batch => batch.records())
+
+    invariant joined(pieces) == signature.bytes + joined(shortened(layout, done))
+    invariant ending == lengths_of(layout.schema, shortened(layout, done))
+
+    spec next = sample.batches[at].records()
+    prove sample.batches[..at + 1].flat_map(batch => batch.records()) == done + next
+    proof parts_join(layout, done, next)
     pieces.push(records)
     ending.extend(lengths)
   }
 
-  ending.put_le64(u64(sample.record_count()))
-  ending.put_le32(fingerprint(layout))
+  put_number(edit ending, u64(sample.record_count()), 8)
+  put_number(edit ending, fingerprint(layout), 4)
   pieces.push(ending)
 
-  var checksum = u32(0)
-  for piece in pieces { checksum = crc.crc32(checksum, piece) }
-  pieces.push(copy checksum.le_bytes()[..])
+  var checksum = List<u8>()
+  put_number(edit checksum, checksum_of(pieces), 4)
+  pieces.push(checksum)
   pieces
 }
 
+fn checksum_of(pieces: [List<u8>]) -> u32 {
+  claim result == crc.crc32_of(0, joined(pieces))
+
+  var checksum = u32(0)
+  for at, piece in pieces {
+    invariant checksum == crc.crc32_of(0, joined(pieces[..at]))
+
+    proof crc.crc32_of_concatenation(0, joined(pieces[..at]), piece)
+    checksum = crc.crc32(checksum, piece)
+  }
+
+  checksum
+}
+
 fn encode_batch(layout: Layout, batch: Batch) -> (List<u8>, List<u8>) {
+  claim result.0 == joined(shortened(layout, batch.records()))
+  claim result.1 == lengths_of(layout.schema, shortened(layout, batch.records()))
+
   width = length_size(layout.schema)
   var records = List<u8>(), lengths = List<u8>()
-  batch.each_record((_, values) => {
+  batch.each_record((row, values) => {
+    invariant records == joined(shortened(layout, batch.records()[..row]))
+    invariant lengths == lengths_of(layout.schema, shortened(layout, batch.records()[..row]))
+
+    prove batch.records()[row] == values
+    proof parts_with_next(layout, batch.records(), row)
     size = layout.shorten(values, edit records)
     proof layouts.size_is_bounded(layout, layout.schema.filled_in(values))
-    put_length(edit lengths, size / layout.schema.boundary, width)
+    put_number(edit lengths, u64(size / layout.schema.boundary), width)
   })
 
   (records, lengths)
 }
 
-fn put_length(edit out: List<u8>, length: Size, width: Size) {
+fn put_number(edit out: List<u8>, number: u64, width: Size) {
   // Only zeros are cut off.
-  proved require width <= 8 and length < pow256(width)
-  claim out.size == old out.size + width and out[..old out.size] == old out
-  claim little_endian(out[old out.size..]) == length
+  proved require width <= 8 and number < pow256(width)
+  claim out == old out + bytes_of(number, width)
 
-  out.extend(u64(length).le_bytes()[..width])
+  out.extend(number.le_bytes()[..width])
+  prove little_endian(out[old out.size..]) == number
+  proof little_endian_same(out[old out.size..], bytes_of(number, width))
 }
 
 // Returns the CSV in pieces, with a header and with the columns in their declared order.

@@ -1,14 +1,32 @@
 // Reports what a plan saves on its sample, and why the fields are where they are.
 import unicode
-import ./layouts { Layout }
+import ./layouts { Boundary, Layout }
 import ./patterns { Pattern }
 import ./plans { Plan }
 import ./record_files
+import ./samples { Sample }
 
 // The size of the records file that these records make.
 pub fn file_size(layout: Layout, found: [Pattern]) -> Int {
+  claim result
+    == patterns.exact_total(layout, found)
+      + record_files.exact_overhead(layout.schema, patterns.record_count(found))
+
   count = found.sum(pattern => pattern.count)
   patterns.total_size(layout, found) + record_files.overhead(layout.schema, count)
+}
+
+// The sizes that are reported are those of the real files, and the proposed one is never longer.
+pub proof fn sizes_are_those_of_the_files(sample: Sample, boundary: Boundary) {
+  claim if plans.make(sample, boundary) returns plan
+      and record_files.encode(plan.original, sample) returns original
+      and record_files.encode(plan.proposed, sample) returns proposed
+      and file_size(plan.original, plan.patterns) returns original_size
+      and file_size(plan.proposed, plan.patterns) returns proposed_size {
+    original_size == original.sum(piece => piece.size)
+      and proposed_size == proposed.sum(piece => piece.size)
+      and proposed_size <= original_size
+  }
 }
 
 pub fn report(plan: Plan) -> Text {
