@@ -197,35 +197,140 @@ pub fn decode(layout: Layout, file: [u8]) -> List<Text> fails Problem {
   pieces
 }
 
+// Any list of shortened records, however long.
+spec data Stored { records: List<List<u8>> }
+
+// Whether this is the file that holds these records, and each ends at a boundary of the layout.
+spec fn holds(file: [u8], layout: Layout, mark: u32, records: [List<u8>]) -> Bool {
+  layout.slots.size > 0
+    and file == file_of(layout.schema, mark, records)
+    and every record in records { fits(layout, record.size) }
+}
+
+spec fn fits(layout: Layout, size: Int) -> Bool {
+  size % layout.schema.boundary == 0 and size <= layout.exact_size(layout.order)
+}
+
 // Checks the file, and finds its records.
 fn split(layout: Layout, file: [u8]) -> List<[u8]> fails Problem {
+  claim every stored: Stored {
+    if holds(file, layout, fingerprint(layout), stored.records) {
+      succeeds and result == stored.records
+    }
+  }
+
+  // Nothing is accepted without a true checksum and this layout's fingerprint.
+  claim if succeeds { is_sealed(file, fingerprint(layout)) }
+
+  mark = fingerprint(layout)
+  prove every stored: Stored {
+    if holds(file, layout, mark, stored.records) {
+      has_parts(file, layout.schema, mark, stored.records)
+    }
+  } by {
+    if holds(file, layout, mark, stored.records) {
+      parts_of_file(file, layout, mark, stored.records)
+    }
+  }
+
+  (body, count) = unseal(file, mark)
+
+  // A file can have a true checksum and still lie, so every size is checked before it's used.
+  width = length_size(layout.schema)
+  if count > body.size / width { fail :damaged }
+  lengths_start = body.size - Int(count) * width
+  cut_records(layout, body[..lengths_start], body[lengths_start..], Int(count), width)
+}
+
+spec fn is_sealed(file: [u8], mark: u32) -> Bool {
+  file.size >= 24
+    and file[..8] == signature.bytes
+    and little_endian(file[file.size - 8..file.size - 4]) == mark
+    and little_endian(file[file.size - 4..]) == crc.crc32_of(0, file[..file.size - 4])
+}
+
+// Returns what's between the signature and the trailer, and the number of records.
+fn unseal(file: [u8], mark: u32) -> ([u8], u64) fails Problem {
+  claim never panics
+  claim succeeds == is_sealed(file, mark)
+  claim if succeeds {
+    result.0 == file[8..file.size - 16]
+      and result.1 == little_endian(file[file.size - 16..file.size - 8])
+  }
+
   if not file.starts_with(signature) { fail :not_records }
   trailer = file.size - trailer_size
   if trailer < signature.size { fail :damaged }
-  if crc.crc32(0, file[..trailer + 12]) != file.load_le32(trailer + 12) { fail :damaged }
-  if fingerprint(layout) != file.load_le32(trailer + 8) { fail :other_layout }
+  proof {
+    loads_64(file, trailer)
+    loads_32(file, trailer + 8)
+    loads_32(file, trailer + 12)
+  }
 
-  // A file can have a true checksum and still lie, so every size is checked before it's used.
-  body = file[signature.size..trailer]
-  width = length_size(layout.schema)
-  count = file.load_le64(trailer)
-  if count > body.size / width { fail :damaged }
-  lengths_start = body.size - Int(count) * width
+  if crc.crc32(0, file[..trailer + 12]) != file.load_le32(trailer + 12) { fail :damaged }
+  if mark != file.load_le32(trailer + 8) { fail :other_layout }
+  (file[signature.size..trailer], file.load_le64(trailer))
+}
+
+// Cuts `bytes` into `count` records, by the lengths that are stored for them.
+fn cut_records(layout: Layout, bytes: [u8], lengths: [u8], count: Size, width: Size) -> List<[u8]>
+    fails Problem {
+  proved require width == length_width(layout.schema) and width <= 8
+  proved require lengths.size == count * width
+  claim every stored: Stored {
+    if are_parts(layout, bytes, lengths, count, stored.records) {
+      succeeds and result == stored.records
+    }
+  }
 
   boundary = layout.schema.boundary
   longest = layout.full_size() / boundary
-  var records = List<[u8]>(), rest = body[..lengths_start]
-  for length_bytes in body[lengths_start..].chunks(width) {
-    length = length_bytes.load_le64_padded()
+  var records = List<[u8]>(), start: Size = 0
+  for at in 0..count {
+    invariant start <= bytes.size
+    invariant every stored: Stored {
+      if are_parts(layout, bytes, lengths, count, stored.records) {
+        records == stored.records[..at] and start == joined(stored.records[..at]).size
+      }
+    }
+
+    length = lengths[at * width..(at + 1) * width].load_le64_padded()
+    prove every stored: Stored {
+      if are_parts(layout, bytes, lengths, count, stored.records) {
+        length <= longest
+          and length * boundary == stored.records[at].size
+          and start + stored.records[at].size <= bytes.size
+          and bytes[start..start + stored.records[at].size] == stored.records[at]
+      }
+    } by {
+      if are_parts(layout, bytes, lengths, count, stored.records) {
+        length_reads_back(layout, stored.records, at)
+        piece_of_joined(stored.records, at)
+      }
+    }
+
     if length > longest { fail :damaged }
     size = Int(length) * boundary
-    if size > rest.size { fail :damaged }
-    records.push(rest[..size])
-    rest = rest[size..]
+    if size > bytes.size - start { fail :damaged }
+    records.push(bytes[start..start + size])
+    start += size
   }
 
-  if not rest.is_empty() { fail :damaged }
+  if start < bytes.size { fail :damaged }
   records
+}
+
+spec fn are_parts(
+  layout: Layout,
+  bytes: [u8],
+  lengths: [u8],
+  count: Int,
+  records: [List<u8>],
+) -> Bool {
+  records.size == count
+    and bytes == joined(records)
+    and lengths == lengths_of(layout.schema, records)
+    and every record in records { fits(layout, record.size) }
 }
 
 fn csv_rows(layout: Layout, records: [[u8]]) -> Text fails Problem {

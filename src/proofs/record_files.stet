@@ -39,3 +39,64 @@ proof fn size_of_file(layout: Layout, mark: u32, records: [List<List<u8>>]) {
   size_of_joined(shortened(layout, records))
   size_of_lengths(layout.schema, shortened(layout, records))
 }
+
+spec fn has_parts(file: [u8], schema: Schema, mark: u32, records: [List<u8>]) -> Bool {
+  is_sealed(file, mark)
+    and file[8..file.size - 16] == joined(records) + lengths_of(schema, records)
+    and little_endian(file[file.size - 16..file.size - 8]) == records.size
+    and lengths_of(schema, records).size == records.size * length_width(schema)
+}
+
+proof fn parts_of_file(file: [u8], layout: Layout, mark: u32, records: [List<u8>]) {
+  require holds(file, layout, mark, records), file.size <= 1 << 56
+  claim has_parts(file, layout.schema, mark, records)
+
+  size_of_lengths(layout.schema, records)
+  prove layout.schema.most_bytes() >= layout.slots[0].end >= 1
+  prove length_width(layout.schema) >= 1
+  prove records.size < pow256(8)
+  prove file[file.size - 16..file.size - 8] == bytes_of(records.size, 8)
+  prove file[file.size - 8..file.size - 4] == bytes_of(mark, 4)
+  prove file[file.size - 4..] == bytes_of(crc.crc32_of(0, file[..file.size - 4]), 4)
+}
+
+proof fn piece_of_joined(pieces: [List<u8>], at: Int) {
+  require 0 <= at < pieces.size
+
+  spec start = joined(pieces[..at]).size
+  claim start + pieces[at].size <= joined(pieces).size
+  claim joined(pieces)[start..start + pieces[at].size] == pieces[at]
+
+  prove pieces == pieces[..at + 1] + pieces[at + 1..]
+  prove joined(pieces) == joined(pieces[..at + 1]) + joined(pieces[at + 1..])
+}
+
+proof fn piece_of_lengths(schema: Schema, records: [List<u8>], at: Int) {
+  require 0 <= at < records.size
+
+  spec width = length_width(schema)
+  claim (at + 1) * width <= lengths_of(schema, records).size
+  claim lengths_of(schema, records)[at * width..(at + 1) * width]
+    == bytes_of(records[at].size / schema.boundary, width)
+
+  prove records == records[..at + 1] + records[at + 1..]
+  prove lengths_of(schema, records)
+    == lengths_of(schema, records[..at + 1]) + lengths_of(schema, records[at + 1..])
+  size_of_lengths(schema, records[..at])
+}
+
+proof fn length_reads_back(layout: Layout, records: [List<u8>], at: Int) {
+  require 0 <= at < records.size, fits(layout, records[at].size)
+
+  spec width = length_width(layout.schema)
+  spec boundary = layout.schema.boundary
+  spec length = records[at].size / boundary
+  claim (at + 1) * width <= lengths_of(layout.schema, records).size
+  claim little_endian(lengths_of(layout.schema, records)[at * width..(at + 1) * width]) == length
+  claim length <= layout.exact_size(layout.order) / boundary
+    and length * boundary == records[at].size
+
+  piece_of_lengths(layout.schema, records, at)
+  layouts.size_is_bounded(layout, layout.order)
+  prove length <= layout.exact_size(layout.order) / boundary
+}
