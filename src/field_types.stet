@@ -71,6 +71,9 @@ pub fn FieldType.expectation(self) -> Text {
 // table of types, and `encode` and `decode` are each proved to follow it.
 pub spec fn FieldType.cell_of(self, value: [u8]) -> List<u8>? {
   opaque
+
+  claim result is none or value.size == @size()
+
   if value.size != @size() { return none }
   match self {
     :text(_) => {

@@ -2,6 +2,8 @@
 //
 // A record's *values* are the bytes of each field, listed by column. A field is *filled* if its
 // value isn't its default.
+part proofs/layouts
+
 import ./declarations { Field }
 
 // Records may end only at multiples of this.
@@ -174,28 +176,6 @@ pub spec fn Layout.exact_total(self, records: [List<List<u8>>]) -> Int {
   records.sum(values => @exact_size(@schema.filled_in(values)))
 }
 
-pub proof fn totals_add_up(layout: Layout, a: [List<List<u8>>], b: [List<List<u8>>]) {
-  claim layout.exact_total(a + b) == layout.exact_total(a) + layout.exact_total(b)
-}
-
-pub proof fn total_with_next(layout: Layout, records: [List<List<u8>>], at: Int) {
-  require 0 <= at < records.size
-  claim layout.exact_total(records[..at + 1])
-    == layout.exact_total(records[..at]) + layout.exact_size(layout.schema.filled_in(records[at]))
-}
-
-// No record is longer than a full one, or than the longest that any order could make.
-pub proof fn size_is_bounded(layout: Layout, filled: [Size]) {
-  spec boundary = layout.schema.boundary
-  claim 0 <= layout.exact_size(filled) <= layout.exact_size(layout.order)
-  claim layout.exact_size(filled) % boundary == 0
-  claim layout.exact_size(filled) / boundary
-    <= (layout.schema.most_bytes() + boundary - 1) / boundary
-
-  prove layout.last_end(filled) <= layout.last_end(layout.order)
-  prove layout.last_end(filled) <= layout.schema.most_bytes()
-}
-
 spec fn Layout.last_end(self, filled: [Size]) -> Int {
   claim result >= 0
     and every column in filled { column >= @slots.size or @slots[column].end <= result }
@@ -274,7 +254,21 @@ spec fn holds(record: [u8], slot: Slot, value: [u8]) -> Bool {
 pub fn Layout.value(self, record: [u8], column: Size) -> [u8] {
   require column < @slots.size
   claim never panics
+  claim result == @value_in(record, column)
 
   slot = @slots[column]
   if slot.end <= record.size { record[slot.offset..slot.end] } else { @schema.defaults[column] }
+}
+
+// The same value, for claims about many records.
+pub spec fn Layout.value_in(self, record: [u8], column: Int) -> List<u8> {
+  slot = @slots.get(column) else return []
+  if slot.end <= record.size { record[slot.offset..slot.end] } else { @schema.defaults[column] }
+}
+
+pub spec fn Layout.values_in(self, record: [u8]) -> List<List<u8>> {
+  claim result.size == @slots.size
+  claim every column in 0..result.size { result[column] == @value_in(record, column) }
+
+  range_list(0, @slots.size).map(column => @value_in(record, column))
 }

@@ -13,6 +13,7 @@ part proofs/record_files
 import crc
 import csv
 import parallel
+import ./declarations { Field }
 import ./layouts { Layout, Schema }
 import ./samples { Batch, Sample }
 
@@ -183,17 +184,73 @@ fn put_number(edit out: List<u8>, number: u64, width: Size) {
   proof little_endian_same(out[old out.size..], bytes_of(number, width))
 }
 
-// Returns the CSV in pieces, with a header and with the columns in their declared order.
+// The CSV for these records, with a header and with the columns in their declared order.
+pub spec fn csv_of(fields: [Field], records: [List<List<u8>>]) -> List<u8> {
+  csv_line(fields.map(field => field.name.bytes)) + csv_lines(fields, records)
+}
+
+spec fn csv_lines(fields: [Field], records: [List<List<u8>>]) -> List<u8> {
+  records.flat_map(values => csv_line(samples.cells_of(fields, values)))
+}
+
+spec fn csv_line(cells: [List<u8>]) -> List<u8> { csv_cells(cells, cells.size) + "\n" }
+
+spec fn csv_cells(cells: [List<u8>], count: Int) -> List<u8> {
+  decreases count
+
+  cell = cells.get(count - 1) else return []
+  csv_cells(cells, count - 1)
+    + (if count > 1 { [','] } else { [] })
+    + csv.format_cell(cell, cells.size == 1, ',')
+}
+
+spec fn restored(layout: Layout, records: [List<u8>]) -> List<List<List<u8>>> {
+  records.map(record => layout.values_in(record))
+}
+
+spec fn are_readable(layout: Layout, records: [List<u8>]) -> Bool {
+  every record in records {
+    samples.are_cells(layout.schema.fields, layout.values_in(record))
+  }
+}
+
+// Returns the CSV in pieces.
 pub fn decode(layout: Layout, file: [u8]) -> List<Text> fails Problem {
+  claim if succeeds { is_sealed(file, fingerprint(layout)) }
+  claim every stored: Stored {
+    if holds(file, layout, fingerprint(layout), stored.records)
+        and are_readable(layout, stored.records) {
+      succeeds
+        and result.flat_map(piece => piece.bytes)
+          == csv_of(layout.schema.fields, restored(layout, stored.records))
+    }
+  }
+
   records = split(layout, file)
   var header = ""
-  csv.add_exact_row(edit header, layout.schema.fields.map(field => field.name), ',', :lf)
+  add_line(edit header, layout.schema.fields.map(field => field.name))
 
-  var pieces = parallel.filled_by(records.size.ceil_div(records_per_job), job => {
+  var pieces = csv_pieces(layout, records)
+  pieces.insert(0, header)
+  pieces
+}
+
+fn csv_pieces(layout: Layout, records: [[u8]]) -> List<Text> fails Problem {
+  claim if are_readable(layout, records) { succeeds }
+  claim if succeeds {
+    result.flat_map(piece => piece.bytes)
+      == csv_lines(layout.schema.fields, restored(layout, records))
+  }
+
+  pieces = parallel.filled_by(records.size.ceil_div(records_per_job), job => {
     csv_rows(layout, records[job * records_per_job..].first_items(records_per_job))
   })
 
-  pieces.insert(0, header)
+  prove every job, piece in pieces {
+    piece.bytes == csv_lines(layout.schema.fields, restored(layout, share(records, job)))
+  }
+
+  proof shares_join(layout, records, pieces, pieces.size)
   pieces
 }
 
@@ -334,17 +391,96 @@ spec fn are_parts(
 }
 
 fn csv_rows(layout: Layout, records: [[u8]]) -> Text fails Problem {
-  var rows = "", cells: List<Text> = List.filled(layout.slots.size, "")
-  for record in records {
-    for column, field in layout.schema.fields {
-      cells[column].clear()
-      if not field.field_type.decode(layout.value(record, column), edit cells[column]) {
-        fail :damaged
-      }
-    }
+  spec fields = layout.schema.fields
+  claim succeeds == are_readable(layout, records)
+  claim if succeeds { result.bytes == csv_lines(fields, restored(layout, records)) }
 
-    csv.add_exact_row(edit rows, cells, ',', :lf)
+  var rows = "", cells: List<Text> = List.filled(layout.slots.size, "")
+  for at, record in records {
+    invariant cells.size == fields.size and are_readable(layout, records[..at])
+    invariant rows.bytes == csv_lines(fields, restored(layout, records[..at]))
+
+    read_cells(layout, record, edit cells)
+    add_line(edit rows, cells)
+    prove restored(layout, records[..at + 1])
+      == restored(layout, records[..at]) + [layout.values_in(record)]
   }
 
   rows
+}
+
+fn read_cells(layout: Layout, record: [u8], edit cells: [Text]) fails Problem {
+  spec fields = layout.schema.fields
+  spec values = layout.values_in(record)
+  require cells.size == layout.slots.size
+  claim succeeds == samples.are_cells(fields, values)
+  claim if succeeds {
+    cells.map(cell => cell.bytes) == samples.cells_of(fields, values)
+  }
+
+  for column, field in layout.schema.fields {
+    invariant every i in 0..column {
+      fields[i].field_type.cell_of(values[i]) == some(cells[i].bytes)
+    }
+
+    cells[column].clear()
+    if not field.field_type.decode(layout.value(record, column), edit cells[column]) {
+      fail :damaged
+    }
+  }
+}
+
+fn add_line(edit out: Text, cells: [Text]) {
+  claim out.bytes == (old out).bytes + csv_line(cells.map(cell => cell.bytes))
+
+  proof cells_match_the_library(cells, cells.size)
+  csv.add_exact_row(edit out, cells, ',', :lf)
+}
+
+// Reading the file gives every cell of every record, in order, under its own heading.
+pub proof fn sample_reads_back(layout: Layout, sample: Sample, file: [u8]) {
+  require layout.schema.fields == sample.fields, sample.fields.size > 0
+  claim if encode(layout, sample) returns written and file == joined(written) {
+    not (decode(layout, file) fails _)
+  }
+
+  claim if encode(layout, sample) returns written
+      and file == joined(written)
+      and decode(layout, file) returns pieces {
+    pieces.flat_map(piece => piece.bytes) == csv_of(sample.fields, sample.records())
+  }
+
+  spec stored = Stored { records: shortened(layout, sample.records()) }
+  samples.records_are_cells(sample)
+  records_are_restored(layout, sample.records())
+  prove are_readable(layout, stored.records)
+  prove if encode(layout, sample) returns written
+      and file == joined(written)
+      and fingerprint(layout) returns mark {
+    holds(file, layout, mark, stored.records)
+  }
+}
+
+// If any one byte of a file that was accepted is changed, no layout reads it.
+pub proof fn a_changed_byte_is_refused(
+  layout: Layout,
+  other: Layout,
+  file: [u8],
+  at: Size,
+  byte: u8,
+) {
+  require at < file.size, byte != file[at]
+  claim if decode(layout, file) returns _ {
+    not (decode(other, file.with_item_at(at, byte)) returns _)
+  }
+
+  spec end = file.size - 4
+  spec changed = file.with_item_at(at, byte)
+  if at < end {
+    crc.crc32_shows_change(0, file[..end], at, byte)
+    prove changed[..end] == file[..end].with_item_at(at, byte) and changed[end..] == file[end..]
+  } else if end >= 0 {
+    little_endian_same(file[end..], changed[end..])
+    prove changed[..end] == file[..end] and changed[end..][at - end] != file[end..][at - end]
+  }
 }

@@ -42,6 +42,23 @@ spec fn Column.value(self, row: Int) -> List<u8> {
   @values[at * @blank.size..(at + 1) * @blank.size]
 }
 
+// Whether these values are one for each field, and each stands for a cell.
+pub spec fn are_cells(fields: [Field], values: [List<u8>]) -> Bool {
+  values.size == fields.size
+    and every column, field in fields { field.field_type.cell_of(values[column]) is not none }
+}
+
+pub spec fn cells_of(fields: [Field], values: [List<u8>]) -> List<List<u8>> {
+  claim result.size == fields.size
+
+  range_list(0, fields.size)
+    .map(column => fields.get(column)?.field_type.cell_of(values.get(column) else []) else [])
+}
+
+pub proof fn records_are_cells(sample: Sample) {
+  claim every values in sample.records() { are_cells(sample.fields, values) }
+}
+
 // Whether every record has a value for each field, and each value stands for a cell.
 pub spec fn Batch.suits(self, fields: [Field]) -> Bool {
   @columns.size == fields.size

@@ -100,3 +100,60 @@ proof fn length_reads_back(layout: Layout, records: [List<u8>], at: Int) {
   layouts.size_is_bounded(layout, layout.order)
   prove length <= layout.exact_size(layout.order) / boundary
 }
+
+proof fn cells_match_the_library(cells: [Text], count: Int) {
+  require 0 <= count <= cells.size
+  claim csv_cells(cells.map(cell => cell.bytes), count) == csv.format_row(cells, count, ',')
+
+  if count > 0 { cells_match_the_library(cells, count - 1) }
+}
+
+proof fn records_are_restored(layout: Layout, records: [List<List<u8>>]) {
+  require every values in records { samples.are_cells(layout.schema.fields, values) }
+  claim restored(layout, shortened(layout, records)) == records
+  claim every record in shortened(layout, records) { fits(layout, record.size) }
+
+  prove every at in 0..records.size {
+    layout.values_in(layout.record_of(records[at])) == records[at]
+      and fits(layout, layout.record_of(records[at]).size)
+  } by {
+    layouts.record_reads_back(layout, records[at])
+    layouts.size_is_bounded(layout, layout.schema.filled_in(records[at]))
+  }
+}
+
+// The records that the first `jobs` jobs read.
+spec fn before_job(records: [List<u8>], job: Int) -> Int {
+  max(0, min(job * records_per_job, records.size))
+}
+
+spec fn share(records: [List<u8>], job: Int) -> List<List<u8>> {
+  records[before_job(records, job)..before_job(records, job + 1)]
+}
+
+proof fn shares_join(layout: Layout, records: [List<u8>], pieces: [Text], count: Int) {
+  spec fields = layout.schema.fields
+
+  require 0 <= count <= pieces.size
+  require every job, piece in pieces {
+    piece.bytes == csv_lines(fields, restored(layout, share(records, job)))
+  }
+
+  claim pieces[..count].flat_map(piece => piece.bytes)
+    == csv_lines(fields, restored(layout, records[..before_job(records, count)]))
+
+  if count > 0 {
+    shares_join(layout, records, pieces, count - 1)
+    spec done = records[..before_job(records, count - 1)]
+    prove records[..before_job(records, count)] == done + share(records, count - 1)
+    lines_join(layout, done, share(records, count - 1))
+  }
+}
+
+proof fn lines_join(layout: Layout, a: [List<u8>], b: [List<u8>]) {
+  spec fields = layout.schema.fields
+  claim csv_lines(fields, restored(layout, a + b))
+    == csv_lines(fields, restored(layout, a)) + csv_lines(fields, restored(layout, b))
+
+  prove restored(layout, a + b) == restored(layout, a) + restored(layout, b)
+}

@@ -1,0 +1,57 @@
+// The lemmas about layouts that other proofs use.
+part of layouts
+
+pub proof fn totals_add_up(layout: Layout, a: [List<List<u8>>], b: [List<List<u8>>]) {
+  claim layout.exact_total(a + b) == layout.exact_total(a) + layout.exact_total(b)
+}
+
+pub proof fn total_with_next(layout: Layout, records: [List<List<u8>>], at: Int) {
+  require 0 <= at < records.size
+  claim layout.exact_total(records[..at + 1])
+    == layout.exact_total(records[..at]) + layout.exact_size(layout.schema.filled_in(records[at]))
+}
+
+// No record is longer than a full one, or than the longest that any order could make.
+pub proof fn size_is_bounded(layout: Layout, filled: [Size]) {
+  spec boundary = layout.schema.boundary
+  claim 0 <= layout.exact_size(filled) <= layout.exact_size(layout.order)
+  claim layout.exact_size(filled) % boundary == 0
+  claim layout.exact_size(filled) / boundary
+    <= (layout.schema.most_bytes() + boundary - 1) / boundary
+
+  prove layout.last_end(filled) <= layout.last_end(layout.order)
+  prove layout.last_end(filled) <= layout.schema.most_bytes()
+}
+
+pub proof fn record_reads_back(layout: Layout, values: [List<u8>]) {
+  require values.size == layout.slots.size
+  require every column, field in layout.schema.fields {
+    values[column].size == field.field_type.size()
+  }
+
+  claim layout.values_in(layout.record_of(values)) == values
+
+  spec blank = repeated_byte(0, layout.exact_size(layout.schema.filled_in(values)))
+  unfold layout.record_of(values)
+  prove every column in 0..values.size {
+    layout.value_in(layout.record_of(values), column) == values[column]
+  } by {
+    filled_is_listed(layout.schema, values, column)
+    written_holds(layout, blank, values, column)
+  }
+}
+
+proof fn filled_is_listed(schema: Schema, values: [List<u8>], column: Int) {
+  require 0 <= column < values.size <= schema.defaults.size
+  claim values[column] == schema.defaults[column] or schema.filled_in(values).has(column)
+}
+
+proof fn written_holds(layout: Layout, record: [u8], values: [List<u8>], column: Int) {
+  require 0 <= column < values.size <= layout.slots.size
+  require values[column].size == layout.schema.fields[column].field_type.size()
+  claim holds(layout.written(record, values), layout.slots[column], values[column])
+
+  if column < values.size - 1 {
+    written_holds(layout, record, values[..values.size - 1], column)
+  }
+}
