@@ -21,6 +21,21 @@ test "a type's name reads back" {
   expect FieldType.parse(each("", "u7", "u8??", "text", "text(0)", "text(-1)", "text(3)?")) is none
 }
 
+// The claims take these from the code, so no proof would notice if one were wrong.
+test "each type has the size and alignment that README.md gives" {
+  sizes = [1, 2, 4, 8, 1, 2, 4, 8, 1, 4]
+  for index, name in scalar_names {
+    for field_type in [named(name), named("{name}?")] {
+      expect field_type.size() == sizes[index] and field_type.alignment() == sizes[index]
+    }
+
+    expect not named(name).may_be_blank() and named("{name}?").may_be_blank()
+  }
+
+  expect named("text(8)").size() == 8 and named("text(8)").alignment() == 1
+  expect named("text(8)").may_be_blank()
+}
+
 test "the bytes of each type, worked by hand" {
   expect encoded(named("u16"), "258") == [2, 1]
   expect encoded(named("i32"), "-2") == [254, 255, 255, 255]
@@ -29,6 +44,8 @@ test "the bytes of each type, worked by hand" {
   expect encoded(named("text(4)"), "é") == [0xc3, 0xa9, 0, 0]
   expect encoded(named("u16?"), "") == [255, 255]
   expect encoded(named("i16?"), "") == [0, 128]
+  expect encoded(named("bool?"), "") == [255]
+  expect encoded(named("date?"), "") == [0, 0, 0, 128]
 }
 
 test "a number is accepted exactly when it's in range" {

@@ -1,7 +1,9 @@
 // These tests run the real main on a simulated machine.
+import random
 import server/scenarios {
   CommandResult, check_concurrent, read_file, read_file_bytes, run_command, write_file,
 }
+import ./examples
 
 const declared = "note: text(40)\nid: u16\n"
 const sample = "note,id\n,1\n,2\n,3\n\"a, b\",4\n"
@@ -22,6 +24,30 @@ test "plan writes its three files, and read gives the sample back" with scenario
     expect result.stdout.contains("Proposed order, trimmed       46    74\n")
     expect read_file_bytes("out/records.bin")?.size == 74
     expect run_command("read out/layout.json out/records.bin") == CommandResult { stdout: sample }
+  })
+}
+
+// Each of these needs care in CSV or in JSON.
+const odd_names: List<Text> = ["a,b", "say \"hi\"", "x: u8", "back\\slash", "é", "tab\there", "="]
+
+test "any sample reads back through the files, whatever its names and header order" (seed: u32)
+    with scenarios {
+  var rng = random.new(seed)
+  var fields = examples.any_fields(1 + rng.below(odd_names.size), edit rng)
+  for column, edit field in fields { field.name = odd_names[column] }
+  rows = examples.any_rows(fields, rng.below(8), edit rng)
+  header = examples.any_order(fields.size, edit rng)
+  shuffled = examples.csv_file(
+    header.map(column => fields[column]),
+    rows.map(row => header.map(column => row[column])),
+  )
+
+  with_tool(() => {
+    write_file("fields", fields.map(field => "{field.name}: {field.field_type.name()}\n").join(""))
+    write_file("in.csv", shuffled)
+    expect run_command("plan fields in.csv -o out --boundary {1 << rng.below(5)}").exit_code == 0
+    expect run_command("read out/layout.json out/records.bin")
+      == CommandResult { stdout: examples.csv_file(fields, rows) }
   })
 }
 
@@ -58,11 +84,13 @@ test "bad input is reported with its place, and nothing is written" with scenari
 }
 
 test "an input is never replaced" with scenarios {
+  name = each("layout.json", "records.bin", "savings.txt")
+  (contents, inputs) = each((sample, "fields {name}"), (declared, "{name} in.csv"))
   with_tool(() => {
-    write_file("savings.txt", sample)
-    expect run_command("plan fields savings.txt -o .")
-      == failure(2, "./savings.txt is an input, so it can't be replaced")
-    expect read_file("savings.txt") == sample
+    write_file(name, contents)
+    expect run_command("plan {inputs} -o .")
+      == failure(2, "./{name} is an input, so it can't be replaced")
+    expect read_file(name) == contents
   })
 }
 
@@ -105,5 +133,37 @@ test "a run that stops partway leaves no report of an earlier one" with scenario
     write_file("out/layout.json/obstacle", "")
     expect run_command("plan fields in.csv -o out").exit_code == 2
     expect read_file("out/records.bin") is not none and read_file("out/savings.txt") is none
+  })
+}
+
+fn outputs_in(folder: Str) -> List<List<u8>?> {
+  ["layout.json", "records.bin", "savings.txt"].map(name => read_file_bytes("{folder}/{name}"))
+}
+
+test "after a kill, a power cut or a disk fault, nothing is misreported or misread" with scenarios {
+  with_tool(() => {
+    // The two samples have different defaults, so either's records would read wrongly by the
+    // other's layout.
+    later = "note,id\nx,4\nx,4\nx,5\n"
+    write_file("later.csv", later)
+    expect run_command("plan fields later.csv -o whole").exit_code == 0
+    expect run_command("plan fields in.csv -o out").exit_code == 0
+    earlier_files = outputs_in("out")
+
+    exit_code = simulate(() => run_command("plan fields later.csv -o out").exit_code)
+    files = outputs_in("out")
+    if exit_code == 0 { expect files == outputs_in("whole") }
+    if read_file("out/savings.txt") is not none {
+      expect files == earlier_files or files == outputs_in("whole")
+    }
+
+    expect run_command("read out/layout.json out/records.bin")
+      == if files[..2] == earlier_files[..2] {
+        CommandResult { stdout: sample }
+      } else if files[..2] == outputs_in("whole")[..2] {
+        CommandResult { stdout: later }
+      } else {
+        failure(1, "out/records.bin: it was written with another layout")
+      }
   })
 }

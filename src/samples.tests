@@ -49,6 +49,10 @@ test "the commonest value needn't be a majority, and a tie goes to a blank or th
   expect read("a: u8", "a\n").commonest_values() == [[0]]
 }
 
+test "a tie goes to the first value seen, even in an earlier batch" {
+  expect read("a: u8", "a\n7\n3\n3\n7\n", each(1, 4, 100)).commonest_values() == [[7]]
+}
+
 test "every record is kept, and no value is commoner than the one chosen" (seed: u32) {
   var rng = random.new(seed)
   fields = examples.any_fields(1 + rng.below(5), edit rng)

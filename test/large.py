@@ -3,6 +3,7 @@
 
 That reader follows README.md's account of the formats, as another program would.
 """
+import collections
 import csv
 import datetime
 import json
@@ -71,12 +72,14 @@ def check(declarations, sample, *options, at_most):
         end = field["original_end"] = round_up(end, alignment(field)) + field["size"]
 
     original = proposed = 0
+    cell_counts = [collections.Counter() for _ in fields]
     with open(sample, newline="") as text:
         rows = csv.reader(text)
         assert next(rows) == [field["name"] for field in fields]
         for row, record in zip(rows, split_records(layout, file), strict=True):
             filled_end = original_end = 0
-            for field, cell in zip(fields, row):
+            for field, cell, counts in zip(fields, row, cell_counts, strict=True):
+                counts[cell] += 1
                 end = field["offset"] + field["size"]
                 is_there = end <= len(record)
                 assert cell == (cell_of(field, record[field["offset"] : end]) if is_there else field["default"])
@@ -91,7 +94,21 @@ def check(declarations, sample, *options, at_most):
     lines = [" ".join(line.split()) for line in report.splitlines()]
     assert f"Proposed order, trimmed {proposed:,} {len(file):,}" in lines
     assert f"Original order, trimmed {original:,} {len(file) - proposed + original:,}" in lines
+    check_rest_of_report(lines, layout, fields, cell_counts, len(file))
     return file
+
+
+def check_rest_of_report(lines, layout, fields, cell_counts, file_size):
+    count = cell_counts[0].total()
+    whole = count * round_up(fields[-1]["original_end"], layout["boundary"])
+    assert f"Records: {count:,}" in lines and f"Original order, whole {whole:,} {whole:,}" in lines
+    tenths = (whole - file_size) * 1000 // whole
+    assert f"Against whole records, the file saves {whole - file_size:,} bytes ({tenths / 10}%)." in lines
+    for field, counts in zip(fields, cell_counts):
+        default = field["default"]
+        assert counts[default] == max(counts.values())
+        filled = count - counts[default]
+        assert f"{field['offset']} {field['name']} {field['type']} {filled:,} {default or '(blank)'}" in lines
 
 
 def check_many_records():
