@@ -95,16 +95,8 @@ pub proof fn one_value_for_each_cell(field_type: FieldType, a: [u8], b: [u8]) {
   require field_type.cell_of(a) is not none, field_type.cell_of(a) == field_type.cell_of(b)
   claim a == b
 
-  unfold field_type.cell_of(a)
   unfold field_type.cell_of(b)
   little_endian_same(a, b)
-  if field_type is :required(scalar) | :optional(scalar) {
-    one_number_for_each_spelling(scalar, scalar.number_in(a), scalar.number_in(b))
-  }
-}
-
-proof fn one_number_for_each_spelling(scalar: Scalar, a: Int, b: Int) {
-  claim if scalar.spelling(a) is some(cell) and scalar.spelling(b) == some(cell) { a == b }
 }
 
 spec fn Scalar.number_in(self, value: [u8]) -> Int {

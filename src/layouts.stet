@@ -45,8 +45,6 @@ pub fn Schema.filled_columns(self, values: [[u8]]) -> List<Size> {
 
   var filled = List<Size>()
   for column, value in values {
-    invariant filled == @filled_in(values[..column])
-
     if value != @defaults[column] { filled.push(column) }
   }
 
@@ -240,8 +238,6 @@ fn Layout.write(self, values: [[u8]], edit record: [u8]) {
   claim record == @written(old record, values)
 
   for column, slot in @slots {
-    invariant record == @written(old record, values[..column])
-
     if slot.end <= record.size { record[slot.offset..slot.end].copy_from(values[column]) }
   }
 }

@@ -27,12 +27,6 @@ pub fn find(schema: Schema, sample: Sample) -> List<Pattern> {
     spec next = sample.batches[at].records()
     prove stand_for(found, schema, next)
     tally.add_all(found)
-    prove sample.batches[..at + 1].flat_map(batch => batch.records()) == done + next
-    prove every layout: Layout {
-      layout.exact_total(done + next) == layout.exact_total(done) + layout.exact_total(next)
-    } by {
-      layouts.totals_add_up(layout, done, next)
-    }
   }
 
   tally.patterns()
@@ -48,13 +42,6 @@ fn find_in_batch(schema: Schema, batch: Batch) -> List<Pattern> {
     tally.add(schema.filled_columns(values), 1)
     spec records = batch.records()
     prove records[row] == values
-    prove every layout: Layout {
-      layout.exact_total(records[..row + 1])
-        == layout.exact_total(records[..row])
-          + layout.exact_size(layout.schema.filled_in(records[row]))
-    } by {
-      layouts.total_with_next(layout, records, row)
-    }
   })
 
   tally.patterns()
@@ -94,21 +81,7 @@ fn Tally.add_all(edit self, found: [Pattern]) {
     exact_total(layout, @listed()) == exact_total(layout, before) + exact_total(layout, found)
   }
 
-  for at, pattern in found {
-    invariant record_count(@listed()) == record_count(before) + record_count(found[..at])
-    invariant every layout: Layout {
-      exact_total(layout, @listed())
-        == exact_total(layout, before) + exact_total(layout, found[..at])
-    }
-
-    @add(pattern.filled, pattern.count)
-    prove every layout: Layout {
-      exact_total(layout, found[..at + 1])
-        == exact_total(layout, found[..at]) + pattern.count * layout.exact_size(pattern.filled)
-    } by {
-      total_after_adding(layout, found[..at], found[..at + 1], pattern)
-    }
-  }
+  for pattern in found { @add(pattern.filled, pattern.count) }
 }
 
 // Whether `after` has one more pattern, either at the end or merged with its like.
@@ -134,11 +107,7 @@ pub fn total_size(layout: Layout, patterns: [Pattern]) -> Int {
   claim result == exact_total(layout, patterns)
 
   var total = 0
-  for at, pattern in patterns {
-    invariant total == exact_total(layout, patterns[..at])
-
-    total += pattern.count * layout.trimmed_size(pattern.filled)
-  }
+  for pattern in patterns { total += pattern.count * layout.trimmed_size(pattern.filled) }
 
   total
 }

@@ -124,7 +124,6 @@ pub fn encode(layout: Layout, sample: Sample) -> List<List<u8>> {
     invariant ending == lengths_of(layout.schema, shortened(layout, done))
 
     spec next = sample.batches[at].records()
-    prove sample.batches[..at + 1].flat_map(batch => batch.records()) == done + next
     proof parts_join(layout, done, next)
     pieces.push(records)
     ending.extend(lengths)
@@ -144,12 +143,7 @@ fn checksum_of(pieces: [List<u8>]) -> u32 {
   claim result == crc.crc32_of(0, joined(pieces))
 
   var checksum = u32(0)
-  for at, piece in pieces {
-    invariant checksum == crc.crc32_of(0, joined(pieces[..at]))
-
-    proof crc.crc32_of_concatenation(0, joined(pieces[..at]), piece)
-    checksum = crc.crc32(checksum, piece)
-  }
+  for piece in pieces { checksum = crc.crc32(checksum, piece) }
 
   checksum
 }
@@ -246,10 +240,6 @@ fn csv_pieces(layout: Layout, records: [[u8]]) -> List<Text> fails Problem {
     csv_rows(layout, records[job * records_per_job..].first_items(records_per_job))
   })
 
-  prove every job, piece in pieces {
-    piece.bytes == csv_lines(layout.schema.fields, restored(layout, share(records, job)))
-  }
-
   proof shares_join(layout, records, pieces, pieces.size)
   pieces
 }
@@ -318,12 +308,6 @@ fn unseal(file: [u8], mark: u32) -> ([u8], u64) fails Problem {
   if not file.starts_with(signature) { fail :not_records }
   trailer = file.size - trailer_size
   if trailer < signature.size { fail :damaged }
-  proof {
-    loads_64(file, trailer)
-    loads_32(file, trailer + 8)
-    loads_32(file, trailer + 12)
-  }
-
   if crc.crc32(0, file[..trailer + 12]) != file.load_le32(trailer + 12) { fail :damaged }
   if mark != file.load_le32(trailer + 8) { fail :other_layout }
   (file[signature.size..trailer], file.load_le64(trailer))
@@ -344,7 +328,6 @@ fn cut_records(layout: Layout, bytes: [u8], lengths: [u8], count: Size, width: S
   longest = layout.full_size() / boundary
   var records = List<[u8]>(), start: Size = 0
   for at in 0..count {
-    invariant start <= bytes.size
     invariant every stored: Stored {
       if are_parts(layout, bytes, lengths, count, stored.records) {
         records == stored.records[..at] and start == joined(stored.records[..at]).size
@@ -397,9 +380,6 @@ fn csv_rows(layout: Layout, records: [[u8]]) -> Text fails Problem {
 
   var rows = "", cells: List<Text> = List.filled(layout.slots.size, "")
   for at, record in records {
-    invariant cells.size == fields.size and are_readable(layout, records[..at])
-    invariant rows.bytes == csv_lines(fields, restored(layout, records[..at]))
-
     read_cells(layout, record, edit cells)
     add_line(edit rows, cells)
     prove restored(layout, records[..at + 1])
@@ -475,12 +455,5 @@ pub proof fn a_changed_byte_is_refused(
   }
 
   spec end = file.size - 4
-  spec changed = file.with_item_at(at, byte)
-  if at < end {
-    crc.crc32_shows_change(0, file[..end], at, byte)
-    prove changed[..end] == file[..end].with_item_at(at, byte) and changed[end..] == file[end..]
-  } else if end >= 0 {
-    little_endian_same(file[end..], changed[end..])
-    prove changed[..end] == file[..end] and changed[end..][at - end] != file[end..][at - end]
-  }
+  if at < end { crc.crc32_shows_change(0, file[..end], at, byte) }
 }

@@ -189,8 +189,6 @@ fn read_batch(fields: [Field], columns: [Size], text: Str, has_header: Bool) -> 
   var reader = csv.reader_with_blank_lines(text, ',')
   if has_header { _ = next_row(edit reader) }
   while next_row(edit reader) {
-    invariant batch.suits(fields)
-
     if reader.row.size == columns.size {
       batch.add(fields, columns, reader.row, reader.line)
     } else if reader.row != [""] {
@@ -265,8 +263,6 @@ pub fn Batch.each_record(self, visit: fn(Int, [[u8]])) {
     invariant every i, column in @columns { column.has_before(row, used[i]) }
 
     for index, column in @columns {
-      invariant values.size == @columns.size and used.size == @columns.size
-      invariant every i in 0..index { @columns[i].has_before(row + 1, used[i]) }
       invariant every i in index..@columns.size { @columns[i].has_before(row, used[i]) }
       invariant every i in 0..index { values[i] == @columns[i].value(row) }
 

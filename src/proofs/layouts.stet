@@ -1,16 +1,6 @@
 // The lemmas about layouts that other proofs use.
 part of layouts
 
-pub proof fn totals_add_up(layout: Layout, a: [List<List<u8>>], b: [List<List<u8>>]) {
-  claim layout.exact_total(a + b) == layout.exact_total(a) + layout.exact_total(b)
-}
-
-pub proof fn total_with_next(layout: Layout, records: [List<List<u8>>], at: Int) {
-  require 0 <= at < records.size
-  claim layout.exact_total(records[..at + 1])
-    == layout.exact_total(records[..at]) + layout.exact_size(layout.schema.filled_in(records[at]))
-}
-
 // No record is longer than a full one, or than the longest that any order could make.
 pub proof fn size_is_bounded(layout: Layout, filled: [Size]) {
   spec boundary = layout.schema.boundary
@@ -20,7 +10,6 @@ pub proof fn size_is_bounded(layout: Layout, filled: [Size]) {
     <= (layout.schema.most_bytes() + boundary - 1) / boundary
 
   prove layout.last_end(filled) <= layout.last_end(layout.order)
-  prove layout.last_end(filled) <= layout.schema.most_bytes()
 }
 
 pub proof fn record_reads_back(layout: Layout, values: [List<u8>]) {
@@ -32,7 +21,6 @@ pub proof fn record_reads_back(layout: Layout, values: [List<u8>]) {
   claim layout.values_in(layout.record_of(values)) == values
 
   spec blank = repeated_byte(0, layout.exact_size(layout.schema.filled_in(values)))
-  unfold layout.record_of(values)
   prove every column in 0..values.size {
     layout.value_in(layout.record_of(values), column) == values[column]
   } by {

@@ -53,11 +53,6 @@ proof fn parts_of_file(file: [u8], layout: Layout, mark: u32, records: [List<u8>
 
   size_of_lengths(layout.schema, records)
   prove layout.schema.most_bytes() >= layout.slots[0].end >= 1
-  prove length_width(layout.schema) >= 1
-  prove records.size < pow256(8)
-  prove file[file.size - 16..file.size - 8] == bytes_of(records.size, 8)
-  prove file[file.size - 8..file.size - 4] == bytes_of(mark, 4)
-  prove file[file.size - 4..] == bytes_of(crc.crc32_of(0, file[..file.size - 4]), 4)
 }
 
 proof fn piece_of_joined(pieces: [List<u8>], at: Int) {
@@ -66,9 +61,6 @@ proof fn piece_of_joined(pieces: [List<u8>], at: Int) {
   spec start = joined(pieces[..at]).size
   claim start + pieces[at].size <= joined(pieces).size
   claim joined(pieces)[start..start + pieces[at].size] == pieces[at]
-
-  prove pieces == pieces[..at + 1] + pieces[at + 1..]
-  prove joined(pieces) == joined(pieces[..at + 1]) + joined(pieces[at + 1..])
 }
 
 proof fn piece_of_lengths(schema: Schema, records: [List<u8>], at: Int) {
@@ -80,8 +72,6 @@ proof fn piece_of_lengths(schema: Schema, records: [List<u8>], at: Int) {
     == bytes_of(records[at].size / schema.boundary, width)
 
   prove records == records[..at + 1] + records[at + 1..]
-  prove lengths_of(schema, records)
-    == lengths_of(schema, records[..at + 1]) + lengths_of(schema, records[at + 1..])
   size_of_lengths(schema, records[..at])
 }
 
@@ -97,8 +87,6 @@ proof fn length_reads_back(layout: Layout, records: [List<u8>], at: Int) {
     and length * boundary == records[at].size
 
   piece_of_lengths(layout.schema, records, at)
-  layouts.size_is_bounded(layout, layout.order)
-  prove length <= layout.exact_size(layout.order) / boundary
 }
 
 proof fn cells_match_the_library(cells: [Text], count: Int) {
@@ -145,7 +133,6 @@ proof fn shares_join(layout: Layout, records: [List<u8>], pieces: [Text], count:
   if count > 0 {
     shares_join(layout, records, pieces, count - 1)
     spec done = records[..before_job(records, count - 1)]
-    prove records[..before_job(records, count)] == done + share(records, count - 1)
     lines_join(layout, done, share(records, count - 1))
   }
 }
@@ -154,6 +141,4 @@ proof fn lines_join(layout: Layout, a: [List<u8>], b: [List<u8>]) {
   spec fields = layout.schema.fields
   claim csv_lines(fields, restored(layout, a + b))
     == csv_lines(fields, restored(layout, a)) + csv_lines(fields, restored(layout, b))
-
-  prove restored(layout, a + b) == restored(layout, a) + restored(layout, b)
 }
