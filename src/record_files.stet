@@ -8,7 +8,7 @@
 //   4 bytes   the CRC-32 of everything before it
 //
 // Numbers are little-endian. The lengths are kept apart so that they cost no padding.
-part proofs/record_files
+part record_rules, proofs/record_files
 
 import crc
 import csv
@@ -35,10 +35,6 @@ pub fn overhead(schema: Schema, record_count: Size) -> Int {
   signature.size + record_count * length_size(schema) + trailer_size
 }
 
-pub spec fn exact_overhead(schema: Schema, record_count: Int) -> Int {
-  8 + record_count * length_width(schema) + 16
-}
-
 // The bytes that a length needs, if the order has the most padding that any could.
 fn length_size(schema: Schema) -> Int {
   claim result == length_width(schema) and result <= 8
@@ -53,16 +49,6 @@ fn byte_count(number: u64) -> Int {
   number.bit_width().ceil_div(8)
 }
 
-spec fn length_width(schema: Schema) -> Int {
-  bytes_to_hold((schema.most_bytes() + schema.boundary - 1) / schema.boundary)
-}
-
-spec fn bytes_to_hold(number: Int) -> Int {
-  claim result >= 0 and number < pow256(result)
-
-  if number <= 0 { 0 } else { 1 + bytes_to_hold(number / 256) }
-}
-
 fn fingerprint(layout: Layout) -> u32 {
   var checksum = crc.crc32(0, u64(layout.schema.boundary).le_bytes())
   for column, field in layout.schema.fields {
@@ -72,36 +58,6 @@ fn fingerprint(layout: Layout) -> u32 {
   }
 
   checksum
-}
-
-// The file that holds these shortened records, where `mark` is the layout's fingerprint.
-spec fn file_of(schema: Schema, mark: u32, records: [List<u8>]) -> List<u8> {
-  checked = signature.bytes
-    + joined(records)
-    + lengths_of(schema, records)
-    + bytes_of(records.size, 8)
-    + bytes_of(mark, 4)
-  checked + bytes_of(crc.crc32_of(0, checked), 4)
-}
-
-spec fn lengths_of(schema: Schema, records: [List<u8>]) -> List<u8> {
-  records.flat_map(record => bytes_of(record.size / schema.boundary, length_width(schema)))
-}
-
-// The lowest `count` bytes of a number, in little-endian.
-spec fn bytes_of(number: Int, count: Int) -> List<u8> {
-  decreases count
-  claim result.size == max(count, 0)
-  claim if 0 <= number < pow256(count) { little_endian(result) == number }
-
-  if count <= 0 or number < 0 { return repeated_byte(0, max(count, 0)) }
-  [u8(number % 256)] + bytes_of(number / 256, count - 1)
-}
-
-spec fn joined(pieces: [List<u8>]) -> List<u8> { pieces.flat_map(piece => piece) }
-
-spec fn shortened(layout: Layout, records: [List<List<u8>>]) -> List<List<u8>> {
-  records.map(values => layout.record_of(values))
 }
 
 // Returns the file in pieces, which spares copying them into one list.
@@ -178,37 +134,7 @@ fn put_number(edit out: List<u8>, number: u64, width: Size) {
   proof little_endian_same(out[old out.size..], bytes_of(number, width))
 }
 
-// The CSV for these records, with a header and with the columns in their declared order.
-pub spec fn csv_of(fields: [Field], records: [List<List<u8>>]) -> List<u8> {
-  csv_line(fields.map(field => field.name.bytes)) + csv_lines(fields, records)
-}
-
-spec fn csv_lines(fields: [Field], records: [List<List<u8>>]) -> List<u8> {
-  records.flat_map(values => csv_line(samples.cells_of(fields, values)))
-}
-
-spec fn csv_line(cells: [List<u8>]) -> List<u8> { csv_cells(cells, cells.size) + "\n" }
-
-spec fn csv_cells(cells: [List<u8>], count: Int) -> List<u8> {
-  decreases count
-
-  cell = cells.get(count - 1) else return []
-  csv_cells(cells, count - 1)
-    + (if count > 1 { [','] } else { [] })
-    + csv.format_cell(cell, cells.size == 1, ',')
-}
-
-spec fn restored(layout: Layout, records: [List<u8>]) -> List<List<List<u8>>> {
-  records.map(record => layout.values_in(record))
-}
-
-spec fn are_readable(layout: Layout, records: [List<u8>]) -> Bool {
-  every record in records {
-    samples.are_cells(layout.schema.fields, layout.values_in(record))
-  }
-}
-
-// Returns the CSV in pieces.
+// Returns the CSV in pieces, with a header and with the columns in their declared order.
 pub fn decode(layout: Layout, file: [u8]) -> List<Text> fails Problem {
   claim if succeeds { is_sealed(file, fingerprint(layout)) }
   claim every stored: Stored {
@@ -244,20 +170,6 @@ fn csv_pieces(layout: Layout, records: [[u8]]) -> List<Text> fails Problem {
   pieces
 }
 
-// Any list of shortened records, however long.
-spec data Stored { records: List<List<u8>> }
-
-// Whether this is the file that holds these records, and each ends at a boundary of the layout.
-spec fn holds(file: [u8], layout: Layout, mark: u32, records: [List<u8>]) -> Bool {
-  layout.slots.size > 0
-    and file == file_of(layout.schema, mark, records)
-    and every record in records { fits(layout, record.size) }
-}
-
-spec fn fits(layout: Layout, size: Int) -> Bool {
-  size % layout.schema.boundary == 0 and size <= layout.exact_size(layout.order)
-}
-
 // Checks the file, and finds its records.
 fn split(layout: Layout, file: [u8]) -> List<[u8]> fails Problem {
   claim every stored: Stored {
@@ -287,13 +199,6 @@ fn split(layout: Layout, file: [u8]) -> List<[u8]> fails Problem {
   if count > body.size / width { fail :damaged }
   lengths_start = body.size - Int(count) * width
   cut_records(layout, body[..lengths_start], body[lengths_start..], Int(count), width)
-}
-
-spec fn is_sealed(file: [u8], mark: u32) -> Bool {
-  file.size >= 24
-    and file[..8] == signature.bytes
-    and little_endian(file[file.size - 8..file.size - 4]) == mark
-    and little_endian(file[file.size - 4..]) == crc.crc32_of(0, file[..file.size - 4])
 }
 
 // Returns what's between the signature and the trailer, and the number of records.
@@ -360,19 +265,6 @@ fn cut_records(layout: Layout, bytes: [u8], lengths: [u8], count: Size, width: S
   records
 }
 
-spec fn are_parts(
-  layout: Layout,
-  bytes: [u8],
-  lengths: [u8],
-  count: Int,
-  records: [List<u8>],
-) -> Bool {
-  records.size == count
-    and bytes == joined(records)
-    and lengths == lengths_of(layout.schema, records)
-    and every record in records { fits(layout, record.size) }
-}
-
 fn csv_rows(layout: Layout, records: [[u8]]) -> Text fails Problem {
   spec fields = layout.schema.fields
   claim succeeds == are_readable(layout, records)
@@ -415,45 +307,4 @@ fn add_line(edit out: Text, cells: [Text]) {
 
   proof cells_match_the_library(cells, cells.size)
   csv.add_exact_row(edit out, cells, ',', :lf)
-}
-
-// Reading the file gives every cell of every record, in order, under its own heading.
-pub proof fn sample_reads_back(layout: Layout, sample: Sample, file: [u8]) {
-  require layout.schema.fields == sample.fields, sample.fields.size > 0
-  claim if encode(layout, sample) returns written and file == joined(written) {
-    not (decode(layout, file) fails _)
-  }
-
-  claim if encode(layout, sample) returns written
-      and file == joined(written)
-      and decode(layout, file) returns pieces {
-    pieces.flat_map(piece => piece.bytes) == csv_of(sample.fields, sample.records())
-  }
-
-  spec stored = Stored { records: shortened(layout, sample.records()) }
-  samples.records_are_cells(sample)
-  records_are_restored(layout, sample.records())
-  prove are_readable(layout, stored.records)
-  prove if encode(layout, sample) returns written
-      and file == joined(written)
-      and fingerprint(layout) returns mark {
-    holds(file, layout, mark, stored.records)
-  }
-}
-
-// If any one byte of a file that was accepted is changed, no layout reads it.
-pub proof fn a_changed_byte_is_refused(
-  layout: Layout,
-  other: Layout,
-  file: [u8],
-  at: Size,
-  byte: u8,
-) {
-  require at < file.size, byte != file[at]
-  claim if decode(layout, file) returns _ {
-    not (decode(other, file.with_item_at(at, byte)) returns _)
-  }
-
-  spec end = file.size - 4
-  if at < end { crc.crc32_shows_change(0, file[..end], at, byte) }
 }

@@ -237,7 +237,7 @@ fn Batch.add(edit self, fields: [Field], columns: [Size], cells: [Text], line: I
   @record_count += 1
 }
 
-// Adds the cell of the record after the last one. Returns false if the type refuses it.
+// Adds the cell of a new last record. Returns false if the type refuses it.
 inline fn Column.add(edit self, field_type: FieldType, cell: Str, row: Size) -> Bool {
   proved require @suits(field_type, row)
   claim if result { @extends(old self, field_type, cell, row) }

@@ -110,7 +110,7 @@ proof fn records_are_restored(layout: Layout, records: [List<List<u8>>]) {
   }
 }
 
-// The records that the first `jobs` jobs read.
+// How many records the jobs before this one read.
 spec fn before_job(records: [List<u8>], job: Int) -> Int {
   max(0, min(job * records_per_job, records.size))
 }
