@@ -59,16 +59,43 @@ to plan, and 0.6 s to read. Time and memory grow in step with the sample. With m
 patterns, the search adds a few seconds.
 
 ## What's proved
-These hold for every layout and record, for calls that return:
-- Each field's bytes read back from a shortened record exactly as they went in.
-- A record ends at the first boundary after its last nondefault field.
-- Fields are aligned, never overlap, and have no more padding between them than alignment needs.
-- On the counted groups of records, the proposed order takes no more bytes than the declared one.
-  That's because every run compares the two, and keeps the declared order unless it's beaten.
+These hold for every sample and layout, for calls that return, so they don't rule out a panic or
+running out of memory.
+- **Cells.** A cell is stored as the table above says, and reads back as exactly the same text. It's
+  refused only if no bytes stand for it, and no cell can be stored in two ways.
+- **Rows.** A header that's accepted names each field once. A row that's accepted becomes one more
+  record, with each cell in the field that its heading names, and changes no other record.
+- **The round trip.** The bytes made for records.bin are accepted with the same layout, and give a
+  CSV of every record's cells, in order and under their own headings. Each record's length fits the
+  bytes that the file gives it.
+- **Where a record ends.** It's the first boundary after its last nondefault field.
+- **Offsets.** Fields are aligned, never overlap, and have no more padding between them than
+  alignment needs.
+- **Never longer.** The sample's records take no more bytes in the proposed order than in the
+  declared one, and nor does their file. Every run compares the two orders, and keeps the declared
+  one unless it's beaten. The groups that it compares them on are proved to add up to the records.
+- **The sizes of the two trimmed files,** as they're worked out for the report, are those of the
+  bytes that each order would write.
+- **Damage.** A file is read only if its checksum is true and it has the layout's fingerprint. If
+  any one byte of a good file is changed, no layout reads it.
+
+The proofs begin with a row's cells, as the CSV reader gives them, and end with bytes in memory.
+They take from the code each type's size, alignment, sign and blank, and a layout's fingerprint.
 
 ## What's only tested
-- Turning cells into bytes and back, reading CSV, and the two file formats, with their refusal of
-  damage and of the wrong layout. test/large.py checks whole runs with a reader of its own.
-- Choosing the commonest values, counting the groups, and the report. Every run also checks that
-  records.bin has the size that was planned and reported.
-- That the search finds good orders. It matches the best of all orders on 20 cases of six fields.
+- Those facts about the types, and reading the declarations.
+- Cutting the CSV into batches and rows, and skipping the header and blank lines.
+- That layout.json reads back as the same layout, and that the commands pass the right things to
+  the proved code. test/large.py checks whole runs with a reader of its own.
+- That the fingerprint changes with the boundary and with any field's name, type, offset or default,
+  and that a file is refused if it's cut short or has impossible lengths or values. The fingerprint
+  and the checksum have 32 bits each, so they catch accidents, and not a forgery.
+- Choosing the commonest values, the report's text, and its other figures.
+- That the orders are good. The greedy pass matches a plain model. The search matches the best of
+  all orders on 20 cases of six fields, and a whole plan does on 20 of five. test/large.py fails if
+  any of its three samples takes more bytes than it does today.
+- Saving. No input is replaced, two runs for one folder take turns, and after a kill, a power cut or
+  a disk fault, no report is left beside other records, and no records are misread.
+
+Every run also checks that the proposed order has each field once, and that records.bin has the size
+that's reported, and would panic before it saved anything if not.
