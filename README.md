@@ -55,8 +55,8 @@ tail forward, and a local search then moves fields and blocks of fields, countin
 boundaries exactly. The same input always gives the same order, which may not be the best possible.
 
 On four cores, a million requests like the example's (117 MB of CSV) take about a second and 300 MB
-to plan, and 0.6 s to read. Time and memory grow in step with the sample. With many more fields or
-patterns, the search adds a few seconds.
+to plan, and 0.6 s to read. Time and memory grow in step with the sample, and a text field takes its
+declared size in memory. With many more fields or patterns, the search adds a few seconds.
 
 ## What's proved
 These hold for every sample and layout, for calls that return, so they don't rule out a panic or
@@ -84,7 +84,8 @@ They take from the code each type's size, alignment, sign and blank, and a layou
 
 ## What's only tested
 - Those facts about the types, and reading the declarations.
-- Cutting the CSV into batches and rows, and skipping the header and blank lines.
+- Cutting the CSV into batches and rows, skipping blank lines, and handing the header and every
+  other row to the proved code.
 - That layout.json reads back as the same layout, and that the commands pass the right things to
   the proved code. test/large.py checks whole runs with a reader of its own.
 - That the fingerprint changes with the boundary and with any field's name, type, offset or default,
