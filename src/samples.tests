@@ -68,3 +68,13 @@ test "every record is kept, and no value is commoner than the one chosen" (seed:
     }
   }
 }
+
+fn Sample.held_bytes(self) -> Int {
+  @batches.sum(batch => batch.columns.sum(column => column.blank.size + column.values.size))
+}
+
+test "a short text is held in its own bytes, however wide its field is" {
+  sample = read("note: text(60000)", "note\nN/A\n\nN/A\n")
+  expect sample.held_bytes() <= 6
+  expect sample.commonest_values()[0].size == 3
+}
