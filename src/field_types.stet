@@ -99,6 +99,14 @@ pub proof fn one_value_for_each_cell(field_type: FieldType, a: [u8], b: [u8]) {
   little_endian_same(a, b)
 }
 
+// Every value in a sample stands for a cell. So none is much larger than it was in the CSV, however
+// wide its field is.
+pub proof fn a_value_is_as_small_as_its_cell(field_type: FieldType, value: [u8]) {
+  claim if field_type.cell_of(value) is some(cell) { value.size <= max(cell.size, 8) }
+
+  unfold field_type.cell_of(value)
+}
+
 spec fn Scalar.number_in(self, value: [u8]) -> Int {
   bits = little_endian(value)
   if @is_signed() and 2 * bits >= pow256(@size()) { bits - pow256(@size()) } else { bits }

@@ -78,3 +78,18 @@ test "a short text is held in its own bytes, however wide its field is" {
   expect sample.held_bytes() <= 6
   expect sample.commonest_values()[0].size == 3
 }
+
+test "wider text fields change nothing that's held for a sample" (seed: u32) {
+  var rng = random.new(seed)
+  fields = examples.any_fields(1 + rng.below(5), edit rng)
+  text = examples.csv_file(fields, examples.any_rows(fields, rng.below(20), edit rng))
+  var wider = copy fields
+  for edit field in wider {
+    if field.field_type is :text(size) { field.field_type = :text(size + rng.below(1000)) }
+  }
+
+  batch_bytes = 1 + rng.below(60)
+  (narrow, wide) = (parse(fields, text, batch_bytes), parse(wider, text, batch_bytes))
+  expect wide.batches == narrow.batches
+  expect wide.commonest_values() == narrow.commonest_values()
+}
