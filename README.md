@@ -55,14 +55,15 @@ tail forward, and a local search then moves fields and blocks of fields, countin
 boundaries exactly. The same input always gives the same order, which may not be the best possible.
 
 On four cores, a million requests like the example's (117 MB of CSV) take about a second and 300 MB
-to plan, and 0.6 s to read. Time and memory grow in step with the sample, and a text field takes its
-declared size in memory. With many more fields or patterns, the search adds a few seconds.
+to plan, and 0.6 s to read. Time and memory grow in step with the sample and records.bin, which are
+both held in memory. With many more fields or patterns, the search adds a few seconds.
 
 ## What's proved
 These hold for every sample and layout, for calls that return, so they don't rule out a panic or
 running out of memory.
 - **Cells.** A cell is stored as the table above says, and reads back as exactly the same text. It's
-  refused only if no bytes stand for it, and no cell can be stored in two ways.
+  refused only if no bytes stand for it, and no cell can be stored in two ways. Until it's put in a
+  record, its value takes no more bytes than its text, or than 8, however wide its field is.
 - **Rows.** A header that's accepted names each field once. A row that's accepted becomes one more
   record, with each cell in the field that its heading names, and changes no other record.
 - **The round trip.** The bytes made for records.bin are accepted with the same layout, and give a

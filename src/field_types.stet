@@ -1,7 +1,8 @@
 // The types that a field can have, and how each turns a cell of text into bytes and back.
 //
-// Numbers are little-endian, a date is its days since 1970-01-01, and text is padded with zeros.
-// A type that ends in ? may be blank, and gives up one number to mean that.
+// Those bytes are the cell's *value*. Numbers are little-endian, and a date is its days since
+// 1970-01-01. A type that ends in ? may be blank, and gives up one number to mean that. Text is
+// padded with zeros only once it's in a record, so a wide field costs nothing until then.
 import time
 
 pub type ByteCount = Int where 1 <= it <= 1 << 32
@@ -58,6 +59,11 @@ pub fn FieldType.alignment(self) -> Alignment {
 
 pub fn FieldType.may_be_blank(self) -> Bool { self is not :required(_) }
 
+// Whether a value is the right size for this type. Only text may be shorter than its field.
+pub fn FieldType.fits(self, value: [u8]) -> Bool {
+  if self is :text(size) { value.size <= size } else { value.size == @size() }
+}
+
 // Says which cells this type accepts, for an error message.
 pub fn FieldType.expectation(self) -> Text {
   match self {
@@ -72,15 +78,11 @@ pub fn FieldType.expectation(self) -> Text {
 pub spec fn FieldType.cell_of(self, value: [u8]) -> List<u8>? {
   opaque
 
-  claim result is none or value.size == @size()
+  claim result is none or value.size <= @size()
 
-  if value.size != @size() { return none }
+  if value.size > @size() or (value.size < @size() and self is not :text(_)) { return none }
   match self {
-    :text(_) => {
-      end = value.find_or_end(0)
-      is_padded = every byte in value[end..] { byte == 0 }
-      if is_padded and is_utf8(value[..end]) { value[..end] } else { none }
-    }
+    :text(_) => if is_utf8(value) and not value.has(0) { value } else { none }
     :required(scalar) => scalar.spelling(scalar.number_in(value))
     :optional(scalar) => {
       number = scalar.number_in(value)
@@ -126,8 +128,8 @@ spec fn Scalar.spelling(self, number: Int) -> List<u8>? {
 // Appends the cell's bytes. Returns false, and appends nothing, if `decode` wouldn't give back
 // exactly this cell. So 007 isn't a number, as it would lose its zeros.
 pub fn FieldType.encode(self, cell: Str, edit out: List<u8>) -> Bool {
-  claim out.size == old out.size + if result { @size() } else { 0 }
-  claim out[..old out.size] == old out
+  claim out.size >= old out.size and out[..old out.size] == old out
+  claim if result { @fits(out[old out.size..]) } else { out.size == old out.size }
 
   // A cell is stored exactly, and is refused only if no bytes stand for it.
   claim if result { @cell_of(out[old out.size..]) == some(cell.bytes) }
@@ -137,7 +139,6 @@ pub fn FieldType.encode(self, cell: Str, edit out: List<u8>) -> Bool {
     :text(size) => {
       if cell.size > size or cell.has(0) { return false }
       out.extend(cell)
-      out.grow_by(size - cell.size, 0)
     }
     :required(scalar) => scalar.store(scalar.parse(cell) else return false, edit out)
     :optional(scalar) => {
@@ -153,15 +154,14 @@ pub fn FieldType.encode(self, cell: Str, edit out: List<u8>) -> Bool {
 
 // Appends the cell that these bytes stand for. Returns false if no cell is stored that way.
 pub fn FieldType.decode(self, value: [u8], edit out: Text) -> Bool {
-  require value.size == @size()
+  require @fits(value)
   claim result == (@cell_of(value) is not none)
   claim if @cell_of(value) is some(cell) { out.bytes == (old out).bytes + cell }
 
   match self {
     :text(_) => {
-      end = value.find_or_end(0)
-      if not is_all_zeros(value[end..]) { return false }
-      out.add(value[..end].utf8() else return false)
+      if value.has(0) { return false }
+      out.add(value.utf8() else return false)
       true
     }
     :required(scalar) => scalar.show(scalar.load(value), edit out)
@@ -174,13 +174,53 @@ pub fn FieldType.decode(self, value: [u8], edit out: Text) -> Bool {
 
 // The value of a field that's blank, or zero if it can't be blank.
 pub fn FieldType.empty_value(self) -> List<u8> {
-  claim result.size == @size()
   claim if @may_be_blank() { @cell_of(result) == some([]) }
 
   var value = List<u8>()
-  if self is :optional(scalar) { scalar.store(scalar.blank(), edit value) }
-  value.grow_to(@size(), 0)
+  match self {
+    :text(_) => {}
+    :required(scalar) => scalar.store(0, edit value)
+    :optional(scalar) => scalar.store(scalar.blank(), edit value)
+  }
+
   value
+}
+
+// Writes a value over its field's bytes in a record.
+pub fn write_padded(value: [u8], edit stored: [u8]) {
+  require value.size <= stored.size
+  claim stored == padded(value, stored.size)
+
+  stored[..value.size].copy_from(value)
+  stored[value.size..].fill(0)
+}
+
+pub spec fn padded(value: [u8], size: Int) -> List<u8> {
+  value + repeated_byte(0, size - value.size)
+}
+
+// The value in a field's bytes. Text that goes on after a zero is left for `decode` to refuse.
+pub fn FieldType.without_padding(self, stored: [u8]) -> [u8] {
+  claim never panics
+  claim result == @unpadded(stored)
+
+  if self is not :text(_) { return stored }
+  end = stored.find_or_end(0)
+  if is_all_zeros(stored[end..]) { stored[..end] } else { stored }
+}
+
+// The same value, for claims about many records.
+pub spec fn FieldType.unpadded(self, stored: [u8]) -> List<u8> {
+  end = stored.find_or_end(0)
+  is_padded = self is :text(_) and every byte in stored[end..] { byte == 0 }
+  if is_padded { stored[..end] } else { stored }
+}
+
+pub proof fn padding_comes_off(field_type: FieldType, value: [u8]) {
+  require field_type.cell_of(value) is not none
+  claim field_type.unpadded(padded(value, field_type.size())) == value
+
+  unfold field_type.cell_of(value)
 }
 
 // This has no early exit, so that it's vectorized.

@@ -41,7 +41,7 @@ test "the bytes of each type, worked by hand" {
   expect encoded(named("i32"), "-2") == [254, 255, 255, 255]
   expect encoded(named("bool"), "true") == [1]
   expect encoded(named("date"), "1970-01-03") == [2, 0, 0, 0]
-  expect encoded(named("text(4)"), "é") == [0xc3, 0xa9, 0, 0]
+  expect encoded(named("text(4)"), "é") == [0xc3, 0xa9]
   expect encoded(named("u16?"), "") == [255, 255]
   expect encoded(named("i16?"), "") == [0, 128]
   expect encoded(named("bool?"), "") == [255]
@@ -102,7 +102,7 @@ test "any cell that's accepted reads back" (cell: Text, number: Int) {
 
 test "any bytes that are accepted are stored the same way again" (bytes: [u8; 8]) {
   for name in scalar_names + ["bool?", "date?", "i16?", "text(3)"] {
-    value = bytes[..named(name).size()]
+    value = named(name).without_padding(bytes[..named(name).size()])
     if decoded(named(name), value) is some(cell) { expect encoded(named(name), cell) == copy value }
   }
 }

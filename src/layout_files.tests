@@ -8,7 +8,7 @@ const saved_text = `{"boundary":2,"fields":[`
 test "a layout file, worked by hand" {
   layout = decode(saved_text)
   expect layout.order == [1, 0] and layout.schema.boundary == 2
-  expect layout.schema.defaults == [[255, 255], ['N', 0, 0]]
+  expect layout.schema.defaults == [[255, 255], ['N']]
   expect encode(layout) == "{json.pretty(saved_text)}\n"
 }
 

@@ -1,10 +1,11 @@
 // Gives each field a fixed offset, and shortens and reads single records.
 //
-// A record's *values* are the bytes of each field, listed by column. A field is *filled* if its
-// value isn't its default.
+// A record's *values* are the bytes of each field without padding, listed by column. A field is
+// *filled* if its value isn't its default.
 part proofs/layouts
 
 import ./declarations { Field }
+import ./field_types
 
 // Records may end only at multiples of this.
 pub type Boundary = Int where 1 <= it <= 1 << 32 and it.is_power_of_two(), "must be a power of two"
@@ -12,7 +13,7 @@ pub type Boundary = Int where 1 <= it <= 1 << 32 and it.is_power_of_two(), "must
 // All that a layout says apart from the order, so the layouts that are compared share one.
 pub data Schema { fields: List<Field>, defaults: List<List<u8>>, boundary: Boundary }
   where defaults.size == fields.size
-    and every column in 0..fields.size { defaults[column].size == fields[column].field_type.size() }
+    and every column in 0..fields.size { fields[column].field_type.fits(defaults[column]) }
 
 // The smallest boundary at which records that follow each other keep their fields aligned.
 pub fn natural_boundary(fields: [Field]) -> Boundary {
@@ -189,7 +190,13 @@ pub fn Layout.shorten(self, values: [[u8]], edit out: List<u8>) -> Size {
   claim out.size == old out.size + result and out[..old out.size] == old out
 
   // The record reads back with all its values.
-  claim every column in 0..values.size { @value(out[old out.size..], column) == values[column] }
+  claim every column, field in @schema.fields {
+    if field.field_type.cell_of(values[column]) is not none {
+      @value(out[old out.size..], column) == values[column]
+    }
+  } by {
+    field_types.padding_comes_off(field.field_type, values[column])
+  }
 
   // It ends at the first boundary after its last filled field.
   claim result % @schema.boundary == 0
@@ -227,8 +234,8 @@ spec fn Layout.written(self, record: [u8], values: [[u8]]) -> List<u8> {
   value = values.last() else return record
   earlier = @written(record, values[..values.size - 1])
   slot = @slots.get(values.size - 1) else return earlier
-  if slot.end > record.size or slot.offset + value.size != slot.end { return earlier }
-  earlier[..slot.offset] + value + earlier[slot.end..]
+  if slot.end > record.size or slot.offset + value.size > slot.end { return earlier }
+  earlier[..slot.offset] + field_types.padded(value, slot.end - slot.offset) + earlier[slot.end..]
 }
 
 // Writes each field that the record has room for. Any other bytes are left as they are.
@@ -238,12 +245,15 @@ fn Layout.write(self, values: [[u8]], edit record: [u8]) {
   claim record == @written(old record, values)
 
   for column, slot in @slots {
-    if slot.end <= record.size { record[slot.offset..slot.end].copy_from(values[column]) }
+    if slot.end <= record.size {
+      field_types.write_padded(values[column], edit record[slot.offset..slot.end])
+    }
   }
 }
 
 spec fn holds(record: [u8], slot: Slot, value: [u8]) -> Bool {
-  slot.end > record.size or record[slot.offset..slot.end] == value
+  slot.end > record.size
+    or record[slot.offset..slot.end] == field_types.padded(value, slot.end - slot.offset)
 }
 
 // Reads one field of a shortened record. One that isn't wholly in the record has its default.
@@ -253,13 +263,15 @@ pub fn Layout.value(self, record: [u8], column: Size) -> [u8] {
   claim result == @value_in(record, column)
 
   slot = @slots[column]
-  if slot.end <= record.size { record[slot.offset..slot.end] } else { @schema.defaults[column] }
+  if slot.end > record.size { return @schema.defaults[column] }
+  @schema.fields[column].field_type.without_padding(record[slot.offset..slot.end])
 }
 
 // The same value, for claims about many records.
 pub spec fn Layout.value_in(self, record: [u8], column: Int) -> List<u8> {
   slot = @slots.get(column) else return []
-  if slot.end <= record.size { record[slot.offset..slot.end] } else { @schema.defaults[column] }
+  if slot.end > record.size { return @schema.defaults[column] }
+  @schema.fields[column].field_type.unpadded(record[slot.offset..slot.end])
 }
 
 pub spec fn Layout.values_in(self, record: [u8]) -> List<List<u8>> {

@@ -20,6 +20,7 @@ import ./samples { Batch, Sample }
 const signature = "TAILS 1\n"
 const trailer_size = 16
 const records_per_job = 4096
+const zeros = [u8(0); 4096]
 
 pub table Problem | message: Str {
   not_records     | "it isn't a file of shortened records"
@@ -54,7 +55,17 @@ fn fingerprint(layout: Layout) -> u32 {
   for column, field in layout.schema.fields {
     offset = layout.slots[column].offset
     checksum = crc.crc32(checksum, "{field.name}: {field.field_type.name()} at {offset}\n")
-    checksum = crc.crc32(checksum, layout.schema.defaults[column])
+    checksum = add_padded(checksum, layout.schema.defaults[column], field.field_type.size())
+  }
+
+  checksum
+}
+
+// Adds a value to a checksum as a record would hold it, without making room for all its padding.
+fn add_padded(earlier: u32, value: [u8], size: Size) -> u32 {
+  var checksum = crc.crc32(earlier, value)
+  for at in value.size..size by zeros.size {
+    checksum = crc.crc32(checksum, zeros.first_items(size - at))
   }
 
   checksum

@@ -38,6 +38,16 @@ test "the format, worked by hand" {
   expect decode(small_layout(), file).join("") == small_csv
 }
 
+test "text is padded with zeros, in a record and in the fingerprint" {
+  size = each(3, 4, zeros.size + 3, 3 * zeros.size)
+  sample = sample_of("note: text({size})", "note\nN/A\nN/A\né\n")
+  file = encode(layout_of(sample, [0], boundary: 1), sample).join([])
+  expect file[8..8 + size] == concat(["é", List.filled(size - 2, u8(0))])
+  described =
+    concat([u64(1).le_bytes(), "note: text({size}) at 0\nN/A", List.filled(size - 3, u8(0))])
+  expect file.load_le32(file.size - 8) == crc.crc32(0, described)
+}
+
 fn problem_with(layout: Layout, file: [u8]) -> Problem? {
   _ = decode(layout, file) catch problem { return problem }
   none
@@ -105,6 +115,15 @@ test "a forged byte is accepted only in a value or in padding" {
       expect (problem_with(small_layout(), forged(at, u8(byte))) is none) == is_possible
     }
   }
+}
+
+test "text that goes on after its padding begins is refused, even with a true checksum" {
+  sample = sample_of("note: text(4)", "note\n\na\n")
+  layout = layout_of(sample, [0])
+  var file = encode(layout, sample).join([])
+  file[each(10, 11)] = 'b'
+  file.store_le32(file.size - 4, crc.crc32(0, file[..file.size - 4]))
+  expect decode(layout, file) fails :damaged
 }
 
 test "the longest record's length fits, on each side of a wider length" {

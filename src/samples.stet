@@ -14,11 +14,40 @@ pub type Sample { pub readonly fields: List<Field>, pub readonly batches: List<B
 pub type Batch { pub readonly record_count: Size, columns: List<Column> }
 
 // A field's cells in one batch. `values` has the bytes for each of `rows`, and the rest are blank.
-type Column { blank: List<u8>, rows: List<u32> = [], values: List<u8> = [] }
-  claim @values.size == @rows.size * @blank.size
+type Column { blank: List<u8>, spacing: Spacing, rows: List<u32> = [], values: List<u8> = [] }
+  claim @spacing.divides(@values.size, @rows.size)
   claim every j in 0..@rows.size {
     every i in 0..j { @rows[i] < @rows[j] }
   }
+
+// Where a column's values start. Numbers are all one size, but texts need a list, which also has
+// the end of the last one.
+type Spacing = fixed(Size) | listed(List<Size>)
+
+fn Spacing.start(self, at: Size) -> Int {
+  match self {
+    :fixed(size) => at * size
+    :listed(starts) => starts[at]
+  }
+}
+
+// Whether this cuts `total` bytes into `count` values.
+spec fn Spacing.divides(self, total: Int, count: Int) -> Bool {
+  match self {
+    :fixed(size) => total == count * size
+    :listed(starts) => starts.size == count + 1
+      and starts[count] == total
+      and every at in 0..count { starts[at] <= starts[at + 1] <= total }
+  }
+}
+
+fn Column.new(field_type: FieldType) -> Column {
+  spacing: Spacing = if field_type is :text(_) { :listed([0]) } else { :fixed(field_type.size()) }
+  Column { blank: field_type.empty_value(), spacing }
+}
+
+// The value of the row `@rows[at]`.
+fn Column.stored(self, at: Size) -> [u8] { @values[@spacing.start(at)..@spacing.start(at + 1)] }
 
 // Every record of the sample in order, each as its values listed by column.
 pub spec fn Sample.records(self) -> List<List<List<u8>>> {
@@ -39,7 +68,10 @@ pub spec fn Batch.record(self, row: Int) -> List<List<u8>> {
 spec fn Column.value(self, row: Int) -> List<u8> {
   opaque
   at = @rows.find_where(stored => stored == row) else return @blank
-  @values[at * @blank.size..(at + 1) * @blank.size]
+  match @spacing {
+    :fixed(size) => @values[at * size..(at + 1) * size]
+    :listed(starts) => @values[starts[at]..starts[at + 1]]
+  }
 }
 
 // Whether these values are one for each field, and each stands for a cell.
@@ -66,7 +98,7 @@ pub spec fn Batch.suits(self, fields: [Field]) -> Bool {
 }
 
 spec fn Column.suits(self, field_type: FieldType, count: Int) -> Bool {
-  @blank.size == field_type.size()
+  (if @spacing is :fixed(size) { field_type is not :text(_) and size == field_type.size() })
     and (not field_type.may_be_blank() or field_type.cell_of(@blank) == some([]))
     and (every row in @rows { row < count })
     and every row in 0..count { field_type.cell_of(@value(row)) is not none }
@@ -179,10 +211,7 @@ fn read_batch(fields: [Field], columns: [Size], text: Str, has_header: Bool) -> 
   proved require is_one_for_each(columns, fields.size)
   claim if succeeds { result.suits(fields) }
 
-  var batch = Batch {
-    record_count: 0,
-    columns: fields.map(field => Column { blank: field.field_type.empty_value() }),
-  }
+  var batch = Batch { record_count: 0, columns: fields.map(field => Column.new(field.field_type)) }
 
   // The other readers would drop a byte-order mark that begins a batch's first cell, and the blank
   // line that is a record of one blank field.
@@ -245,6 +274,7 @@ inline fn Column.add(edit self, field_type: FieldType, cell: Str, row: Size) -> 
   if cell.is_empty() and field_type.may_be_blank() { return true }
   if not field_type.encode(cell, edit @values) { return false }
   @rows.push(u32(row))
+  if edit @spacing is :listed(starts) { starts.push(@values.size) }
   true
 }
 
@@ -268,8 +298,7 @@ pub fn Batch.each_record(self, visit: fn(Int, [[u8]])) {
 
       at = used[index]
       if at < column.rows.size and column.rows[at] == row {
-        size = column.blank.size
-        values[index] = column.values[at * size..(at + 1) * size]
+        values[index] = column.stored(at)
         used[index] = at + 1
       } else {
         values[index] = column.blank[..]
@@ -303,7 +332,8 @@ fn Sample.commonest_value(self, column: Size) -> List<u8> {
 
   var counts = Map<[u8], Int>()
   for batch in @batches {
-    for value in batch.columns[column].values.chunks(field_type.size()) { counts.increment(value) }
+    cells = batch.columns[column]
+    for at in 0..cells.rows.size { counts.increment(cells.stored(at)) }
   }
 
   var commonest = field_type.empty_value(), most = blanks

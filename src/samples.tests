@@ -18,7 +18,7 @@ const two_fields = "a: u8\nb: text(2)"
 
 test "columns are matched by name, and blank lines are skipped" {
   sample = read(two_fields, "\u{feff}b,a\r\nx,1\r\n\r\n,2")
-  expect sample.visited() == [[[1], ['x', 0]], [[2], [0, 0]]]
+  expect sample.visited() == [[[1], ['x']], [[2], []]]
 }
 
 test "with only one field, a blank line is a record" {

@@ -15,7 +15,7 @@ pub proof fn size_is_bounded(layout: Layout, filled: [Size]) {
 pub proof fn record_reads_back(layout: Layout, values: [List<u8>]) {
   require values.size == layout.slots.size
   require every column, field in layout.schema.fields {
-    values[column].size == field.field_type.size()
+    field.field_type.cell_of(values[column]) is not none
   }
 
   claim layout.values_in(layout.record_of(values)) == values
@@ -26,6 +26,7 @@ pub proof fn record_reads_back(layout: Layout, values: [List<u8>]) {
   } by {
     filled_is_listed(layout.schema, values, column)
     written_holds(layout, blank, values, column)
+    field_types.padding_comes_off(layout.schema.fields[column].field_type, values[column])
   }
 }
 
@@ -36,7 +37,7 @@ proof fn filled_is_listed(schema: Schema, values: [List<u8>], column: Int) {
 
 proof fn written_holds(layout: Layout, record: [u8], values: [List<u8>], column: Int) {
   require 0 <= column < values.size <= layout.slots.size
-  require values[column].size == layout.schema.fields[column].field_type.size()
+  require values[column].size <= layout.schema.fields[column].field_type.size()
   claim holds(layout.written(record, values), layout.slots[column], values[column])
 
   if column < values.size - 1 {
