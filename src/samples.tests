@@ -21,6 +21,17 @@ test "columns are matched by name, and blank lines are skipped" {
   expect sample.visited() == [[[1], ['x']], [[2], []]]
 }
 
+test "blank lines before the header are skipped, and still count as lines" {
+  batch_bytes = each(1, 100)
+  expect read(two_fields, "\n\r\na,b\n1,x\n", batch_bytes).visited() == [[[1], ['x']]]
+  expect read("a: u8?", "\n\na\n1\n", batch_bytes).visited() == [[[1]]]
+  expect read(two_fields, "\n\na,c\n", batch_bytes) fails InputError { line: some(3), .. }
+  expect read(two_fields, "\n\n", batch_bytes) fails InputError {
+    message: "there's no header row",
+    ..,
+  }
+}
+
 test "with only one field, a blank line is a record" {
   expect read("a: u8?", "a\n1\n\n2\n", each(1, 100)).visited() == [[[1]], [[255]], [[2]]]
 }
