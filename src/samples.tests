@@ -104,3 +104,62 @@ test "wider text fields change nothing that's held for a sample" (seed: u32) {
   expect wide.batches == narrow.batches
   expect wide.commonest_values() == narrow.commonest_values()
 }
+
+fn any_line_ending(edit rng: random.Rng) -> Text {
+  if rng.below(2) == 0 { "\n" } else { "\r\n" }
+}
+
+fn any_blank_lines(edit rng: random.Rng) -> Text {
+  List.filled_by(rng.below(3), _ => any_line_ending(edit rng)).join("")
+}
+
+fn any_quoting(cell: Str, is_alone: Bool, edit rng: random.Rng) -> Text {
+  needs_quotes = if cell.is_empty() {
+    is_alone
+  } else {
+    cell.bytes.any(b => not b.is_digit() and not b.is_letter())
+  }
+
+  if needs_quotes or rng.below(2) == 0 { "\"{cell.replace("\"", "\"\"")}\"" } else { cell }
+}
+
+// A file of these rows as any program might write it, and the line that each row starts on.
+fn any_spelling(fields: [Field], rows: [List<Text>], edit rng: random.Rng) -> (Text, List<Int>) {
+  var text: Text = if rng.below(2) == 0 { "\u{feff}" } else { "" }
+  var lines = List<Int>()
+  text.add(any_blank_lines(edit rng))
+  text.add(fields.map(field => any_quoting(field.name, false, edit rng)).join(","))
+  for row in rows {
+    text.add(any_line_ending(edit rng))
+    if fields.size > 1 { text.add(any_blank_lines(edit rng)) }
+    lines.push(1 + text.count("\n"))
+    text.add(row.map(cell => any_quoting(cell, row.size == 1, edit rng)).join(","))
+  }
+
+  if rng.below(2) == 0 { text.add(any_line_ending(edit rng)) }
+  (text, lines)
+}
+
+test "blank lines, quotes, line endings and a byte-order mark change no record" (seed: u32) {
+  var rng = random.new(seed)
+  fields = examples.any_fields(1 + rng.below(4), edit rng)
+  rows = examples.any_rows(fields, rng.below(8), edit rng)
+  (text, _) = any_spelling(fields, rows, edit rng)
+  expect parse(fields, text, 1 + rng.below(60)).visited()
+    == rows.map(row => List.filled_by(row.size, at => examples.value_of(fields[at], row[at])))
+}
+
+test "a bad cell is reported on its row's line, however the file is spelled" (seed: u32) {
+  var rng = random.new(seed)
+  fields = examples.any_fields(1 + rng.below(4), edit rng)
+  var rows = examples.any_rows(fields, 1 + rng.below(8), edit rng)
+  bad = rng.below(rows.size)
+  rows[bad][rng.below(fields.size)] = "\u{0}"
+  (text, lines) = any_spelling(fields, rows, edit rng)
+  expect refused_line(fields, text, 1 + rng.below(60)) == lines[bad]
+}
+
+fn refused_line(fields: [Field], text: Str, batch_bytes: Size) -> Int? {
+  _ = parse(fields, text, batch_bytes) catch e { return e.line }
+  none
+}
