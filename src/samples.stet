@@ -8,6 +8,8 @@ import csv/split
 import ./declarations { Field, InputError }
 import ./field_types { FieldType }
 
+const line_breaks = ascii_set("\r\n")
+
 pub type Sample { pub readonly fields: List<Field>, pub readonly batches: List<Batch> }
   claim every batch in @batches { batch.suits(@fields) }
 
@@ -111,7 +113,11 @@ pub fn parse(fields: [Field], file: Str, batch_bytes: Size = 1 << 20) -> Sample 
 
   text = declarations.without_byte_order_mark(file)
   columns = read_header(fields, text)
-  bounds: List<Size> = [0] + split.split_offsets(text.bytes, batch_bytes) + [text.size]
+
+  // The first batch has the header, however many blank lines come before it.
+  header_start = text.bytes.skip(0, line_breaks)
+  cuts = split.split_offsets(text.bytes, batch_bytes).filter(cut => cut > header_start)
+  bounds: List<Size> = [0] + cuts + [text.size]
   batches = parallel.filled_by(bounds.size - 1, index => {
     start = bounds[index]
     rows = text.slice(start, bounds[index + 1]) else panic("a batch ends after a line feed")
@@ -131,15 +137,21 @@ fn read_header(fields: [Field], text: Str) -> List<Size> {
   claim if succeeds { is_one_for_each(result, fields.size) }
 
   var reader = csv.reader_with_blank_lines(text, ',')
-  if not next_row(edit reader) {
-    fail InputError { line: none, message: "there's no header row" }
+  go_to_header(edit reader)
+  match_columns(fields, reader.row, reader.line)
+}
+
+// Reads as far as the first row that isn't a blank line.
+fn go_to_header(edit reader: csv.Reader) {
+  while next_row(edit reader) {
+    if reader.row != [""] { return }
   }
 
-  match_columns(fields, reader.row)
+  fail InputError { line: none, message: "there's no header row" }
 }
 
 // Returns the column of the field that each cell of a row belongs to.
-fn match_columns(fields: [Field], names: [Text]) -> List<Size> {
+fn match_columns(fields: [Field], names: [Text], line: Int) -> List<Size> {
   proved require declarations.have_distinct_names(fields)
   claim if succeeds {
     is_one_for_each(result, fields.size) and result.size == names.size
@@ -178,14 +190,14 @@ fn match_columns(fields: [Field], names: [Text]) -> List<Size> {
         "isn't declared"
       }
 
-      fail InputError { line: 1, message: "the column \"{name}\" {problem}" }
+      fail InputError { line, message: "the column \"{name}\" {problem}" }
     }
 
     columns.push(column)
   }
 
   if fields.first_where(field => unseen.has(field.name)) is some(missing) {
-    fail InputError { line: 1, message: "there's no column for \"{missing.name}\"" }
+    fail InputError { line, message: "there's no column for \"{missing.name}\"" }
   }
 
   columns
@@ -216,7 +228,7 @@ fn read_batch(fields: [Field], columns: [Size], text: Str, has_header: Bool) -> 
   // The other readers would drop a byte-order mark that begins a batch's first cell, and the blank
   // line that is a record of one blank field.
   var reader = csv.reader_with_blank_lines(text, ',')
-  if has_header { _ = next_row(edit reader) }
+  if has_header { go_to_header(edit reader) }
   while next_row(edit reader) {
     if reader.row.size == columns.size {
       batch.add(fields, columns, reader.row, reader.line)
