@@ -32,6 +32,15 @@ test "blank lines before the header are skipped, and still count as lines" {
   }
 }
 
+test "a row of one quoted empty cell isn't a blank line" {
+  expect read(two_fields, "b,a\nx,1\n\"\"") fails InputError {
+    line: some(3),
+    message: "expected 2 cells, but found 1",
+  }
+
+  expect read(two_fields, "\"\"\nb,a\n") fails InputError { line: some(1), .. }
+}
+
 test "with only one field, a blank line is a record" {
   expect read("a: u8?", "a\n1\n\n2\n", each(1, 100)).visited() == [[[1]], [[255]], [[2]]]
 }
