@@ -168,6 +168,19 @@ test "a bad cell is reported on its row's line, however the file is spelled" (se
   expect refused_line(fields, text, 1 + rng.below(60)) == lines[bad]
 }
 
+test "no row with too few or too many cells is dropped or accepted" (seed: u32) {
+  var rng = random.new(seed)
+  fields = examples.any_fields(1 + rng.below(4), edit rng)
+  var rows = examples.any_rows(fields, 1 + rng.below(8), edit rng)
+  bad = rng.below(rows.size)
+  for size in 1..fields.size + 3 {
+    if size == fields.size { continue }
+    rows[bad] = List.filled_by(size, at => examples.any_cell(fields[at % fields.size], edit rng))
+    (text, lines) = any_spelling(fields, rows, edit rng)
+    expect refused_line(fields, text, 1 + rng.below(60)) == lines[bad]
+  }
+}
+
 fn refused_line(fields: [Field], text: Str, batch_bytes: Size) -> Int? {
   _ = parse(fields, text, batch_bytes) catch e { return e.line }
   none
