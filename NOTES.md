@@ -22,7 +22,7 @@
 - If values tie as the commonest, a blank wins, and otherwise the one that appears first.
 - A sample with no records keeps the declared order, with blanks and zeros as its defaults.
 - Blank lines in a sample are skipped, but if there's only one field, each one after the header is a
-  record. A line of just `""` counts as blank.
+  record. A line of just `""` is a row of one cell, and isn't blank.
 - The first bad row stops the run before anything is written.
 - `read` prints the columns in declared order, with LF line endings and only the quotes it needs.
 - A field's name can't contain `#`, or begin or end with a space. A text field holds at most 4 GiB.

@@ -136,18 +136,9 @@ fn read_header(fields: [Field], text: Str) -> List<Size> {
   proved require declarations.have_distinct_names(fields)
   claim if succeeds { is_one_for_each(result, fields.size) }
 
-  var reader = csv.reader_with_blank_lines(text, ',')
-  go_to_header(edit reader)
-  match_columns(fields, reader.row, reader.line)
-}
-
-// Reads as far as the first row that isn't a blank line.
-fn go_to_header(edit reader: csv.Reader) {
-  while next_row(edit reader) {
-    if reader.row != [""] { return }
-  }
-
-  fail InputError { line: none, message: "there's no header row" }
+  var rows = Rows.new(text)
+  rows.go_to_header()
+  match_columns(fields, rows.reader.row, rows.reader.line)
 }
 
 // Returns the column of the field that each cell of a row belongs to.
@@ -212,10 +203,27 @@ spec fn is_one_for_each(columns: [Size], count: Int) -> Bool {
     and every column in 0..count { columns.has(column) }
 }
 
-fn next_row(edit reader: csv.Reader) -> Bool {
-  reader.next() catch e {
+// `nulls` says which cells of the reader's row are empty and have no quotes.
+type Rows { reader: csv.Reader, nulls: List<Bool> = [] }
+
+// The other readers would drop a byte-order mark that begins a batch's first cell, and the blank
+// line that is a record of one blank field.
+fn Rows.new(text: Str) -> Rows { Rows { reader: csv.reader_with_blank_lines(text, ',') } }
+
+fn Rows.next(edit self) -> Bool {
+  @reader.next_with_nulls(edit @nulls) catch e {
     fail InputError { line: e.line, message: "{e.kind.message()}" }
   }
+}
+
+fn Rows.is_at_blank_line(self) -> Bool { @nulls == [true] }
+
+fn Rows.go_to_header(edit self) {
+  while @next() {
+    if not @is_at_blank_line() { return }
+  }
+
+  fail InputError { line: none, message: "there's no header row" }
 }
 
 // A failure's line is counted from the start of `text`.
@@ -224,15 +232,13 @@ fn read_batch(fields: [Field], columns: [Size], text: Str, has_header: Bool) -> 
   claim if succeeds { result.suits(fields) }
 
   var batch = Batch { record_count: 0, columns: fields.map(field => Column.new(field.field_type)) }
-
-  // The other readers would drop a byte-order mark that begins a batch's first cell, and the blank
-  // line that is a record of one blank field.
-  var reader = csv.reader_with_blank_lines(text, ',')
-  if has_header { go_to_header(edit reader) }
-  while next_row(edit reader) {
+  var rows = Rows.new(text)
+  if has_header { rows.go_to_header() }
+  while rows.next() {
+    reader = rows.reader
     if reader.row.size == columns.size {
       batch.add(fields, columns, reader.row, reader.line)
-    } else if reader.row != [""] {
+    } else if not rows.is_at_blank_line() {
       message = "expected {columns.size.with_noun("cell", "cells")}, but found {reader.row.size}"
       fail InputError { line: reader.line, message }
     }
