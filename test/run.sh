@@ -33,5 +33,10 @@ expect_text err 'damaged'
 expect_exit 2 "$PROGRAM" plan fields missing --out new/plan
 expect_text err 'no such file or folder'
 
+mkdir linked
+ln -s records.bin linked/layout.json
+expect_exit 2 "$PROGRAM" plan fields sample.csv --out linked
+expect_text err 'linked/layout.json and linked/records.bin are the same file'
+
 expect_exit 0 "$PROGRAM" --help
 expect_text out usage
