@@ -38,5 +38,25 @@ ln -s records.bin linked/layout.json
 expect_exit 2 "$PROGRAM" plan fields sample.csv --out linked
 expect_text err 'linked/layout.json and linked/records.bin are the same file'
 
+# Wherever an output's name leads, a plan that succeeds leaves just the files that it should.
+outputs='layout.json records.bin savings.txt'
+for name in $outputs; do
+  for target in $outputs other; do
+    for start in empty planned; do
+      folder=$name-$target-$start
+      if [ $start = empty ]; then mkdir "$folder"; else cp -R new/plan "$folder"; fi
+      rm -f "$folder/$name"
+      ln -s "$target" "$folder/$name"
+      if [ "$target" = other ]; then
+        expect_exit 0 "$PROGRAM" plan fields sample.csv --out "$folder"
+      elif ! "$PROGRAM" plan fields sample.csv --out "$folder" > out 2> err; then
+        expect_text err "tails: $folder/"
+        continue
+      fi
+      for output in $outputs; do cmp "new/plan/$output" "$folder/$output"; done
+    done
+  done
+done
+
 expect_exit 0 "$PROGRAM" --help
 expect_text out usage
