@@ -31,4 +31,4 @@
 - With a boundary below the largest alignment, fields are aligned in the record but not in the file.
 - Whole records are charged nothing for lengths or a header, so trimming can be reported as a loss.
 - `plan` replaces an earlier run's files, but never one of its own inputs. If it stops partway,
-  there's no savings.txt, and it has to be run again.
+  there's no savings.txt, and it has to be run again. It fails if one output is a link to another.

@@ -27,6 +27,8 @@ data PlanOptions {
 Options is cli.Cli { command as "COMMAND" }
 PlanOptions is cli.Cli { out as "-o --out FOLDER", boundary as "--boundary BYTES" }
 
+const output_names: List<Text> = ["layout.json", "records.bin", "savings.txt"]
+
 type Failure = bad_input(Text) | bad_output(Text)
 
 fn bad_input(path: Path, mistake: InputError) -> Failure {
@@ -45,7 +47,7 @@ fn read_sample(declared: Path, sampled: Path) -> samples.Sample {
 fn run_plan(declared: Path, sampled: Path, options: PlanOptions) {
   sample = read_sample(declared, sampled)
   folder = options.out.path()
-  for name in ["layout.json", "records.bin", "savings.txt"] {
+  for name in output_names {
     output: Path = "{folder}/{name}"
     if io.is_same_file(output, declared) or io.is_same_file(output, sampled) {
       fail Failure.bad_output("{output} is an input, so it can't be replaced")
@@ -71,7 +73,19 @@ fn save_outputs(folder: Path, records: [List<u8>], layout: Str, report: Str) {
   io.remove("{folder}/savings.txt")
   io.save_with("{folder}/records.bin", add => for piece in records { add(piece) })
   io.save("{folder}/layout.json", layout)
+  refuse_linked_outputs(folder)
   io.save("{folder}/savings.txt", report)
+}
+
+// A link from one output to another shows only once the file that it leads to has been saved.
+fn refuse_linked_outputs(folder: Path) {
+  for at, name in output_names {
+    for later in output_names[at + 1..] {
+      if io.is_same_file("{folder}/{name}", "{folder}/{later}") {
+        fail Failure.bad_output("{folder}/{name} and {folder}/{later} are the same file")
+      }
+    }
+  }
 }
 
 fn run_read(layout_path: Path, records_path: Path) {
