@@ -62,6 +62,13 @@ test "the boundary can be chosen, and has to be a power of two" with scenarios {
   })
 }
 
+test "a boundary that's too large is told the limit" with scenarios {
+  with_tool(() => {
+    expect run_command("plan fields in.csv -o out --boundary {1 << 33}")
+      == failure(2, "--boundary: must be a power of two from 1 to 4294967296 (see --help)")
+  })
+}
+
 test "a sample may have no records" with scenarios {
   with_tool(() => {
     write_file("in.csv", "note,id\n")
