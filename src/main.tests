@@ -69,6 +69,22 @@ test "a boundary that's too large is told the limit" with scenarios {
   })
 }
 
+test "a boundary is refused only if it breaks the rule that the message gives" with scenarios {
+  boundary = (1 << each(0..40)) + each(-1, 0, 1)
+  with_tool(() => {
+    write_file("fields", "id: u16\n")
+    write_file("in.csv", "id\n1\n")
+    result = run_command("plan fields in.csv -o out --boundary {boundary}")
+    if boundary.is_power_of_two() and boundary <= 4294967296 {
+      expect result.exit_code == 0
+      expect run_command("read out/layout.json out/records.bin").stdout == "id\n1\n"
+    } else {
+      expect result
+        == failure(2, "--boundary: must be a power of two from 1 to 4294967296 (see --help)")
+    }
+  })
+}
+
 test "a sample may have no records" with scenarios {
   with_tool(() => {
     write_file("in.csv", "note,id\n")
