@@ -17,7 +17,7 @@ made-up service requests, that includes:
     Proposed order, trimmed   22,448  22,672
 
 Records end at multiples of the largest alignment, which keeps them aligned in the file too.
-`--boundary BYTES` chooses another power of two. `read` prints the records as CSV again.
+`--boundary BYTES` chooses another power of two, up to 4 GiB. `read` prints the records as CSV again.
 
 The exit code is 1 for a mistake or damage in a file, and 2 for a wrong command line, or a file that
 can't be read, can't be written or isn't UTF-8.

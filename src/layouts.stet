@@ -8,7 +8,8 @@ import ./declarations { Field }
 import ./field_types
 
 // Records may end only at multiples of this.
-pub type Boundary = Int where 1 <= it <= 1 << 32 and it.is_power_of_two(), "must be a power of two"
+pub type Boundary = Int
+  where 1 <= it <= 1 << 32 and it.is_power_of_two(), "must be a power of two from 1 to 4294967296"
 
 // All that a layout says apart from the order, so the layouts that are compared share one.
 pub data Schema { fields: List<Field>, defaults: List<List<u8>>, boundary: Boundary }
