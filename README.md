@@ -64,14 +64,16 @@ running out of memory.
 - **Cells.** A cell is stored as the table above says, and reads back as exactly the same text. It's
   refused only if no bytes stand for it, and no cell can be stored in two ways. Until it's put in a
   record, its value takes no more bytes than its text, or than 8, however wide its field is.
-- **Rows.** A header that's accepted names each field once. A row that's accepted becomes one more
-  record, with each cell in the field that its heading names, and changes no other record.
+- **Rows.** A header is accepted just when it names each field once. A row with a cell for each
+  heading is refused only if one of its cells is. Otherwise it becomes one more record, with each
+  cell in the field that its heading names, and changes no other record.
 - **The round trip.** The bytes made for records.bin are accepted with the same layout, and give a
   CSV of every record's cells, in order and under their own headings. Each record's length fits the
   bytes that the file gives it.
 - **Where a record ends.** It's the first boundary after its last nondefault field.
 - **Offsets.** Fields are aligned, never overlap, and have no more padding between them than
-  alignment needs.
+  alignment needs. The boundary that's worked out for a run without `--boundary` is the largest
+  alignment.
 - **Never longer.** The sample's records take no more bytes in the proposed order than in the
   declared one, and nor does their file. Every run compares the two orders, and keeps the declared
   one unless it's beaten. The groups that it compares them on are proved to add up to the records.

@@ -18,6 +18,9 @@ pub data Schema { fields: List<Field>, defaults: List<List<u8>>, boundary: Bound
 
 // The smallest boundary at which records that follow each other keep their fields aligned.
 pub fn natural_boundary(fields: [Field]) -> Boundary {
+  claim every field in fields { result % field.field_type.alignment() == 0 }
+  claim result == 1 or any field in fields { result == field.field_type.alignment() }
+
   fields.map(field => field.field_type.alignment()).max() else 1
 }
 

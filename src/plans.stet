@@ -15,6 +15,8 @@ pub type Plan {
   claim @proposed.schema == @original.schema
   claim every at, column in @original.order { column == at }
   claim patterns.exact_total(@proposed, @patterns) <= patterns.exact_total(@original, @patterns)
+  claim @proposed == @original
+    or patterns.exact_total(@proposed, @patterns) < patterns.exact_total(@original, @patterns)
 
 pub fn make(sample: Sample, boundary: Boundary) -> Plan {
   spec records = sample.records()

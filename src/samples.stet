@@ -152,6 +152,8 @@ fn match_columns(fields: [Field], names: [Text], line: Int) -> List<Size> {
     every index, name in names { fields[result[index]].name == name }
   }
 
+  claim if names_each_once(fields, names) { succeeds }
+
   var unseen = Map<Text, Size>(), columns = List<Size>()
   for column, field in fields {
     invariant unseen.size == column
@@ -192,6 +194,16 @@ fn match_columns(fields: [Field], names: [Text], line: Int) -> List<Size> {
   }
 
   columns
+}
+
+spec fn names_each_once(fields: [Field], names: [Text]) -> Bool {
+  (every field in fields { names.has(field.name) })
+    and (every name in names {
+      any field in fields { field.name == name }
+    })
+    and every j in 0..names.size {
+      every i in 0..j { names[i] != names[j] }
+    }
 }
 
 spec fn is_one_for_each(columns: [Size], count: Int) -> Bool {
@@ -263,6 +275,15 @@ fn Batch.add(edit self, fields: [Field], columns: [Size], cells: [Text], line: I
     every row in 0..last { @record(row) == (old self).record(row) }
   }
 
+  // A row is refused only if one of its cells has no value in its field's type.
+  claim every values: List<List<u8>> {
+    if values.size == cells.size and every index, column in columns {
+      fields[column].field_type.cell_of(values[index]) == some(cells[index].bytes)
+    } {
+      succeeds
+    }
+  }
+
   for index, cell in cells {
     invariant @record_count == last and @columns.size == fields.size
     invariant every i in index..columns.size { @columns[columns[i]] == (old @columns)[columns[i]] }
@@ -288,6 +309,7 @@ fn Batch.add(edit self, fields: [Field], columns: [Size], cells: [Text], line: I
 inline fn Column.add(edit self, field_type: FieldType, cell: Str, row: Size) -> Bool {
   proved require @suits(field_type, row)
   claim if result { @extends(old self, field_type, cell, row) }
+  claim every value: List<u8> { result or field_type.cell_of(value) != some(cell.bytes) }
 
   if cell.is_empty() and field_type.may_be_blank() { return true }
   if not field_type.encode(cell, edit @values) { return false }
