@@ -97,7 +97,6 @@ pub proof fn one_value_for_each_cell(field_type: FieldType, a: [u8], b: [u8]) {
   require field_type.cell_of(a) is not none, field_type.cell_of(a) == field_type.cell_of(b)
   claim a == b
 
-  unfold field_type.cell_of(b)
   little_endian_same(a, b)
 }
 
@@ -105,8 +104,6 @@ pub proof fn one_value_for_each_cell(field_type: FieldType, a: [u8], b: [u8]) {
 // wide its field is.
 pub proof fn a_value_is_as_small_as_its_cell(field_type: FieldType, value: [u8]) {
   claim if field_type.cell_of(value) is some(cell) { value.size <= max(cell.size, 8) }
-
-  unfold field_type.cell_of(value)
 }
 
 spec fn Scalar.number_in(self, value: [u8]) -> Int {
@@ -219,8 +216,6 @@ pub spec fn FieldType.unpadded(self, stored: [u8]) -> List<u8> {
 pub proof fn padding_comes_off(field_type: FieldType, value: [u8]) {
   require field_type.cell_of(value) is not none
   claim field_type.unpadded(padded(value, field_type.size())) == value
-
-  unfold field_type.cell_of(value)
 }
 
 // This has no early exit, so that it's vectorized.

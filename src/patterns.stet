@@ -37,6 +37,7 @@ fn find_in_batch(schema: Schema, batch: Batch) -> List<Pattern> {
 
   var tally = Tally {}
   batch.each_record((row, values) => {
+    // The tally stands for the records so far.
     invariant stand_for(tally.listed(), schema, batch.records()[..row])
 
     tally.add(schema.filled_columns(values), 1)

@@ -282,11 +282,9 @@ fn csv_rows(layout: Layout, records: [[u8]]) -> Text fails Problem {
   claim if succeeds { result.bytes == csv_lines(fields, restored(layout, records)) }
 
   var rows = "", cells: List<Text> = List.filled(layout.slots.size, "")
-  for at, record in records {
+  for record in records {
     read_cells(layout, record, edit cells)
     add_line(edit rows, cells)
-    prove restored(layout, records[..at + 1])
-      == restored(layout, records[..at]) + [layout.values_in(record)]
   }
 
   rows
