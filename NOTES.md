@@ -7,7 +7,10 @@
 - **What would the original order take?** Here it's the declared order with the same defaults and
   the same boundary, and with its tails trimmed too. That's harder to beat than whole records are.
 - **Which value is the default?** Here it's a field's commonest value in the sample. Defaults are
-  chosen before the order, and aren't searched along with it.
+  chosen before the order, and aren't searched along with it. So if the original records already
+  stop early at blanks, the proposal can be longer than they are: a value that's a little commoner
+  than a blank makes every all-blank record longer. The alternative is to plan with blanks as the
+  defaults too, keep the shorter plan, and report against both.
 
 ## Rules that must always hold
 1. Every shortened record reads back with all its original values.
@@ -30,5 +33,6 @@
   rest of it doesn't.
 - With a boundary below the largest alignment, fields are aligned in the record but not in the file.
 - Whole records are charged nothing for lengths or a header, so trimming can be reported as a loss.
+  They're padded to the boundary as trimmed ones are, so a large `--boundary` makes them larger too.
 - `plan` replaces an earlier run's files, but never one of its own inputs. If it stops partway,
   there's no savings.txt, and it has to be run again. It fails if one output is a link to another.

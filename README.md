@@ -17,7 +17,7 @@ made-up service requests, that includes:
     Proposed order, trimmed   22,448  22,672
 
 Records end at multiples of the largest alignment, which keeps them aligned in the file too.
-`--boundary BYTES` chooses another power of two, up to 4 GiB. `read` prints the records as CSV again.
+`--boundary BYTES` chooses another power of two, up to 4 GiB. `read` prints the records back as CSV.
 
 The exit code is 1 for a mistake or damage in a file, and 2 for a wrong command line, or a file that
 can't be read, can't be written or isn't UTF-8.
@@ -88,7 +88,8 @@ They take from the code each type's size, alignment, sign and blank, and a layou
 ## What's only tested
 - Those facts about the types, and reading the declarations.
 - Cutting the CSV into batches and rows, skipping blank lines, and handing the header and every
-  other row to the proved code.
+  other row to the proved code. Generated samples vary their quotes, line endings and blank lines,
+  and a row of the wrong length is refused on its own line.
 - That layout.json reads back as the same layout, and that the commands pass the right things to
   the proved code. test/large.py checks whole runs with a reader of its own.
 - That the fingerprint changes with the boundary and with any field's name, type, offset or default,
@@ -99,7 +100,8 @@ They take from the code each type's size, alignment, sign and blank, and a layou
   all orders on 20 cases of six fields, and a whole plan does on 20 of five. test/large.py fails if
   any of its three samples takes more bytes than it does today.
 - Saving. No input is replaced, two runs for one folder take turns, and after a kill, a power cut or
-  a disk fault, no report is left beside other records, and no records are misread.
+  a disk fault, no report is left beside other records, and no records are misread. A run fails if
+  one output is a link to another.
 
 Every run also checks that the proposed order has each field once, and that records.bin has the size
 that's reported, and would panic before it saved anything if not.
