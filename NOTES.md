@@ -1,16 +1,7 @@
 # Notes
 
 ## Open questions
-- **Which boundaries are permitted?** The spec doesn't say. Here they're the multiples of one power
-  of two, counted from the record's start. It's the largest alignment of any field, unless
-  `--boundary` gives another. A boundary may fall inside a field that has its default.
-- **What would the original order take?** Here it's the declared order with the same defaults and
-  the same boundary, and with its tails trimmed too. That's harder to beat than whole records are.
-- **Which value is the default?** Here it's a field's commonest value in the sample. Defaults are
-  chosen before the order, and aren't searched along with it. So if the original records already
-  stop early at blanks, the proposal can be longer than they are: a value that's a little commoner
-  than a blank makes every all-blank record longer. The alternative is to plan with blanks as the
-  defaults too, keep the shorter plan, and report against both.
+None.
 
 ## Rules that must always hold
 1. Every shortened record reads back with all its original values.
@@ -19,20 +10,44 @@
 4. Every field has one fixed, aligned offset, and no two fields share a byte.
 5. A value that can't be stored exactly is refused, and is never cut or rounded.
 6. The savings that I'm told are those of the file that was written.
-7. Records that are damaged, or are read with another layout, are refused and not misread.
+7. Records that are damaged are refused and not misread. So are records that are read with a layout
+   that's neither theirs nor grown from theirs.
+8. Records read back with all their original values under every layout grown from theirs, and fields
+   added since read as their defaults.
+9. A kept field never changes its type, offset or default, and a fixed default is always the one
+   used.
 
 ## Other rules
-- If values tie as the commonest, a blank wins, and otherwise the one that appears first.
-- A sample with no records keeps the declared order, with blanks and zeros as its defaults.
+- The permitted boundaries are the multiples of one power of two, counted from the record's start.
+  One may fall inside a field that has its default.
+- The original order is the declared one, with the same defaults and boundary as the proposal, and
+  with its tails trimmed too. With `--keep`, it's the kept fields where they are, and then the new
+  ones as declared.
+- Without `--keep`, a field with no fixed default gets its commonest value in the sample. If values
+  tie, a blank wins, and otherwise the one that appears first. Defaults aren't searched along with
+  the order, so anyone whose records already stop at blanks should fix those as the defaults.
+- A sample with no records keeps the declared order. Defaults that it would have chosen are blanks
+  and zeros.
+- A line that ends in `: TYPE` has no fixed default, so `a: text(9) = b: u8` declares a u8 named
+  `a: text(9) = b`. In any other line, the default follows the first `=` that has `NAME: TYPE`
+  before it. A fixed default can't contain `#`, or begin or end with a space.
+- With `--keep`, a new field's default is its fixed one, or else blank, and never the commonest.
+- New fields start from the first boundary at or after the end of the last kept field.
+- With `--keep`, only the first field that doesn't match is named, before the sample is read.
+- How a layout grew is part of it. Adding two fields at once and adding them one at a time make
+  different layouts, even if the offsets agree, and neither reads the other's records.
 - Blank lines in a sample are skipped, but if there's only one field, each one after the header is a
   record. A line of just `""` is a row of one cell, and isn't blank.
 - The first bad row stops the run before anything is written.
-- `read` prints the columns in declared order, with LF line endings and only the quotes it needs.
+- `read` prints the columns in the layout's column order, with LF line endings and only the quotes
+  it needs.
 - A field's name can't contain `#`, or begin or end with a space. A text field holds at most 4 GiB.
 - Padding is zeros, and so is the part of a default field that lies before a record's end when the
   rest of it doesn't.
 - With a boundary below the largest alignment, fields are aligned in the record but not in the file.
+  That includes a new field whose alignment is above the kept boundary.
 - Whole records are charged nothing for lengths or a header, so trimming can be reported as a loss.
   They're padded to the boundary as trimmed ones are, so a large `--boundary` makes them larger too.
-- `plan` replaces an earlier run's files, but never one of its own inputs. If it stops partway,
-  there's no savings.txt, and it has to be run again. It fails if one output is a link to another.
+- `plan` replaces an earlier run's files, but never one of its own inputs, so `--keep` needs another
+  folder than its layout's. If it stops partway, there's no savings.txt, and it has to be run again.
+  It fails if one output is a link to another.
