@@ -26,6 +26,10 @@ can't be read, can't be written or isn't UTF-8.
 The declarations have a `name: type` line for each field, in the original order. `#` starts a
 comment. The sample is CSV, with a header that names each field once, in any order.
 
+A field's default is its commonest value in the sample, unless its line ends with a fixed one, as in
+`priority: u8 = 3` or `opens: text(5) = 09:00`. That's the cell's text, never quoted, and nothing
+after the `=` means blank.
+
 | Type | Cells | Stored as | Alignment |
 |-|-|-|-|
 | `u8` to `u64`, `i8` to `i64` | `42`, `-7`, but not `007` or `+7` | little-endian | its size |
@@ -38,7 +42,7 @@ of a signed type or a date, and otherwise as the highest, so `u8?` can't hold 25
 
 ## Output
 layout.json gives the boundary, and each field's name, type, original column, offset, size and
-default. Defaults are values from the sample, so the layout is as private as the sample is.
+default. Defaults may be values from the sample, so the layout is as private as the sample is.
 
 To read a field, take its bytes if `offset + size` is within the record, and otherwise its default.
 records.bin has, in little-endian:

@@ -1,8 +1,13 @@
 // Reads a record's declarations, which have a line such as `postcode: text(8)` for each field.
-// Their order is the original order, and a field's place in it is its *column*.
+// A line may end with a fixed default, as in `priority: u8 = 3`.
+// The lines' order is the original order, and a field's place in it is its *column*.
 import ./field_types { FieldType }
 
 pub data Field { name: Text, field_type: FieldType }
+
+// `fixed` is listed by column, and has the value of each fixed default.
+pub data Declarations { fields: List<Field>, fixed: List<List<u8>?> }
+  where fixed.size == fields.size
 
 // A mistake in a file that the user wrote. The message may hold any text from that file.
 pub data InputError { line: Int?, message: Text }
@@ -15,22 +20,26 @@ pub spec fn have_distinct_names(fields: [Field]) -> Bool {
   }
 }
 
-pub fn parse(text: Str) -> List<Field> fails InputError {
-  claim if succeeds { result.size > 0 and have_distinct_names(result) }
+pub fn parse(text: Str) -> Declarations fails InputError {
+  claim if succeeds {
+    result.fields.size > 0 and have_distinct_names(result.fields)
+  }
 
-  var fields = List<Field>(), names = Set<Text>()
+  var fields = List<Field>(), fixed = List<List<u8>?>(), names = Set<Text>()
   for index, whole_line in without_byte_order_mark(text).lines() {
     invariant have_distinct_names(fields) and every field in fields { names.has(field.name) }
 
     content = whole_line.cut('#').0.trim()
     if content.is_empty() { continue }
 
-    field = parse_field(content, index + 1)
+    (declaration, cell) = cut_default(content)
+    field = parse_field(declaration, index + 1)
     if names.has(field.name) {
       fail InputError { line: index + 1, message: "\"{field.name}\" is declared twice" }
     }
 
     names.add(field.name)
+    fixed.push(if cell is some(given) { parse_default(field, given, index + 1) } else { none })
     fields.push(field)
   }
 
@@ -38,7 +47,45 @@ pub fn parse(text: Str) -> List<Field> fails InputError {
     fail InputError { line: none, message: "no fields are declared" }
   }
 
-  fields
+  Declarations { fields, fixed }
+}
+
+// Cuts a line into its `NAME: TYPE` and any default. Both a name and a default may contain : and =,
+// so a line that ends in a type has no default, and any other is cut at the first = after a type.
+fn cut_default(content: Str) -> (Str, Str?) {
+  if ends_in_type(content) { return (content, none) }
+
+  // If no = follows a type, the first one after a colon shows best what's wrong.
+  var at = 0, mistaken: Int? = none
+  for part in content.split('=') {
+    at += part.size
+    if at == content.size { break }
+    if ends_in_type(part) { return cut_around(content, at) }
+    if mistaken is none and part.has(':') { mistaken = at }
+    at += 1
+  }
+
+  cut_around(content, mistaken else return (content, none))
+}
+
+fn ends_in_type(text: Str) -> Bool {
+  text.cut_last(':').1 is some(type_name) and FieldType.parse(type_name.trim()) is not none
+}
+
+fn cut_around(content: Str, equals_sign: Size) -> (Str, Str?) {
+  (content.first_bytes(equals_sign), content.last_bytes(content.size - equals_sign - 1).trim())
+}
+
+fn parse_default(field: Field, cell: Str, line: Int) -> List<u8> {
+  claim if succeeds { field.field_type.cell_of(result) == some(cell.bytes) }
+
+  var value = List<u8>()
+  if not field.field_type.encode(cell, edit value) {
+    message = "the default of \"{field.name}\" must be {field.field_type.expectation()}"
+    fail InputError { line, message }
+  }
+
+  value
 }
 
 fn parse_field(content: Str, line: Int) -> Field {

@@ -3,7 +3,7 @@ import ./declarations
 import ./examples
 
 fn schema_of(declared: Str) -> Schema {
-  fields = declarations.parse(declared) catch _ { panic("they're valid") }
+  fields = declarations.parse(declared).fields catch _ { panic("they're valid") }
   Schema { fields, defaults: fields.map(field => field.field_type.empty_value()), boundary: 1 }
 }
 

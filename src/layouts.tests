@@ -4,7 +4,7 @@ import ./examples
 
 // The offsets are 0, 4, 8 and 10, and the fields end at 15.
 fn small_layout(boundary: Boundary) -> Layout {
-  fields = declarations.parse("a: u8\nb: u32\nc: u16\nd: text(5)") catch _ {
+  fields = declarations.parse("a: u8\nb: u32\nc: u16\nd: text(5)").fields catch _ {
     panic("they're valid")
   }
 

@@ -3,7 +3,7 @@
 import cli
 import io
 import system
-import ./declarations { InputError }
+import ./declarations { Declarations, Field, InputError }
 import ./layout_files
 import ./layouts
 import ./plans
@@ -36,16 +36,19 @@ fn bad_input(path: Path, mistake: InputError) -> Failure {
   :bad_input("{place}: {mistake.message}")
 }
 
-fn read_sample(declared: Path, sampled: Path) -> samples.Sample {
-  fields = declarations.parse(io.read_text(declared)) catch InputError(e) {
-    fail bad_input(declared, e)
-  }
+fn read_declarations(path: Path) -> Declarations {
+  declarations.parse(io.read_text(path)) catch InputError(e) { fail bad_input(path, e) }
+}
 
-  samples.parse(fields, io.read_text(sampled)) catch InputError(e) { fail bad_input(sampled, e) }
+fn parse_sample(fields: [Field], path: Path, text: Str) -> samples.Sample {
+  proved require declarations.have_distinct_names(fields)
+
+  samples.parse(fields, text) catch e { fail bad_input(path, e) }
 }
 
 fn run_plan(declared: Path, sampled: Path, options: PlanOptions) {
-  sample = read_sample(declared, sampled)
+  wanted = read_declarations(declared)
+  sample = parse_sample(wanted.fields, sampled, io.read_text(sampled))
   folder = options.out.path()
   for name in output_names {
     output: Path = "{folder}/{name}"
@@ -54,7 +57,8 @@ fn run_plan(declared: Path, sampled: Path, options: PlanOptions) {
     }
   }
 
-  plan = plans.make(sample, options.boundary else layouts.natural_boundary(sample.fields))
+  boundary = options.boundary else layouts.natural_boundary(sample.fields)
+  plan = plans.make(sample, wanted.fixed, boundary)
   pieces = record_files.encode(plan.proposed, sample)
   if pieces.sum(piece => piece.size) != savings.file_size(plan.proposed, plan.patterns) {
     panic("the file has the size that was planned")

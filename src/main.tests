@@ -106,6 +106,22 @@ test "bad input is reported with its place, and nothing is written" with scenari
   })
 }
 
+test "a fixed default is saved in the layout, and a bad one is reported on its line"
+    with scenarios {
+  with_tool(() => {
+    write_file("fields", "note: text(40) = a, b\nid: u16\n")
+    expect run_command("plan fields in.csv -o out").stdout.ends_with("3  a, b\n")
+    expect run_command("read out/layout.json out/records.bin") == CommandResult { stdout: sample }
+
+    write_file("fields", "id: u16\nnote: text(1) = a, b\n")
+    expect run_command("plan fields in.csv -o bad") == failure(
+      1,
+      `fields:2: the default of "note" must be text of at most 1 byte, with no NUL character`,
+    )
+    expect read_file("bad/records.bin") is none
+  })
+}
+
 test "an input is never replaced" with scenarios {
   name = each("layout.json", "records.bin", "savings.txt")
   (contents, inputs) = each((sample, "fields {name}"), (declared, "{name} in.csv"))

@@ -18,16 +18,26 @@ pub type Plan {
   claim @proposed == @original
     or patterns.exact_total(@proposed, @patterns) < patterns.exact_total(@original, @patterns)
 
-pub fn make(sample: Sample, boundary: Boundary) -> Plan {
+// `fixed` has any fixed default of each of the sample's fields.
+pub fn make(sample: Sample, fixed: [List<u8>?], boundary: Boundary) -> Plan {
+  require fixed.size == sample.fields.size
+
   spec records = sample.records()
   claim result.original.schema.fields == sample.fields
     and result.original.schema.boundary == boundary
   claim patterns.stand_for(result.patterns, result.original.schema, records)
 
+  // A fixed default is always the one used.
+  claim every column, given in fixed {
+    if given is some(value) { result.proposed.schema.defaults[column] == value }
+  }
+
   // The sample's own records never take more bytes than they would in the declared order.
   claim result.proposed.exact_total(records) <= result.original.exact_total(records)
 
-  schema = Schema { fields: sample.fields, defaults: sample.commonest_values(), boundary }
+  commonest = sample.commonest_values()
+  defaults = List.filled_by(fixed.size, column => fixed[column] else commonest[column])
+  schema = Schema { fields: sample.fields, defaults, boundary }
   found = patterns.find(schema, sample)
   decide(schema, found, search.improve(schema, found, greedy.order(schema, found)))
 }

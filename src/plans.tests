@@ -3,7 +3,8 @@ import ./declarations
 import ./examples
 
 fn plan_for(declared: Str, text: Str, boundary: Boundary = 1) -> Plan {
-  make(samples.parse(declarations.parse(declared), text), boundary)
+  wanted = declarations.parse(declared)
+  make(samples.parse(wanted.fields, text), wanted.fixed, boundary)
 }
 
 test "a field that's seldom filled moves to the tail" {
@@ -38,7 +39,7 @@ test "a plan for five fields has the best of all their orders" {
   var rng = random.new(each(0..20))
   fields = examples.any_fields(5, edit rng)
   text = examples.csv_file(fields, examples.any_rows(fields, 12, edit rng))
-  plan = make(samples.parse(fields, text), 1 << rng.below(4))
+  plan = make(samples.parse(fields, text), List.filled(5, none), 1 << rng.below(4))
   least = examples.least_total(plan.original.schema, plan.patterns, [])
   expect total_size(plan.proposed, plan.patterns) == least
 }
@@ -49,12 +50,19 @@ test "the declared order is kept unless another is shorter" {
   expect plan_for("a: u8\nb: u64", "a,b\n").proposed.order == [0, 1]
 }
 
+test "a fixed default is used whatever the sample holds, in the original order too" {
+  rows = each("", "1,x,7\n1,x,7\n")
+  plan = plan_for("a: u8 = 3\nb: text(2) =\nc: u8", "a,b,c\n{rows}")
+  expect plan.proposed.schema.defaults == [[3], [], [if rows == "" { 0 } else { 7 }]]
+  expect total_size(plan.original, plan.patterns) == 3 * rows.count("\n")
+}
+
 test "the totals match the plain model's, and the proposal is never longer" (seed: u32) {
   var rng = random.new(seed)
   fields = examples.any_fields(1 + rng.below(8), edit rng)
   rows = examples.any_rows(fields, rng.below(12), edit rng)
   sample = samples.parse(fields, examples.csv_file(fields, rows), 1 + rng.below(60))
-  plan = make(sample, 1 << rng.below(5))
+  plan = make(sample, List.filled(fields.size, none), 1 << rng.below(5))
 
   schema = plan.proposed.schema
   declared: List<Size> = List.filled_by(fields.size, column => column)

@@ -6,7 +6,7 @@ import ./patterns
 const small_csv = "bins,is_urgent\n,false\n258,false\n,true\n"
 
 fn sample_of(declared: Str, text: Str) -> Sample {
-  samples.parse(declarations.parse(declared), text)
+  samples.parse(declarations.parse(declared).fields, text)
 }
 
 fn small_sample() -> Sample { sample_of("bins: u16?\nis_urgent: bool", small_csv) }

@@ -2,7 +2,7 @@ import random
 import ./examples
 
 fn read(declared: Str, text: Str, batch_bytes: Size = 1 << 20) -> Sample {
-  parse(declarations.parse(declared), text, batch_bytes)
+  parse(declarations.parse(declared).fields, text, batch_bytes)
 }
 
 fn Sample.visited(self) -> List<List<List<u8>>> {

@@ -17,8 +17,9 @@ pub fn file_size(layout: Layout, found: [Pattern]) -> Int {
 }
 
 // The sizes that are reported are those of the real files, and the proposed one is never longer.
-pub proof fn sizes_are_those_of_the_files(sample: Sample, boundary: Boundary) {
-  claim if plans.make(sample, boundary) returns plan
+pub proof fn sizes_are_those_of_the_files(sample: Sample, fixed: [List<u8>?], boundary: Boundary) {
+  require fixed.size == sample.fields.size
+  claim if plans.make(sample, fixed, boundary) returns plan
       and record_files.encode(plan.original, sample) returns original
       and record_files.encode(plan.proposed, sample) returns proposed
       and file_size(plan.original, plan.patterns) returns original_size

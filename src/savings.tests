@@ -2,9 +2,9 @@ import ./declarations
 import ./samples
 
 test "a report, worked by hand" {
-  fields = declarations.parse("note: text(40)\nid: u16")
-  sample = samples.parse(fields, "note,id\n,1\n,2\n,3\nhi,4\n")
-  expect report(plans.make(sample, 2)) == """
+  declared = declarations.parse("note: text(40)\nid: u16")
+  sample = samples.parse(declared.fields, "note,id\n,1\n,2\n,3\nhi,4\n")
+  expect report(plans.make(sample, declared.fixed, 2)) == """
     Records: 4
     Patterns of filled fields: 3
     Boundary: 2 bytes
