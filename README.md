@@ -42,7 +42,8 @@ of a signed type or a date, and otherwise as the highest, so `u8?` can't hold 25
 
 ## Output
 layout.json gives the boundary, and each field's name, type, original column, offset, size and
-default. Defaults may be values from the sample, so the layout is as private as the sample is.
+default. Defaults may be values from the sample, so the layout is as private as the sample is. A grown
+layout also has `grew_from`, which gives the number of columns in each earlier one, oldest first.
 
 To read a field, take its bytes if `offset + size` is within the record, and otherwise its default.
 records.bin has, in little-endian:
@@ -50,7 +51,8 @@ records.bin has, in little-endian:
 1. The 8 bytes `TAILS 1\n`.
 2. The records, one after another.
 3. Each record's length, counted in boundaries. Each takes the fewest bytes that could hold the sum
-   of every field's `size + alignment - 1`, counted the same way and rounded up.
+   of every field's `size + alignment - 1`, counted the same way and rounded up. In a grown layout,
+   that sum goes by column, and is also rounded up after the last column of each earlier layout.
 4. The number of records (u64), a fingerprint of the layout (u32), and the CRC-32 of all the rest.
 
 ## The search

@@ -3,7 +3,7 @@ import csv
 import random
 import ./declarations { Field }
 import ./field_types { FieldType }
-import ./layouts { Schema }
+import ./layouts { Layout, Schema }
 import ./patterns { Pattern }
 
 const type_names: List<Text> = [
@@ -53,11 +53,25 @@ pub fn any_order(count: Size, edit rng: random.Rng) -> List<Size> {
   order
 }
 
+// It may have grown any number of times.
+pub fn any_layout(count: Size, edit rng: random.Rng) -> Layout {
+  var grew_from = List<Size>()
+  if rng.below(3) > 0 {
+    for earlier in 1..count {
+      if rng.below(3) == 0 { grew_from.push(earlier) }
+    }
+  }
+
+  order = any_order(count, edit rng).sorted_by(column => grew_from.count(kept => kept <= column))
+  Layout.new(Schema { ..any_schema(count, edit rng), grew_from }, order)
+}
+
 // Follows the spec a byte at a time, and calls nothing of the layout's.
 pub fn plain_size(schema: Schema, order: [Size], filled: [Size]) -> Int {
   var at = 0, size = 0
-  for column in order {
+  for position, column in order {
     field_type = schema.fields[column].field_type
+    while schema.grew_from.has(position) and at % schema.boundary != 0 { at += 1 }
     while at % field_type.alignment() != 0 { at += 1 }
     at += field_type.size()
     if filled.has(column) { size = at }

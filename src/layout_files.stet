@@ -4,8 +4,8 @@ import ./declarations { Field, InputError }
 import ./field_types { FieldType }
 import ./layouts { Boundary, Layout, Schema }
 
-// The fields are listed by offset.
-data SavedLayout { boundary: Boundary, fields: List<SavedField> }
+// The fields are listed by offset. `grew_from` is left out unless the layout has grown.
+data SavedLayout { boundary: Boundary, grew_from: List<Size>?, fields: List<SavedField> }
 data SavedField { name: Text, type_name: Text, column: Size, offset: Size, size: Size, cell: Text }
 
 SavedLayout is Json { is_saved = true }
@@ -23,6 +23,12 @@ pub fn decode(text: Str) -> Layout fails InputError {
   if saved.fields.is_empty() { fail invalid("there are no fields") }
   order: List<Size> = saved.fields.map(field => field.column)
   if not layouts.is_order(order, order.size) { fail invalid("a column is missing or repeated") }
+  grew_from = saved.grew_from else []
+  if not layouts.is_history(grew_from, order.size)
+      or not layouts.has_older_fields_first(order, grew_from)
+      or saved.grew_from == [] {
+    fail invalid("\"grew_from\" doesn't match the fields")
+  }
 
   var fields = List<Field>(), defaults = List<List<u8>>()
   for field in saved.fields.sorted_by(field => field.column) {
@@ -37,7 +43,7 @@ pub fn decode(text: Str) -> Layout fails InputError {
     defaults.push(value)
   }
 
-  layout = Layout.new(Schema { fields, defaults, boundary: saved.boundary }, order)
+  layout = Layout.new(Schema { fields, defaults, boundary: saved.boundary, grew_from }, order)
   if to_saved(layout) != saved {
     fail invalid("the offsets and sizes don't follow from the types")
   }
@@ -60,5 +66,10 @@ fn to_saved(layout: Layout) -> SavedLayout {
     }
   })
 
-  SavedLayout { boundary: layout.schema.boundary, fields }
+  grew_from = layout.schema.grew_from
+  SavedLayout {
+    boundary: layout.schema.boundary,
+    grew_from: if grew_from.is_empty() { none } else { grew_from },
+    fields,
+  }
 }

@@ -28,10 +28,24 @@ test "a layout that doesn't add up is refused" {
   expect decode(`{"boundary":1,"fields":[]}`) fails InputError { .. }
 }
 
+const grown_text = `{"boundary":4,"grew_from":[2],"fields":[`
+  + `{"name":"ward","type":"text(3)","column":1,"offset":0,"size":3,"default":"N"},`
+  + `{"name":"bins","type":"u16?","column":0,"offset":4,"size":2,"default":""},`
+  + `{"name":"stage","type":"u8","column":2,"offset":8,"size":1,"default":"1"}]}`
+
+test "a grown layout's file, worked by hand" {
+  layout = decode(grown_text)
+  expect layout.order == [1, 0, 2] and layout.schema.grew_from == [2]
+  expect encode(layout) == "{json.pretty(grown_text)}\n"
+}
+
+test "a layout that can't have grown as it says is refused" {
+  grew_from = each("[]", "[0,2]", "[1]", "[1,2]", "[2,2]", "[2,1]", "[2,3]", "[-1]", "null")
+  expect decode(grown_text.replace("[2]", grew_from)) fails InputError { .. }
+}
+
 test "any layout reads back" (seed: u32) {
   var rng = random.new(seed)
-  count = 1 + rng.below(9)
-  schema = examples.any_schema(count, edit rng)
-  layout = Layout.new(schema, examples.any_order(count, edit rng))
+  layout = examples.any_layout(1 + rng.below(9), edit rng)
   expect decode(encode(layout)) == layout
 }

@@ -2,6 +2,9 @@
 //
 // A record's *values* are the bytes of each field without padding, listed by column. A field is
 // *filled* if its value isn't its default.
+//
+// A layout *grows* by adding columns. Their fields start at a boundary after all the earlier ones,
+// which is where the longest earlier record ends.
 part proofs/layouts
 
 import ./declarations { Field }
@@ -12,9 +15,22 @@ pub type Boundary = Int
   where 1 <= it <= 1 << 32 and it.is_power_of_two(), "must be a power of two from 1 to 4294967296"
 
 // All that a layout says apart from the order, so the layouts that are compared share one.
-pub data Schema { fields: List<Field>, defaults: List<List<u8>>, boundary: Boundary }
+pub data Schema {
+  fields: List<Field>,
+  defaults: List<List<u8>>,
+  boundary: Boundary,
+  grew_from: List<Size> = [],  // The number of fields in each earlier layout, oldest first.
+}
   where defaults.size == fields.size
-    and every column in 0..fields.size { fields[column].field_type.fits(defaults[column]) }
+    and (every column in 0..fields.size { fields[column].field_type.fits(defaults[column]) })
+    and is_history(grew_from, fields.size)
+
+// Whether each earlier layout had some fields, and fewer than any later one.
+pub fn is_history(grew_from: [Size], field_count: Size) -> Bool {
+  every step in 0..grew_from.size {
+    0 < grew_from[step] < field_count and every i in 0..step { grew_from[i] < grew_from[step] }
+  }
+}
 
 // The smallest boundary at which records that follow each other keep their fields aligned.
 pub fn natural_boundary(fields: [Field]) -> Boundary {
@@ -26,8 +42,35 @@ pub fn natural_boundary(fields: [Field]) -> Boundary {
 
 pub fn Schema.declared_order(self) -> List<Size> { List.filled_by(@fields.size, column => column) }
 
+// Where the field at this position in an order may start, if the one before it ends at `end`.
+spec fn Schema.start_after(self, end: Int, at: Int) -> Int {
+  if @grew_from.any(count => count == at) { end.round_up(@boundary) } else { end }
+}
+
 // Where the last field would end if the order had the most padding that any could.
-pub spec fn Schema.most_bytes(self) -> Int { @fields.sum(field => room_for(field)) }
+pub fn Schema.longest(self) -> Size {
+  claim result == @most_bytes()
+
+  var end: Size = 0
+  for column, field in @fields {
+    invariant end == @most_before(column)
+
+    if @grew_from.has(column) { end = end.round_up(@boundary) }
+    end += field.field_type.size() + field.field_type.alignment() - 1
+  }
+
+  end
+}
+
+pub spec fn Schema.most_bytes(self) -> Int { @most_before(@fields.size) }
+
+spec fn Schema.most_before(self, count: Int) -> Int {
+  decreases count
+  claim result >= 0
+
+  field = @fields.get(count - 1) else return 0
+  @start_after(@most_before(count - 1), count - 1) + room_for(field)
+}
 
 spec fn room_for(field: Field) -> Int { field.field_type.size() + field.field_type.alignment() - 1 }
 
@@ -81,8 +124,8 @@ pub type Layout {
 
   // No layout is padded more than it has to be, so the original order is a fair one to beat.
   claim @order.size == @slots.size and every column in @order { column < @slots.size }
-  claim is_packed(@schema.fields, @order, @slots, @order.size)
-  claim every column in 0..@slots.size { @order.has(column) }
+  claim is_packed(@schema, @order, @slots, @order.size)
+  claim is_order(@order, @slots.size) and has_older_fields_first(@order, @schema.grew_from)
   claim every slot in @slots { slot.end <= @schema.most_bytes() }
 
 spec fn is_slot_for(slot: Slot, field: Field) -> Bool {
@@ -92,9 +135,10 @@ spec fn is_slot_for(slot: Slot, field: Field) -> Bool {
 
 spec fn are_apart(a: Slot, b: Slot) -> Bool { a.end <= b.offset or b.end <= a.offset }
 
-// Puts each field at the first aligned offset after the one before it.
+// Puts each field at the first aligned offset after the one before it, or after the next boundary
+// if the layout grew there.
 pub fn Layout.new(take schema: Schema, take order: List<Size>) -> Layout {
-  require is_order(order, schema.fields.size)
+  require is_order(order, schema.fields.size), has_older_fields_first(order, schema.grew_from)
   claim result.schema == old schema and result.order == old order
 
   var slots = List.filled(order.size, Slot { offset: 0, end: 0 }), end: Size = 0
@@ -107,11 +151,12 @@ pub fn Layout.new(take schema: Schema, take order: List<Size>) -> Layout {
       every i in 0..j { slots[order[i]].end <= slots[order[j]].offset }
     }
 
-    invariant is_packed(schema.fields, order, slots, at)
+    invariant is_packed(schema, order, slots, at)
     invariant rooms.size == order.size and end + rooms.sum() <= schema.most_bytes()
     invariant every room in rooms { room >= 0 }
     invariant every i in at..order.size { rooms[order[i]] == room_for(schema.fields[order[i]]) }
 
+    if schema.grew_from.has(at) { end = end.round_up(schema.boundary) }
     field_type = schema.fields[column].field_type
     offset = end.round_up(field_type.alignment())
     end = offset + field_type.size()
@@ -123,11 +168,11 @@ pub fn Layout.new(take schema: Schema, take order: List<Size>) -> Layout {
 }
 
 // Whether the first `count` fields follow each other, with no more padding than they need.
-spec fn is_packed(fields: [Field], order: [Size], slots: [Slot], count: Int) -> Bool {
+spec fn is_packed(schema: Schema, order: [Size], slots: [Slot], count: Int) -> Bool {
   every at in 0..count {
     0
-      <= slots[order[at]].offset - end_before(order, slots, at)
-      < fields[order[at]].field_type.alignment()
+      <= slots[order[at]].offset - schema.start_after(end_before(order, slots, at), at)
+      < schema.fields[order[at]].field_type.alignment()
   }
 }
 
@@ -140,6 +185,13 @@ pub fn is_order(order: [Size], count: Size) -> Bool {
   order.size == count
     and (every at in 0..count { order[at] < count and not order[..at].has(order[at]) })
     and every column in 0..count { order.has(column) }
+}
+
+// Whether the fields of each earlier layout come before all that were added to it.
+pub fn has_older_fields_first(order: [Size], grew_from: [Size]) -> Bool {
+  grew_from.all(count => {
+    every at, column in order { (column < count) == (at < count) }
+  })
 }
 
 // The size of a record that leaves nothing off.

@@ -25,6 +25,12 @@ test "fields are aligned, and a full record is padded to the boundary" {
   expect natural_boundary(layout.schema.fields) == 4
 }
 
+test "added fields start from a boundary, and are then aligned as usual" {
+  (boundary, offsets) = each((1, [0, 4, 8, 10]), (4, [0, 4, 8, 12]), (16, [0, 16, 20, 32]))
+  layout = Layout.new(Schema { ..small_layout(boundary).schema, grew_from: [1, 3] }, [0, 1, 2, 3])
+  expect layout.slots.map(slot => slot.offset) == offsets
+}
+
 test "a record of defaults has no bytes" {
   layout = small_layout(4)
   expect layout.shortened(layout.schema.defaults).is_empty()
@@ -50,11 +56,10 @@ test "an order has each column once" {
 
 test "a record has the plain model's size, and reads back" (seed: u32) {
   var rng = random.new(seed)
-  count = 1 + rng.below(9)
-  schema = examples.any_schema(count, edit rng)
-  order = examples.any_order(count, edit rng)
+  layout = examples.any_layout(1 + rng.below(9), edit rng)
+  schema = layout.schema
+  order = layout.order
   values = examples.any_values(schema.fields, edit rng)
-  layout = Layout.new(schema, order)
   record = layout.shortened(values)
 
   filled = order.filter(column => values[column] != schema.defaults[column])

@@ -40,8 +40,7 @@ pub fn overhead(schema: Schema, record_count: Size) -> Int {
 fn length_size(schema: Schema) -> Int {
   claim result == length_width(schema) and result <= 8
 
-  longest = schema.fields.sum(field => field.field_type.size() + field.field_type.alignment() - 1)
-  byte_count(u64(longest.ceil_div(schema.boundary)))
+  byte_count(u64(schema.longest().ceil_div(schema.boundary)))
 }
 
 fn byte_count(number: u64) -> Int {
@@ -53,6 +52,8 @@ fn byte_count(number: u64) -> Int {
 fn fingerprint(layout: Layout) -> u32 {
   var checksum = crc.crc32(0, u64(layout.schema.boundary).le_bytes())
   for column, field in layout.schema.fields {
+    // How a layout grew decides the width of its lengths, even where it moves no field.
+    if layout.schema.grew_from.has(column) { checksum = crc.crc32(checksum, "grew\n") }
     offset = layout.slots[column].offset
     checksum = crc.crc32(checksum, "{field.name}: {field.field_type.name()} at {offset}\n")
     checksum = add_padded(checksum, layout.schema.defaults[column], field.field_type.size())

@@ -135,6 +135,17 @@ test "the longest record's length fits, on each side of a wider length" {
   expect decode(layout, encode(layout, sample).join([])).join("") == text
 }
 
+test "a length has room for the padding before added fields" {
+  // From 1017 on, the added field is in the 256th boundary, though the sizes add up to 255 of them.
+  size = each(1016, 1017, 1019)
+  text = "note,stage\n,\n,2\n"
+  sample = sample_of("note: text({size})\nstage: u8?", text)
+  schema = Schema { fields: sample.fields, defaults: [[], [255]], boundary: 4, grew_from: [1] }
+  layout = Layout.new(schema, [0, 1])
+  expect length_size(schema) == 1 + Int(size > 1016)
+  expect decode(layout, encode(layout, sample).join([])).join("") == text
+}
+
 test "records keep their order across jobs" {
   text = "id\n" + List.filled_by(2 * records_per_job + 1, id => "{id}\n").join("")
   sample = sample_of("id: u16", text)
@@ -144,9 +155,8 @@ test "records keep their order across jobs" {
 
 test "any sample reads back with any layout, from a file of the predicted size" (seed: u32) {
   var rng = random.new(seed)
-  count = 1 + rng.below(9)
-  schema = examples.any_schema(count, edit rng)
-  layout = Layout.new(schema, examples.any_order(count, edit rng))
+  layout = examples.any_layout(1 + rng.below(9), edit rng)
+  schema = layout.schema
   text = examples.csv_file(schema.fields, examples.any_rows(schema.fields, rng.below(12), edit rng))
   sample = samples.parse(schema.fields, text, 1 + rng.below(60))
 
