@@ -66,6 +66,22 @@ pub fn any_layout(count: Size, edit rng: random.Rng) -> Layout {
   Layout.new(Schema { ..any_schema(count, edit rng), grew_from }, order)
 }
 
+// Adds some fields to a layout, in any order.
+pub fn any_growth(layout: Layout, edit rng: random.Rng) -> Layout {
+  kept = layout.schema
+  var added = any_schema(1 + rng.below(3), edit rng)
+  for at, edit field in added.fields { field.name = "f{kept.fields.size + at}" }
+  schema = Schema {
+    fields: kept.fields + added.fields,
+    defaults: kept.defaults + added.defaults,
+    boundary: kept.boundary,
+    grew_from: kept.grew_from + [kept.fields.size],
+  }
+
+  order: List<Size> = any_order(added.fields.size, edit rng).map(at => kept.fields.size + at)
+  Layout.new(schema, layout.order + order)
+}
+
 // Follows the spec a byte at a time, and calls nothing of the layout's.
 pub fn plain_size(schema: Schema, order: [Size], filled: [Size]) -> Int {
   var at = 0, size = 0

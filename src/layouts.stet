@@ -194,6 +194,35 @@ pub fn has_older_fields_first(order: [Size], grew_from: [Size]) -> Bool {
   })
 }
 
+// The layout as it was before one of its steps of growth, counted from 0.
+pub fn Layout.before_growth(self, step: Size) -> Layout {
+  require step < @schema.grew_from.size
+  claim @has_grown_from(result) and result.schema.grew_from.size == step
+
+  count = @schema.grew_from[step]
+  schema = Schema {
+    fields: @schema.fields[..count],
+    defaults: @schema.defaults[..count],
+    boundary: @schema.boundary,
+    grew_from: @schema.grew_from[..step],
+  }
+
+  Layout.new(schema, @order[..count])
+}
+
+// Whether this is `earlier` with more fields, which were added in any number of steps.
+pub spec fn Layout.has_grown_from(self, earlier: Layout) -> Bool {
+  count = earlier.slots.size
+  step = earlier.schema.grew_from.size
+  step < @schema.grew_from.size
+    and @schema.grew_from[step] == count
+    and @schema.grew_from[..step] == earlier.schema.grew_from
+    and @schema.boundary == earlier.schema.boundary
+    and @schema.fields[..count] == earlier.schema.fields
+    and @schema.defaults[..count] == earlier.schema.defaults
+    and @order[..count] == earlier.order
+}
+
 // The size of a record that leaves nothing off.
 pub fn Layout.full_size(self) -> Size {
   claim result == @exact_size(@order)

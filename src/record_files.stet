@@ -146,7 +146,8 @@ fn put_number(edit out: List<u8>, number: u64, width: Size) {
   proof little_endian_same(out[old out.size..], bytes_of(number, width))
 }
 
-// Returns the CSV in pieces, with a header and with the columns in their declared order.
+// Returns the CSV in pieces, with a header and with all the layout's columns in order. The file may
+// have been written with any layout that this one grew from.
 pub fn decode(layout: Layout, file: [u8]) -> List<Text> fails Problem {
   claim if succeeds { is_sealed(file, fingerprint(layout)) }
   claim every stored: Stored {
@@ -158,13 +159,26 @@ pub fn decode(layout: Layout, file: [u8]) -> List<Text> fails Problem {
     }
   }
 
-  records = split(layout, file)
+  records = split(writer_of(layout, file), file)
   var header = ""
   add_line(edit header, layout.schema.fields.map(field => field.name))
 
   var pieces = csv_pieces(layout, records)
   pieces.insert(0, header)
   pieces
+}
+
+// Which of `layout` and those that it grew from has the file's fingerprint. If none does, it's
+// `layout`, and `split` says what's wrong.
+fn writer_of(layout: Layout, file: [u8]) -> Layout {
+  mark = file.le32(file.size - 8) else return layout
+  if layout.schema.grew_from.is_empty() or fingerprint(layout) == mark { return layout }
+  for step in 0..layout.schema.grew_from.size {
+    earlier = layout.before_growth(step)
+    if fingerprint(earlier) == mark { return earlier }
+  }
+
+  layout
 }
 
 fn csv_pieces(layout: Layout, records: [[u8]]) -> List<Text> fails Problem {

@@ -166,3 +166,74 @@ test "any sample reads back with any layout, from a file of the predicted size" 
     == patterns.total_size(layout, patterns.find(schema, sample))
       + overhead(schema, sample.record_count())
 }
+
+fn file_for(layout: Layout, rows: [List<Text>]) -> List<u8> {
+  fields = layout.schema.fields
+  encode(layout, samples.parse(fields, examples.csv_file(fields, rows))).join([])
+}
+
+test "records read back under every later layout, and are refused by every earlier one" (
+  seed: u32,
+) {
+  var rng = random.new(seed)
+  var line: List<Layout> = [examples.any_layout(1 + rng.below(4), edit rng)]
+  for at in 0..3 { line.push(examples.any_growth(line[at], edit rng)) }
+
+  for at, writer in line {
+    rows = examples.any_rows(writer.schema.fields, rng.below(6), edit rng)
+    file = file_for(writer, rows)
+    for earlier in line[..at] { expect decode(earlier, file) fails :other_layout }
+    for later in line[at..] {
+      added = later.schema.declared_order()[writer.slots.size..]
+      cells = added.map(column => later.schema.default_cell(column))
+      expect decode(later, file).join("")
+        == examples.csv_file(later.schema.fields, rows.map(row => row + cells))
+    }
+  }
+}
+
+// The fields are in their declared order, with blanks as their defaults.
+fn grown(declared: Str, grew_from: List<Size>, boundary: layouts.Boundary = 1) -> Layout {
+  fields = declarations.parse(declared).fields
+  defaults = fields.map(field => field.field_type.empty_value())
+  schema = Schema { fields, defaults, boundary, grew_from }
+  Layout.new(schema, schema.declared_order())
+}
+
+test "an old file's lengths are read in its own width" {
+  file = file_for(grown("a: text(200)", []), [["x"], [""], ["y"]])
+  later = grown("a: text(200)\nb: text(200)\nc: text(70000)", [1, 2])
+  expect length_size(later.schema) == 3
+  expect decode(later, file).join("") == "a,b,c\nx,,\n,,\ny,,\n"
+}
+
+test "a layout that isn't an ancestor is refused, even if its fields begin the same way" {
+  reader = grown("a: u8\nb: u8\nc: u8\nd: u8", [1, 3])
+  writer = each(
+    grown("a: u8\nb: u8", [1]),
+    grown("a: u8\nx: u8\nc: u8", [1]),
+    grown("a: u8\nb: u8\nc: u8", []),
+    grown("a: u8\nb: u8\nc: u8", [1, 2]),
+    grown("a: u8\nb: u8\nc: u8\nd: u8", [1]),
+  )
+  expect decode(reader, file_for(writer, [])) fails :other_layout
+}
+
+test "an old record can't reach into added fields, even with a true checksum" {
+  // The two records' lengths are changed from 1 and 1 to 2 and 0.
+  var file = file_for(grown("a: u8", []), [["1"], ["2"]])
+  file[10..12].copy_from([2, 0])
+  file.store_le32(file.size - 4, crc.crc32(0, file[..file.size - 4]))
+  expect decode(grown("a: u8\nb: u8", [1]), file) fails :damaged
+}
+
+test "an old file that's cut short or changed is refused by a grown layout" {
+  file = file_for(grown("a: u8", []), [["1"], ["2"]])
+  later = grown("a: u8\nb: u8", [1])
+  for at in 0..file.size {
+    problem: Problem = if at < 8 { :not_records } else { :damaged }
+    var other = copy file
+    other[at] ^= 1
+    expect problem_with(later, file[..at]) == problem and problem_with(later, other) == problem
+  }
+}
