@@ -19,6 +19,10 @@ pub fn encode(layout: Layout) -> Text { "{json.pretty(json.encode(to_saved(layou
 
 // Accepts only what `encode` could have written, apart from how the JSON is spelled.
 pub fn decode(text: Str) -> Layout fails InputError {
+  claim if succeeds {
+    result.slots.size > 0 and declarations.have_distinct_names(result.schema.fields)
+  }
+
   saved = json.decode_strict<SavedLayout>(text) catch e { fail invalid("{e}") }
   if saved.fields.is_empty() { fail invalid("there are no fields") }
   order: List<Size> = saved.fields.map(field => field.column)
@@ -30,8 +34,13 @@ pub fn decode(text: Str) -> Layout fails InputError {
     fail invalid("\"grew_from\" doesn't match the fields")
   }
 
-  var fields = List<Field>(), defaults = List<List<u8>>()
+  var fields = List<Field>(), defaults = List<List<u8>>(), names = Set<Text>()
   for field in saved.fields.sorted_by(field => field.column) {
+    invariant declarations.have_distinct_names(fields)
+      and every earlier in fields { names.has(earlier.name) }
+
+    if names.has(field.name) { fail invalid("\"{field.name}\" is listed twice") }
+    names.add(field.name)
     field_type =
       FieldType.parse(field.type_name) else fail invalid("\"{field.name}\" has an unknown type")
     var value = List<u8>()

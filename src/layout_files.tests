@@ -22,6 +22,7 @@ test "a layout that doesn't add up is refused" {
     (`"boundary":2`, `"boundary":0`),
     (`"u16?"`, `"u17"`),
     (`"N"`, `"North"`),
+    (`"ward"`, `"bins"`),
     (`]}`, ""),
   )
   expect decode(saved_text.replace(part, replacement)) fails InputError { .. }

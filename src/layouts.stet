@@ -42,6 +42,17 @@ pub fn natural_boundary(fields: [Field]) -> Boundary {
 
 pub fn Schema.declared_order(self) -> List<Size> { List.filled_by(@fields.size, column => column) }
 
+// Whether this is `kept`, or `kept` after one step of growth.
+pub spec fn Schema.keeps(self, kept: Schema) -> Bool {
+  count = kept.fields.size
+  self == kept
+    or (@fields.size > count
+      and @fields[..count] == kept.fields
+      and @defaults[..count] == kept.defaults
+      and @boundary == kept.boundary
+      and @grew_from == kept.grew_from + [count])
+}
+
 // Where the field at this position in an order may start, if the one before it ends at `end`.
 spec fn Schema.start_after(self, end: Int, at: Int) -> Int {
   if @grew_from.any(count => count == at) { end.round_up(@boundary) } else { end }
