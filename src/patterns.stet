@@ -48,6 +48,16 @@ fn find_in_batch(schema: Schema, batch: Batch) -> List<Pattern> {
   tally.patterns()
 }
 
+// The patterns that the columns from `first` on make by themselves, with those counted from 0.
+pub fn from_column(found: [Pattern], first: Size) -> List<Pattern> {
+  var tally = Tally {}
+  for pattern in found {
+    tally.add(pattern.filled.filter_map(column => Size.of(column - first)), pattern.count)
+  }
+
+  tally.patterns()
+}
+
 // How many records fill each list of columns.
 type Tally { counts: Map<List<Size>, Size> = Map() }
 

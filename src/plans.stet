@@ -6,14 +6,13 @@ import ./patterns { Pattern, total_size }
 import ./samples { Sample }
 import ./search
 
-// `original` has the declared order, and the same defaults and boundary as `proposed`.
+// `original` has the order to beat, and the same defaults and boundary as `proposed`.
 pub type Plan {
   pub readonly original: Layout,
   pub readonly proposed: Layout,
   pub readonly patterns: List<Pattern>,
 }
   claim @proposed.schema == @original.schema
-  claim every at, column in @original.order { column == at }
   claim patterns.exact_total(@proposed, @patterns) <= patterns.exact_total(@original, @patterns)
   claim @proposed == @original
     or patterns.exact_total(@proposed, @patterns) < patterns.exact_total(@original, @patterns)
@@ -25,6 +24,8 @@ pub fn make(sample: Sample, fixed: [List<u8>?], boundary: Boundary) -> Plan {
   spec records = sample.records()
   claim result.original.schema.fields == sample.fields
     and result.original.schema.boundary == boundary
+  claim result.original.schema.grew_from.is_empty()
+  claim every at, column in result.original.order { column == at }
   claim patterns.stand_for(result.patterns, result.original.schema, records)
 
   // A fixed default is always the one used.
@@ -39,15 +40,51 @@ pub fn make(sample: Sample, fixed: [List<u8>?], boundary: Boundary) -> Plan {
   defaults = List.filled_by(fixed.size, column => fixed[column] else commonest[column])
   schema = Schema { fields: sample.fields, defaults, boundary }
   found = patterns.find(schema, sample)
-  decide(schema, found, search.improve(schema, found, greedy.order(schema, found)))
+  order = search.improve(schema, found, greedy.order(schema, found))
+  decide(Layout.new(schema, schema.declared_order()), found, order)
 }
 
-// Keeps the declared order unless `order` takes fewer bytes.
-fn decide(schema: Schema, take found: List<Pattern>, take order: List<Size>) -> Plan {
-  claim result.original.schema == schema and result.patterns == old found
+// Leaves the fields of `kept` where they are, and orders those that `schema` adds.
+pub fn keep(kept: Layout, schema: Schema, sample: Sample) -> Plan {
+  proved require schema.keeps(kept.schema), schema.fields == sample.fields
 
-  original = Layout.new(schema, schema.declared_order())
-  candidate = Layout.new(schema, order)
+  spec records = sample.records()
+  claim result.original.schema == schema
+  claim every at, column in result.original.order { column == (kept.order.get(at) else at) }
+  claim if schema == kept.schema {
+    result.proposed == kept
+  } else {
+    result.proposed.has_grown_from(kept)
+  }
+
+  claim patterns.stand_for(result.patterns, schema, records)
+  claim result.proposed.exact_total(records) <= result.original.exact_total(records)
+
+  found = patterns.find(schema, sample)
+  original = Layout.new(schema, kept.order + schema.declared_order()[kept.order.size..])
+  decide(original, found, kept.order + order_added(kept, schema, found))
+}
+
+// Searches the added fields as if they were a record of their own, which starts where `kept` ends.
+fn order_added(kept: Layout, schema: Schema, found: [Pattern]) -> List<Size> {
+  first = kept.order.size
+  added = Schema {
+    fields: schema.fields[first..],
+    defaults: schema.defaults[first..],
+    boundary: schema.boundary,
+  }
+
+  filling = patterns.from_column(found, first)
+  order = search.improve(added, filling, greedy.order(added, filling), kept.full_size())
+  order.map(column => first + column)
+}
+
+// Keeps the original order unless `order` takes fewer bytes.
+fn decide(take original: Layout, take found: List<Pattern>, take order: List<Size>) -> Plan {
+  claim result.original == old original and result.patterns == old found
+  claim result.proposed == old original or result.proposed.order == old order
+
+  candidate = Layout.new(original.schema, order)
   is_shorter = total_size(candidate, found) < total_size(original, found)
   Plan { proposed: if is_shorter { candidate } else { original }, original, patterns: found }
 }

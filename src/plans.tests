@@ -1,6 +1,7 @@
 import random
 import ./declarations
 import ./examples
+import ./growth
 
 fn plan_for(declared: Str, text: Str, boundary: Boundary = 1) -> Plan {
   wanted = declarations.parse(declared)
@@ -46,7 +47,7 @@ test "a plan for five fields has the best of all their orders" {
 
 test "the declared order is kept unless another is shorter" {
   plan = plan_for("a: u8?\nb: u8?", "a,b\n1,\n1,\n,\n,1\n", boundary: each(1, 2))
-  expect decide(plan.original.schema, plan.patterns, [1, 0]).proposed.order == [0, 1]
+  expect decide(plan.original, plan.patterns, [1, 0]).proposed.order == [0, 1]
   expect plan_for("a: u8\nb: u64", "a,b\n").proposed.order == [0, 1]
 }
 
@@ -76,4 +77,72 @@ test "the totals match the plain model's, and the proposal is never longer" (see
   expect total_size(plan.original, plan.patterns) == before
   expect total_size(plan.proposed, plan.patterns) == after
   expect after <= before
+}
+
+fn grown_plan(kept: Layout, declared: Str, text: Str) -> Plan {
+  schema = growth.schema_for(kept.schema, declarations.parse(declared))
+  keep(kept, schema, samples.parse(schema.fields, text))
+}
+
+test "added fields stay as declared unless that's beaten, and kept ones stay whatever they cost" {
+  kept = plan_for("note: text(8)\nid: u8", "note,id\n,1\n,2\n").proposed
+  declared = "a: u8?\nb: u8?\nid: u8\nnote: text(8)"
+  expect kept.order == [1, 0]
+  expect grown_plan(kept, declared, "note,id,a,b\nx,1,1,\nx,1,,1\n").proposed.order == [1, 0, 2, 3]
+
+  plan = grown_plan(kept, declared, "note,id,a,b\nx,1,,1\nx,1,,1\n")
+  expect plan.original.order == [1, 0, 2, 3] and plan.proposed.order == [1, 0, 3, 2]
+  expect plan.proposed.schema.defaults == [[], [1], [255], [255]]
+}
+
+test "the search counts padding from where the added fields really start" {
+  // From offset 0, the u64 would go first. From 1, the text fills the padding before it.
+  kept = plan_for("id: u8", "id\n").proposed
+  plan = grown_plan(kept, "id: u8\nsum: u64?\ncode: text(7)", "id,sum,code\n0,1,x\n")
+  expect plan.proposed.order == [0, 2, 1] and plan.proposed.full_size() == 16
+}
+
+fn any_kept_plan(kept: Layout, edit rng: random.Rng) -> (Plan, List<List<Text>>) {
+  schema = examples.any_growth(kept, edit rng).schema
+  rows = examples.any_rows(schema.fields, rng.below(12), edit rng)
+  sample = samples.parse(schema.fields, examples.csv_file(schema.fields, rows), 1 + rng.below(60))
+  (keep(kept, schema, sample), rows)
+}
+
+// A search like this isn't sure to find the best order, so the cases are fixed.
+test "added fields have the best of all their orders" {
+  var rng = random.new(each(0..60))
+  kept = examples.any_layout(1 + rng.below(4), edit rng)
+  (plan, _) = any_kept_plan(kept, edit rng)
+  least = examples.least_total(plan.original.schema, plan.patterns, kept.order)
+  expect total_size(plan.proposed, plan.patterns) == least
+}
+
+test "a kept field never moves, and the totals match the plain model's" (seed: u32) {
+  var rng = random.new(seed)
+  kept = examples.any_layout(1 + rng.below(5), edit rng)
+  (plan, rows) = any_kept_plan(kept, edit rng)
+  expect plan.proposed.slots[..kept.slots.size] == kept.slots
+
+  schema = plan.proposed.schema
+  columns = schema.declared_order()
+  var before = 0, after = 0
+  for row in rows {
+    filled = columns.filter(at => row[at] != schema.default_cell(at))
+    before += examples.plain_size(schema, kept.order + columns[kept.slots.size..], filled)
+    after += examples.plain_size(schema, plan.proposed.order, filled)
+  }
+
+  expect total_size(plan.original, plan.patterns) == before
+  expect total_size(plan.proposed, plan.patterns) == after
+  expect after <= before
+}
+
+test "with no added fields, the plan is the kept layout" (seed: u32) {
+  var rng = random.new(seed)
+  kept = examples.any_layout(1 + rng.below(8), edit rng)
+  fields = kept.schema.fields
+  text = examples.csv_file(fields, examples.any_rows(fields, rng.below(12), edit rng))
+  plan = keep(kept, kept.schema, samples.parse(fields, text))
+  expect plan.original == kept and plan.proposed == kept
 }

@@ -16,10 +16,11 @@ const run_count = 4
 // How many words and fields a run may visit, which takes a second or two.
 const work_per_run = 2_000_000_000
 
-// Returns an order that takes no more bytes than `start`.
-pub fn improve(schema: Schema, found: [Pattern], start: [Size]) -> List<Size> {
+// Returns an order that takes no more bytes than `start`. The fields begin at `offset`, which is a
+// boundary.
+pub fn improve(schema: Schema, found: [Pattern], start: [Size], offset: Size = 0) -> List<Size> {
   if start.size < 2 { return copy start }
-  problem = Problem.new(schema, found)
+  problem = Problem.new(schema, found, offset)
   results = parallel.filled_by(run_count, number => run(problem, start, number))
   (results.min_by(result => result.total) else panic("there's at least one run")).order
 }
@@ -29,13 +30,14 @@ pub fn improve(schema: Schema, found: [Pattern], start: [Size]) -> List<Size> {
 type Problem {
   shapes: List<Shape>,
   boundary: Boundary,
+  offset: Size,
   shifts: List<u64>,         // Each bit in word `w` of a set stands for 2 ^ shifts[w] records.
   fillers: List<List<u64>>,  // By column, the records that fill the field.
 }
 
 data Shape { size: ByteCount, alignment: Alignment }
 
-fn Problem.new(schema: Schema, found: [Pattern]) -> Problem {
+fn Problem.new(schema: Schema, found: [Pattern], offset: Size) -> Problem {
   var shifts = List<u64>(), fillers = List.filled(schema.fields.size, List<u64>())
   largest = found.map(pattern => pattern.count).max() else 0
   for shift in 0..u64(largest).bit_width() {
@@ -57,7 +59,7 @@ fn Problem.new(schema: Schema, found: [Pattern]) -> Problem {
     alignment: field.field_type.alignment(),
   })
 
-  Problem { shapes, boundary: schema.boundary, shifts, fillers }
+  Problem { shapes, boundary: schema.boundary, offset, shifts, fillers }
 }
 
 // An order, and the records that reach each position in it, by filling that field or a later one.
@@ -101,16 +103,16 @@ inline fn unite(edit union: [u64], first: [u64], second: [u64], shifts: [u64]) -
   Int(count)
 }
 
-// The bytes that the shortened records take in this order.
+// The bytes that the shortened records take in this order, past the problem's offset.
 fn Arrangement.total(self, problem: Problem) -> Int {
-  var total = 0, end = 0
+  var total = 0, end: Int = problem.offset
   for at, column in @order {
     shape = problem.shapes[column]
     end = align(end, shape.alignment) + shape.size
     total += (@reach_counts[at] - @reach_counts[at + 1]) * align(end, problem.boundary)
   }
 
-  total
+  total - @reach_counts[0] * problem.offset
 }
 
 // Rounds up to a multiple of a power of two, without the division that `round_up` takes.

@@ -1,3 +1,4 @@
+import ./declarations { Field }
 import ./examples
 
 test "the score matches the plain model's through changes and undoing" (seed: u32) {
@@ -7,7 +8,7 @@ test "the score matches the plain model's through changes and undoing" (seed: u3
 
   // With over 128 patterns, bits of one weight usually take more than a word.
   found = examples.any_patterns(count, rng.below(200), edit rng)
-  problem = Problem.new(schema, found)
+  problem = Problem.new(schema, found, 0)
   var current = Arrangement.new(problem, examples.any_order(count, edit rng)), spare = copy current
   for _ in 0..10 {
     before = copy current
@@ -19,6 +20,23 @@ test "the score matches the plain model's through changes and undoing" (seed: u3
       expect current == before
     }
   }
+}
+
+test "the score from an offset is what the fields add after a kept field of that size" (seed: u32) {
+  var rng = random.new(seed)
+  count = 2 + rng.below(8)
+  schema = examples.any_schema(count, edit rng)
+  found = examples.any_patterns(count, rng.below(20), edit rng)
+  order = examples.any_order(count, edit rng)
+  offset = schema.boundary * (1 + rng.below(9))
+  problem = Problem.new(schema, found, offset)
+
+  var fields = copy schema.fields
+  fields.push(Field { name: "kept", field_type: :text(offset) })
+  whole = Schema { ..schema, fields, defaults: schema.defaults + [[]] }
+  reaching = found.filter(pattern => pattern.filled.size > 0).sum(pattern => pattern.count)
+  expect Arrangement.new(problem, order).total(problem)
+    == examples.plain_total(whole, found, [count] + order) - reaching * offset
 }
 
 // A search like this isn't sure to find the best order, so the cases are fixed.
