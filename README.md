@@ -22,6 +22,22 @@ Records end at multiples of the largest alignment, which keeps them aligned in t
 The exit code is 1 for a mistake or damage in a file, and 2 for a wrong command line, or a file that
 can't be read, can't be written or isn't UTF-8.
 
+## Keeping a layout
+    tmp/tails plan march.fields march.csv --keep tmp/plan/layout.json --out tmp/march
+    tmp/tails read tmp/march/layout.json tmp/plan/records.bin
+
+`--keep` converts the sample with an earlier run's layout, and can't be used with `--boundary`. The
+boundary stays, and each of the layout's fields keeps its type, offset, default and column. They're
+matched by name, and it's a mistake to leave one out, or to give it another type or default.
+
+Any other field is new, and the layout *grows*. New columns follow the kept ones in declared order,
+and each has its fixed default or else a blank, so one that can't be blank needs a fixed default.
+They start from the first boundary at or after the end of the last kept field, in an order that's
+searched as usual. The report adds the size of a fresh plan's file, to show when to start again.
+
+A grown layout reads the records of every layout that it grew from, with the defaults for fields that
+were added since. It refuses those of any other layout.
+
 ## Input
 The declarations have a `name: type` line for each field, in the original order. `#` starts a
 comment. The sample is CSV, with a header that names each field once, in any order.
@@ -46,7 +62,7 @@ default. Defaults may be values from the sample, so the layout is as private as 
 layout also has `grew_from`, which gives the number of columns in each earlier one, oldest first.
 
 To read a field, take its bytes if `offset + size` is within the record, and otherwise its default.
-records.bin has, in little-endian:
+That works on the records of earlier layouts too. records.bin has, in little-endian:
 
 1. The 8 bytes `TAILS 1\n`.
 2. The records, one after another.
@@ -54,6 +70,8 @@ records.bin has, in little-endian:
    of every field's `size + alignment - 1`, counted the same way and rounded up. In a grown layout,
    that sum goes by column, and is also rounded up after the last column of each earlier layout.
 4. The number of records (u64), a fingerprint of the layout (u32), and the CRC-32 of all the rest.
+
+In an earlier layout's file, the lengths and the fingerprint follow from that layout's columns alone.
 
 ## The search
 Records are grouped by the fields that they fill together. A greedy pass builds an order from the

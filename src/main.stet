@@ -1,9 +1,10 @@
-// tails plan DECLARATIONS SAMPLE --out FOLDER
+// tails plan DECLARATIONS SAMPLE --out FOLDER [--boundary BYTES | --keep LAYOUT]
 // tails read LAYOUT RECORDS
 import cli
 import io
 import system
 import ./declarations { Declarations, Field, InputError }
+import ./growth
 import ./layout_files
 import ./layouts
 import ./plans
@@ -22,10 +23,14 @@ type Command =
 data PlanOptions {
   out: cli.File,                // where to write layout.json, records.bin and savings.txt
   boundary: layouts.Boundary?,  // end records at multiples of this (default: the largest alignment)
-}
+  keep: cli.File?,              // keep an earlier layout.json's fields, and add new ones after them
+} where keep is none or boundary is none, "--keep can't be used with --boundary"
 
 Options is cli.Cli { command as "COMMAND" }
-PlanOptions is cli.Cli { out as "-o --out FOLDER", boundary as "--boundary BYTES" }
+
+PlanOptions is cli.Cli {
+  out as "-o --out FOLDER", boundary as "--boundary BYTES", keep as "--keep LAYOUT"
+}
 
 const output_names: List<Text> = ["layout.json", "records.bin", "savings.txt"]
 
@@ -46,25 +51,50 @@ fn parse_sample(fields: [Field], path: Path, text: Str) -> samples.Sample {
   samples.parse(fields, text) catch e { fail bad_input(path, e) }
 }
 
-fn run_plan(declared: Path, sampled: Path, options: PlanOptions) {
-  wanted = read_declarations(declared)
-  sample = parse_sample(wanted.fields, sampled, io.read_text(sampled))
-  folder = options.out.path()
+fn read_layout(path: Path) -> layouts.Layout {
+  layout_files.decode(io.read_text(path)) catch InputError(e) { fail bad_input(path, e) }
+}
+
+fn refuse_to_replace(inputs: [Path], folder: Path) {
   for name in output_names {
     output: Path = "{folder}/{name}"
-    if io.is_same_file(output, declared) or io.is_same_file(output, sampled) {
-      fail Failure.bad_output("{output} is an input, so it can't be replaced")
+    for input in inputs {
+      if io.is_same_file(output, input) {
+        fail Failure.bad_output("{output} is an input, so it can't be replaced")
+      }
     }
   }
+}
 
-  boundary = options.boundary else layouts.natural_boundary(sample.fields)
-  plan = plans.make(sample, wanted.fixed, boundary)
+fn run_plan(declared: Path, sampled: Path, boundary: layouts.Boundary?, folder: Path) {
+  wanted = read_declarations(declared)
+  sample = parse_sample(wanted.fields, sampled, io.read_text(sampled))
+  refuse_to_replace([declared, sampled], folder)
+  plan = plans.make(sample, wanted.fixed, boundary else layouts.natural_boundary(sample.fields))
+  carry_out(plan, sample, none, folder)
+}
+
+fn run_keep(declared: Path, sampled: Path, layout_path: Path, folder: Path) {
+  wanted = read_declarations(declared)
+  kept = read_layout(layout_path)
+  schema = growth.schema_for(kept.schema, wanted) catch e { fail bad_input(declared, e) }
+  text = io.read_text(sampled)
+  refuse_to_replace([declared, sampled, layout_path], folder)
+
+  // The sample is parsed for each plan, as a fresh one has its columns in the declared order.
+  fresh = plans.make(parse_sample(wanted.fields, sampled, text), wanted.fixed, schema.boundary)
+  fresh_size = savings.file_size(fresh.proposed, fresh.patterns)
+  sample = parse_sample(schema.fields, sampled, text)
+  carry_out(plans.keep(kept, schema, sample), sample, fresh_size, folder)
+}
+
+fn carry_out(plan: plans.Plan, sample: samples.Sample, fresh_size: Int?, folder: Path) {
   pieces = record_files.encode(plan.proposed, sample)
   if pieces.sum(piece => piece.size) != savings.file_size(plan.proposed, plan.patterns) {
     panic("the file has the size that was planned")
   }
 
-  report = savings.report(plan)
+  report = savings.report(plan, fresh_size)
   save_outputs(folder, pieces, layout_files.encode(plan.proposed), report)
   io.with_stdout(add => add(report))
 }
@@ -93,10 +123,7 @@ fn refuse_linked_outputs(folder: Path) {
 }
 
 fn run_read(layout_path: Path, records_path: Path) {
-  layout = layout_files.decode(io.read_text(layout_path)) catch InputError(e) {
-    fail bad_input(layout_path, e)
-  }
-
+  layout = read_layout(layout_path)
   pieces = record_files.decode(layout, io.read(records_path)) catch record_files.Problem(problem) {
     fail Failure.bad_input("{records_path}: {problem.message}")
   }
@@ -106,7 +133,11 @@ fn run_read(layout_path: Path, records_path: Path) {
 
 fn run(command: Command) {
   match command {
-    :plan(declared, sampled, options) => run_plan(declared.path(), sampled.path(), options)
+    :plan(declared, sampled, options) => if options.keep is some(layout) {
+      run_keep(declared.path(), sampled.path(), layout.path(), options.out.path())
+    } else {
+      run_plan(declared.path(), sampled.path(), options.boundary, options.out.path())
+    }
     :read(layout, records) => run_read(layout.path(), records.path())
   }
 }

@@ -206,3 +206,236 @@ test "after a kill, a power cut or a disk fault, nothing is misreported or misre
       }
   })
 }
+
+// ## Keeping a layout
+
+const months: List<(Text, Text)> = [
+  (
+    "jan.fields",
+    "ref: u32\nnotes: text(21)\nteam: text(8) =   # blank, though Roads is commoner\n"
+      + "opens: text(5) = 09:00\n",
+  ),
+  (
+    "jan.csv",
+    "ref,notes,team,opens\n1,,,09:00\n2,deep hole,Roads,10:30\n3,,Roads,10:30\n"
+      + "4,,Roads,10:30\n5,,,10:30\n6,,Roads,09:00\n7,,,08:00\n",
+  ),
+  (
+    "feb.csv",
+    "opens,ref,team,notes\n09:00,11,,missed\n09:00,12,,missed\n09:00,13,,missed\n"
+      + "09:00,14,Waste,missed\n09:00,1,,\n",
+  ),
+  (
+    "mar.fields",
+    "officer: text(12)\nteam: text(8)\nref: u32\nstage: u8 = 1\nopens: text(5) = 09:00\n"
+      + "notes: text(21)\n",
+  ),
+  (
+    "mar.csv",
+    "ref,notes,team,opens,officer,stage\n21,,,09:00,,1\n22,,Roads,09:00,,2\n"
+      + "23,,,09:00,,2\n24,late,,09:00,Officer 4,2\n",
+  ),
+  (
+    "apr.fields",
+    "ref: u32\nnotes: text(21)\nteam: text(8)\nopens: text(5)\nofficer: text(12)\n"
+      + "stage: u8\npayment: u64?\n",
+  ),
+  (
+    "apr.csv",
+    "ref,notes,team,opens,officer,stage,payment\n31,,,09:00,,1,\n32,,,09:00,,1,900\n"
+      + "33,,,09:00,,1,900\n",
+  ),
+  ("wider.fields", "ref: u32\nnotes: text(21)\nteam: text(9)\nopens: text(5)\n"),
+  ("may.fields", "ref: u32\nnotes: text(21)\nteam: text(8)\nopens: text(5)\nward: u8\n"),
+  ("may.csv", "ref,notes,team,opens,ward\n41,,,09:00,7\n"),
+]
+
+const monthly_plans: List<Text> = [
+  "plan jan.fields jan.csv --out jan",
+  "plan jan.fields feb.csv --keep jan/layout.json --out feb",
+  "plan mar.fields mar.csv --keep feb/layout.json --out mar",
+  "plan apr.fields apr.csv --keep mar/layout.json --out apr",
+]
+
+// Runs the scene once each month has been planned, with the layout of the month before.
+fn after_four_months(scene: fn()) {
+  with_tool(() => {
+    for (name, text) in months { write_file(name, text) }
+    for command in monthly_plans {
+      result = run_command(command)
+      expect result == CommandResult { stdout: result.stdout }
+      expect read_file("{command.last_bytes(3)}/savings.txt") == result.stdout
+    }
+
+    scene()
+  })
+}
+
+test "fixed defaults are used though others are commoner" with scenarios {
+  after_four_months(() => {
+    expect read_file("jan/savings.txt") == """
+      Records: 7
+      Patterns of filled fields: 5
+      Boundary: 4 bytes
+
+      Bytes                    Records  File
+      Original order, whole        280   280
+      Original order, trimmed      236   267
+      Proposed order, trimmed      124   155
+
+      Against whole records, the file saves 125 bytes (44.6%).
+      Against the original order trimmed, it saves 112 bytes (41.9%).
+
+      Offset  Field  Type      Filled  Default
+           0  ref    u32            6  1
+           4  opens  text(5)        5  09:00
+           9  team   text(8)        4  (blank)
+          17  notes  text(21)       1  (blank)
+
+      """
+  })
+}
+
+test "a layout that's kept with no new fields is written again byte for byte" with scenarios {
+  after_four_months(() => {
+    expect read_file("feb/layout.json") == read_file("jan/layout.json")
+    expect read_file("feb/savings.txt") == """
+      Records: 5
+      Patterns of filled fields: 3
+      Boundary: 4 bytes
+
+      Bytes                    Records  File
+      Original order, whole        200   200
+      Original order, trimmed      160   189
+      Proposed order, trimmed      160   189
+
+      Against whole records, the file saves 11 bytes (5.5%).
+      Against the original order trimmed, it saves nothing.
+      A fresh plan's file would take 85 bytes.
+
+      Offset  Field  Type      Filled  Default
+           0  ref    u32            4  1
+           4  opens  text(5)        0  09:00
+           9  team   text(8)        1  (blank)
+          17  notes  text(21)       4  (blank)
+
+      """
+  })
+}
+
+test "new fields are searched, and start from a boundary after the kept ones" with scenarios {
+  after_four_months(() => {
+    expect read_file("mar/savings.txt") == """
+      Records: 4
+      Patterns of filled fields: 4
+      Boundary: 4 bytes
+
+      Bytes                    Records  File
+      Original order, whole        224   224
+      Original order, trimmed      172   200
+      Proposed order, trimmed      148   176
+
+      Against whole records, the file saves 48 bytes (21.4%).
+      Against the original order trimmed, it saves 24 bytes (12.0%).
+      A fresh plan's file would take 100 bytes.
+
+      Offset  Field    Type      Filled  Default
+           0  ref      u32            4  1
+           4  opens    text(5)        0  09:00
+           9  team     text(8)        1  (blank)
+          17  notes    text(21)       1  (blank)
+          40  stage    u8             3  1
+          41  officer  text(12)       1  (blank)
+
+      """
+  })
+}
+
+test "a layout grows again, and a new field is blank though another value is commoner"
+    with scenarios {
+  after_four_months(() => {
+    expect read_file("apr/savings.txt") == """
+      Records: 3
+      Patterns of filled fields: 2
+      Boundary: 4 bytes
+
+      Bytes                    Records  File
+      Original order, whole        192   192
+      Original order, trimmed      132   159
+      Proposed order, trimmed      132   159
+
+      Against whole records, the file saves 33 bytes (17.1%).
+      Against the original order trimmed, it saves nothing.
+      A fresh plan's file would take 51 bytes.
+
+      Offset  Field    Type      Filled  Default
+           0  ref      u32            3  1
+           4  opens    text(5)        0  09:00
+           9  team     text(8)        0  (blank)
+          17  notes    text(21)       0  (blank)
+          40  stage    u8             0  1
+          41  officer  text(12)       0  (blank)
+          56  payment  u64?           2  (blank)
+
+      """
+  })
+}
+
+test "old records are read with a grown layout, but new ones aren't with an old one"
+    with scenarios {
+  after_four_months(() => {
+    result = run_command("read apr/layout.json jan/records.bin")
+    expect result.exit_code == 0 and result.stdout == """
+      ref,notes,team,opens,officer,stage,payment
+      1,,,09:00,,1,
+      2,deep hole,Roads,10:30,,1,
+      3,,Roads,10:30,,1,
+      4,,Roads,10:30,,1,
+      5,,,10:30,,1,
+      6,,Roads,09:00,,1,
+      7,,,08:00,,1,
+
+      """
+    expect run_command("read jan/layout.json mar/records.bin")
+      == failure(1, "mar/records.bin: it was written with another layout")
+  })
+}
+
+test "a changed field, or a new one with no default, is named and nothing is written"
+    with scenarios {
+  after_four_months(() => {
+    expect run_command("plan wider.fields feb.csv --keep jan/layout.json --out refused")
+      == failure(1, `wider.fields: "team" must keep its type, text(8)`)
+    expect run_command("plan may.fields may.csv --keep jan/layout.json --out refused")
+      == failure(1, `may.fields: "ward" is new and can't be blank, so it needs a fixed default`)
+    expect outputs_in("refused") == [none, none, none]
+  })
+}
+
+test "--keep can't be used with --boundary, even the kept one" with scenarios {
+  after_four_months(() => {
+    expect run_command("plan jan.fields feb.csv --keep jan/layout.json --boundary 4 -o refused")
+      == failure(2, "--keep can't be used with --boundary (see --help)")
+    expect outputs_in("refused") == [none, none, none]
+  })
+}
+
+test "a kept layout is never replaced" with scenarios {
+  name = each("layout.json", "records.bin", "savings.txt")
+  after_four_months(() => {
+    write_file("jan/{name}", read_file("jan/layout.json") else panic("plan wrote it"))
+    before = outputs_in("jan")
+    expect run_command("plan mar.fields mar.csv --keep jan/{name} -o jan")
+      == failure(2, "jan/{name} is an input, so it can't be replaced")
+    expect outputs_in("jan") == before
+  })
+}
+
+test "a bad layout fails to be kept as it fails to be read" with scenarios {
+  (layout, exit_code) = each(("missing", 2), ("jan.csv", 1), ("jan/records.bin", 2), ("jan", 2))
+  after_four_months(() => {
+    result = run_command("plan jan.fields feb.csv --keep {layout} -o refused")
+    expect result.exit_code == exit_code and result == run_command("read {layout} jan/records.bin")
+    expect outputs_in("refused") == [none, none, none]
+  })
+}

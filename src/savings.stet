@@ -30,7 +30,8 @@ pub proof fn sizes_are_those_of_the_files(sample: Sample, fixed: [List<u8>?], bo
   }
 }
 
-pub fn report(plan: Plan) -> Text {
+// For a plan that keeps a layout, `fresh_size` is the size of the file that a fresh one would make.
+pub fn report(plan: Plan, fresh_size: Int? = none) -> Text {
   schema = plan.proposed.schema
   count = plan.patterns.sum(pattern => pattern.count)
 
@@ -50,16 +51,16 @@ pub fn report(plan: Plan) -> Text {
     [:left, :right, :right],
   )
 
-  lines: List<Text> = [
+  var lines: List<Text> = [
     "Records: {count.with_commas()}",
     "Patterns of filled fields: {plan.patterns.size.with_commas()}",
     "Boundary: {bytes(schema.boundary)}\n",
     sizes,
     "Against whole records, the file {change(whole, proposed_file)}.",
-    "Against the original order trimmed, it {change(original_file, proposed_file)}.\n",
-    field_table(plan),
+    "Against the original order trimmed, it {change(original_file, proposed_file)}.",
   ]
-  lines.join("\n")
+  if fresh_size is some(size) { lines.push("A fresh plan's file would take {bytes(size)}.") }
+  "{lines.join("\n")}\n\n{field_table(plan)}"
 }
 
 fn change(before: Int, after: Int) -> Text {
