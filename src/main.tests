@@ -1,4 +1,6 @@
 // These tests run the real main on a simulated machine.
+import codec
+import json
 import random
 import server/scenarios {
   CommandResult, check_concurrent, read_file, read_file_bytes, run_command, write_file,
@@ -437,5 +439,75 @@ test "a bad layout fails to be kept as it fails to be read" with scenarios {
     result = run_command("plan jan.fields feb.csv --keep {layout} -o refused")
     expect result.exit_code == exit_code and result == run_command("read {layout} jan/records.bin")
     expect outputs_in("refused") == [none, none, none]
+  })
+}
+
+test "files from before layouts could grow are still written, read and kept" with scenarios {
+  compact = `{"boundary":2,"fields":[`
+    + `{"name":"id","type":"u16","column":1,"offset":0,"size":2,"default":"1"},`
+    + `{"name":"note","type":"text(6)","column":0,"offset":2,"size":6,"default":""}]}`
+  hex = "5441494c5320310a020003006869000000000001040300000000000000f797e7f6984780de"
+  (layout, records) = ("{json.pretty(compact)}\n", codec.from_hex(hex) else panic("that's hex"))
+  with_tool(() => {
+    write_file("fields", "note: text(6)\nid: u16\n")
+    write_file("in.csv", "note,id\n,1\n,2\nhi,3\n")
+    expect run_command("plan fields in.csv -o old").exit_code == 0
+    expect read_file("old/layout.json") == layout and read_file_bytes("old/records.bin") == records
+
+    write_file("fields", "is_open: bool = true\nnote: text(6)\nid: u16\n")
+    write_file("in.csv", "note,id,is_open\n")
+    expect run_command("plan fields in.csv --keep old/layout.json -o new").exit_code == 0
+    expect run_command("read new/layout.json old/records.bin")
+      == CommandResult { stdout: "note,id,is_open\n,1,true\n,2,true\nhi,3,true\n" }
+  })
+}
+
+// A field's line, with a fixed default if it can't be blank and sometimes if it can, and the cell
+// that old records get for it.
+fn any_declaration(field: declarations.Field, edit rng: random.Rng) -> (Text, Text) {
+  line = "{field.name}: {field.field_type.name()}"
+  if field.field_type.may_be_blank() and rng.below(2) == 0 { return (line, "") }
+  cell = examples.any_cell(field, edit rng).trim()
+  ("{line} = {cell}", cell)
+}
+
+fn proposed_file_size(report: Str) -> Text {
+  line =
+    report.lines().first_where(line => line.starts_with("Proposed")) else panic("it's a report")
+  line.words().last() else panic("it isn't blank")
+}
+
+test "every month's records read back with the last layout, however it grew" (seed: u32)
+    with scenarios {
+  var rng = random.new(seed)
+  fields = examples.any_fields(7, edit rng)
+  declarations_of = fields.map(field => any_declaration(field, edit rng))
+  boundary = 1 << rng.below(5)
+  with_tool(() => {
+    var count = 0, samples_by_month = List<List<List<Text>>>()
+    for month in 0..3 {
+      // The kept fields are declared in any order, after those that are new.
+      order = examples.any_order(count, edit rng)
+      added = declarations_of[count..count + rng.below(3) + Int(month == 0)]
+      lines = added.map(line => line.0) + order.map(column => declarations_of[column].0)
+      count += added.size
+      rows = examples.any_rows(fields[..count], rng.below(6), edit rng)
+      samples_by_month.push(rows)
+      write_file("fields", lines.join("\n"))
+      write_file("in.csv", examples.csv_file(fields[..count], rows))
+
+      fresh = run_command("plan fields in.csv --boundary {boundary} -o fresh{month}")
+      earlier: Text = if month == 0 { "fresh0" } else { "kept{month - 1}" }
+      kept = run_command("plan fields in.csv --keep {earlier}/layout.json -o kept{month}")
+      expect kept.stdout.contains(" would take {proposed_file_size(fresh.stdout)} bytes.\n")
+      expect (read_file("kept{month}/layout.json") == read_file("{earlier}/layout.json"))
+        == (month == 0 or added.is_empty())
+    }
+
+    for month, rows in samples_by_month {
+      whole = rows.map(row => row + declarations_of[row.size..count].map(line => line.1))
+      expect run_command("read kept2/layout.json kept{month}/records.bin")
+        == CommandResult { stdout: examples.csv_file(fields[..count], whole) }
+    }
   })
 }

@@ -47,7 +47,11 @@ def cell_of(field, value):
 def split_records(layout, file):
     count, _, checksum = struct.unpack("<QII", file[-16:])
     assert file[:8] == b"TAILS 1\n" and checksum == zlib.crc32(file[:-4])
-    longest = sum(field["size"] + alignment(field) - 1 for field in layout["fields"])
+    longest = 0
+    for field in sorted(layout["fields"], key=lambda field: field["column"]):
+        if field["column"] in layout.get("grew_from", []):
+            longest = round_up(longest, layout["boundary"])
+        longest += field["size"] + alignment(field) - 1
     width = round_up((round_up(longest, layout["boundary"]) // layout["boundary"]).bit_length(), 8) // 8
     lengths_start = len(file) - 16 - count * width
     start = 8
@@ -56,6 +60,11 @@ def split_records(layout, file):
         yield file[start : start + size]
         start += size
     assert start == lengths_start
+
+
+def cell_in(record, field):
+    end = field["offset"] + field["size"]
+    return cell_of(field, record[field["offset"] : end]) if end <= len(record) else field["default"]
 
 
 def check(declarations, sample, *options, at_most):
@@ -81,8 +90,7 @@ def check(declarations, sample, *options, at_most):
             for field, cell, counts in zip(fields, row, cell_counts, strict=True):
                 counts[cell] += 1
                 end = field["offset"] + field["size"]
-                is_there = end <= len(record)
-                assert cell == (cell_of(field, record[field["offset"] : end]) if is_there else field["default"])
+                assert cell == cell_in(record, field)
                 if cell != field["default"]:
                     filled_end, original_end = max(filled_end, end), field["original_end"]
             assert len(record) == round_up(filled_end, layout["boundary"])
@@ -134,6 +142,39 @@ def check_many_fields():
     check("wide.fields", "wide.csv", "--boundary", "1", at_most=4_332_612)
 
 
+def check_growth():
+    """Adds fields to the example's layout for six months, and reads each month with the last layout."""
+    rng = random.Random(1)
+    lines = (EXAMPLE / "requests.fields").read_text().splitlines()
+    with open(EXAMPLE / "requests.csv", newline="") as text:
+        header, *rows = csv.reader(text)
+    months, defaults = [], [None] * len(header)
+    for month in range(7):
+        for _ in range(month % 4):
+            kind, default = rng.choice([("u8 = 7", "7"), ("i64?", ""), ("text(97)", ""), ("text(3) = a:b", "a:b")])
+            header, defaults = header + [f"f{len(header)}"], defaults + [default]
+            lines.append(f"{header[-1]}: {kind}")
+            rows = [row + [str(rng.randrange(9)) if rng.randrange(9) == 0 else default] for row in rows]
+        pathlib.Path("month.fields").write_text("\n".join(lines))
+        with open("month.csv", "w", newline="") as text:
+            csv.writer(text).writerows([header, *rows])
+        keep = ["--keep", f"month{month - 1}/layout.json"] if month else []
+        run("plan", "month.fields", "month.csv", *keep, "--out", f"month{month}")
+        months.append((json.loads(pathlib.Path(f"month{month}/layout.json").read_text()), rows))
+
+    last = months[-1][0]
+    fields = sorted(last["fields"], key=lambda field: field["column"])
+    for month, (layout, rows) in enumerate(months):
+        count = len(layout["fields"])
+        assert last["fields"][:count] == layout["fields"]
+        expected = [row + defaults[count:] for row in rows]
+        printed = run("read", "month6/layout.json", f"month{month}/records.bin").decode()
+        assert list(csv.reader(printed.splitlines(keepends=True))) == [header, *expected]
+        records = split_records(layout, pathlib.Path(f"month{month}/records.bin").read_bytes())
+        assert [[cell_in(record, field) for field in fields] for record in records] == expected
+
+
 check(EXAMPLE / "requests.fields", EXAMPLE / "requests.csv", at_most=22_448)
 check_many_records()
 check_many_fields()
+check_growth()
