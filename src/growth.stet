@@ -23,6 +23,8 @@ pub fn schema_for(kept: Schema, declared: Declarations) -> Schema fails InputErr
 
   declared_columns = columns_by_name(declared.fields)
   for column, field in kept.fields {
+    invariant every earlier in 0..column { is_declared(kept, earlier, declared) }
+
     at = declared_columns.get(field.name)
       else fail mismatch("\"{field.name}\" is in the kept layout, but isn't declared")
     check_unchanged(kept, column, declared.fields[at], declared.fixed[at])
@@ -30,7 +32,18 @@ pub fn schema_for(kept: Schema, declared: Declarations) -> Schema fails InputErr
 
   kept_columns = columns_by_name(kept.fields)
   var fields = copy kept.fields, defaults = copy kept.defaults
+  spec var columns = List<Int>()  // Where each declared field has gone.
   for at, field in declared.fields {
+    invariant columns.size == at and defaults.size == fields.size >= kept.fields.size
+    invariant defaults[..kept.fields.size] == kept.defaults
+    invariant fields == kept.fields + declared.fields[..at].filter(other => is_new(kept, other))
+    invariant every i, column in columns {
+      0 <= column < fields.size
+        and fields[column] == declared.fields[i]
+        and is_default_for(kept, declared.fields[i], declared.fixed[i], defaults[column])
+    }
+
+    spec columns = columns + [kept_columns.get(field.name) else fields.size]
     if kept_columns.has(field.name) { continue }
     defaults.push(new_default(field, declared.fixed[at]))
     fields.push(field)
@@ -47,15 +60,17 @@ spec fn is_new(kept: Schema, field: Field) -> Bool {
 
 // Whether each kept field is declared as it was, and each new one has a default.
 spec fn can_keep(kept: Schema, declared: Declarations) -> Bool {
-  (every column, field in kept.fields {
-    any at in 0..declared.fields.size {
-      declared.fields[at] == field
-        and (declared.fixed[at] is none or declared.fixed[at] == some(kept.defaults[column]))
-    }
-  })
+  (every column in 0..kept.fields.size { is_declared(kept, column, declared) })
     and every at, field in declared.fields {
       not is_new(kept, field) or declared.fixed[at] is not none or field.field_type.may_be_blank()
     }
+}
+
+spec fn is_declared(kept: Schema, column: Int, declared: Declarations) -> Bool {
+  any at in 0..declared.fields.size {
+    declared.fields[at] == kept.fields[column]
+      and (declared.fixed[at] is none or declared.fixed[at] == some(kept.defaults[column]))
+  }
 }
 
 // A fixed default is always the one used, and a new field that has none is blank.

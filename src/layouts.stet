@@ -55,7 +55,11 @@ pub spec fn Schema.keeps(self, kept: Schema) -> Bool {
 
 // Where the field at this position in an order may start, if the one before it ends at `end`.
 spec fn Schema.start_after(self, end: Int, at: Int) -> Int {
-  if @grew_from.any(count => count == at) { end.round_up(@boundary) } else { end }
+  if @grew_at(at) { (end + @boundary - 1) / @boundary * @boundary } else { end }
+}
+
+spec fn Schema.grew_at(self, at: Int) -> Bool {
+  any count in @grew_from { count == at }
 }
 
 // Where the last field would end if the order had the most padding that any could.
@@ -146,14 +150,23 @@ spec fn is_slot_for(slot: Slot, field: Field) -> Bool {
 
 spec fn are_apart(a: Slot, b: Slot) -> Bool { a.end <= b.offset or b.end <= a.offset }
 
-// Puts each field at the first aligned offset after the one before it, or after the next boundary
-// if the layout grew there.
 pub fn Layout.new(take schema: Schema, take order: List<Size>) -> Layout {
   require is_order(order, schema.fields.size), has_older_fields_first(order, schema.grew_from)
   claim result.schema == old schema and result.order == old order
 
+  place(schema, order)
+}
+
+// Puts each field at the first aligned offset after the one before it, or after the next boundary
+// if the layout grew there.
+fn place(take schema: Schema, take order: List<Size>) -> Layout {
+  proved require is_order(order, schema.fields.size)
+  proved require has_older_fields_first(order, schema.grew_from)
+  claim result.schema == old schema and result.order == old order
+
   var slots = List.filled(order.size, Slot { offset: 0, end: 0 }), end: Size = 0
-  spec var rooms = schema.fields.map(field => room_for(field))  // A placed field's is 0.
+  spec all_rooms = schema.fields.map(field => room_for(field))
+  spec var rooms = all_rooms  // A placed field's is 0.
   for at, column in order {
     invariant end == end_before(order, slots, at)
     invariant every i in 0..at { is_slot_for(slots[order[i]], schema.fields[order[i]]) }
@@ -163,11 +176,31 @@ pub fn Layout.new(take schema: Schema, take order: List<Size>) -> Layout {
     }
 
     invariant is_packed(schema, order, slots, at)
-    invariant rooms.size == order.size and end + rooms.sum() <= schema.most_bytes()
+    invariant rooms.size == order.size
+    invariant end + rooms.sum() <= schema.most_before(at) + all_rooms[at..].sum()
     invariant every room in rooms { room >= 0 }
+    invariant every i in 0..at { rooms[order[i]] == 0 }
+    invariant every other in 0..order.size {
+      rooms[other] == all_rooms[other] or any i in 0..at { order[i] == other }
+    }
+
     invariant every i in at..order.size { rooms[order[i]] == room_for(schema.fields[order[i]]) }
 
-    if schema.grew_from.has(at) { end = end.round_up(schema.boundary) }
+    if schema.grew_from.has(at) {
+      // Just the older fields have been placed.
+      prove every i in 0..at { order[i] < at }
+      prove every added in at..order.size { rooms[added] == all_rooms[added] }
+      prove rooms[at..] == all_rooms[at..]
+      prove rooms.sum() == rooms[..at].sum() + rooms[at..].sum()
+      prove every older in 0..at { rooms[older] == 0 } by { prove order.has(older) }
+      prove rooms[..at].sum() == 0
+      proof rounding_keeps_order(end, schema.most_before(at), schema.boundary)
+      end = end.round_up(schema.boundary)
+    }
+
+    prove end + rooms.sum()
+      <= schema.start_after(schema.most_before(at), at) + all_rooms[at..].sum()
+    prove all_rooms[at..].sum() == all_rooms[at] + all_rooms[at + 1..].sum()
     field_type = schema.fields[column].field_type
     offset = end.round_up(field_type.alignment())
     end = offset + field_type.size()
@@ -200,9 +233,9 @@ pub fn is_order(order: [Size], count: Size) -> Bool {
 
 // Whether the fields of each earlier layout come before all that were added to it.
 pub fn has_older_fields_first(order: [Size], grew_from: [Size]) -> Bool {
-  grew_from.all(count => {
-    every at, column in order { (column < count) == (at < count) }
-  })
+  every step in 0..grew_from.size {
+    every at in 0..order.size { (order[at] < grew_from[step]) == (at < grew_from[step]) }
+  }
 }
 
 // The layout as it was before one of its steps of growth, counted from 0.
@@ -218,7 +251,8 @@ pub fn Layout.before_growth(self, step: Size) -> Layout {
     grew_from: @schema.grew_from[..step],
   }
 
-  Layout.new(schema, @order[..count])
+  proof older_order(@order, @schema.grew_from, step)
+  place(schema, @order[..count])
 }
 
 // Whether this is `earlier` with more fields, which were added in any number of steps.
@@ -232,6 +266,30 @@ pub spec fn Layout.has_grown_from(self, earlier: Layout) -> Bool {
     and @schema.fields[..count] == earlier.schema.fields
     and @schema.defaults[..count] == earlier.schema.defaults
     and @order[..count] == earlier.order
+}
+
+// Kept fields stay where they are, and added ones are past the end of every earlier record.
+pub proof fn kept_fields_stay(layout: Layout, earlier: Layout) {
+  require layout.has_grown_from(earlier)
+  claim layout.slots[..earlier.slots.size] == earlier.slots
+  claim every column in earlier.slots.size..layout.slots.size {
+    layout.slots[column].offset >= earlier.exact_size(earlier.order)
+  }
+
+  spec count = earlier.slots.size
+  slots_agree(layout, earlier, count)
+  prove every column in 0..count { layout.slots[column] == earlier.slots[column] }
+  prove every at in count..layout.slots.size {
+    layout.slots[layout.order[at]].offset >= earlier.exact_size(earlier.order)
+  } by {
+    added_field_is_past_the_end(layout, earlier, at)
+  }
+}
+
+// So all that holds after one step of growth holds after any number.
+pub proof fn growth_adds_up(last: Layout, middle: Layout, first: Layout) {
+  require last.has_grown_from(middle), middle.has_grown_from(first)
+  claim last.has_grown_from(first)
 }
 
 // The size of a record that leaves nothing off.

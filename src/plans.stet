@@ -55,6 +55,8 @@ pub fn keep(kept: Layout, schema: Schema, sample: Sample) -> Plan {
     result.proposed == kept
   } else {
     result.proposed.has_grown_from(kept)
+  } by {
+    layouts.offsets_follow_from_the_order(result.proposed, kept)
   }
 
   claim patterns.stand_for(result.patterns, schema, records)

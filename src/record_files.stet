@@ -74,6 +74,7 @@ fn add_padded(earlier: u32, value: [u8], size: Size) -> u32 {
 
 // Returns the file in pieces, which spares copying them into one list.
 pub fn encode(layout: Layout, sample: Sample) -> List<List<u8>> {
+  claim fingerprint(layout) returns _
   claim joined(result)
     == file_of(layout.schema, fingerprint(layout), shortened(layout, sample.records()))
   claim result.sum(piece => piece.size)
@@ -149,9 +150,11 @@ fn put_number(edit out: List<u8>, number: u64, width: Size) {
 // Returns the CSV in pieces, with a header and with all the layout's columns in order. The file may
 // have been written with any layout that this one grew from.
 pub fn decode(layout: Layout, file: [u8]) -> List<Text> fails Problem {
-  claim if succeeds { is_sealed(file, fingerprint(layout)) }
+  spec writer = writer_of(layout, file)
+  claim writer_of(layout, file) returns _
+  claim if succeeds { is_sealed(file, fingerprint(writer)) }
   claim every stored: Stored {
-    if holds(file, layout, fingerprint(layout), stored.records)
+    if holds(file, writer, fingerprint(writer), stored.records)
         and are_readable(layout, stored.records) {
       succeeds
         and result.flat_map(piece => piece.bytes)
@@ -171,10 +174,38 @@ pub fn decode(layout: Layout, file: [u8]) -> List<Text> fails Problem {
 // Which of `layout` and those that it grew from has the file's fingerprint. If none does, it's
 // `layout`, and `split` says what's wrong.
 fn writer_of(layout: Layout, file: [u8]) -> Layout {
+  claim result == layout or layout.has_grown_from(result)
+  claim if is_sealed(file, fingerprint(layout)) { result == layout }
+  claim every earlier: Layout {
+    if layout.has_grown_from(earlier)
+        and fingerprint(earlier) returns mark
+        and is_sealed(file, mark) {
+      fingerprint(result) returns _ and fingerprint(result) == mark
+    }
+  }
+
   mark = file.le32(file.size - 8) else return layout
   if layout.schema.grew_from.is_empty() or fingerprint(layout) == mark { return layout }
   for step in 0..layout.schema.grew_from.size {
+    invariant every other: Layout {
+      if layout.has_grown_from(other)
+          and other.schema.grew_from.size < step
+          and fingerprint(other) returns other_mark {
+        other_mark != mark
+      }
+    }
+
     earlier = layout.before_growth(step)
+    prove every other: Layout {
+      if layout.has_grown_from(other) and other.schema.grew_from.size == step {
+        identical(other, earlier)
+      }
+    } by {
+      if layout.has_grown_from(other) and other.schema.grew_from.size == step {
+        layouts.ancestors_are_the_same(layout, other, earlier)
+      }
+    }
+
     if fingerprint(earlier) == mark { return earlier }
   }
 

@@ -1,4 +1,4 @@
-// What the claims of record_files.stet say: its two promises, and then the file and the CSV that
+// What the claims of record_files.stet say: its promises, and then the file and the CSV that
 // they're about. None of this is built into the program.
 part of record_files
 
@@ -23,6 +23,59 @@ pub proof fn sample_reads_back(layout: Layout, sample: Sample, file: [u8]) {
       and file == joined(written)
       and fingerprint(layout) returns mark {
     holds(file, layout, mark, stored.records)
+  }
+}
+
+// A grown layout reads an earlier one's file, with defaults for the fields that were added since.
+pub proof fn old_sample_reads_back(layout: Layout, earlier: Layout, sample: Sample, file: [u8]) {
+  require layout.has_grown_from(earlier), earlier.schema.fields == sample.fields
+  require samples.are_cells(layout.schema.fields, layout.schema.defaults)
+
+  // Fingerprints have 32 bits, so nothing rules out that two in one line of growth are the same.
+  require every other: Layout {
+    if (other == layout or layout.has_grown_from(other))
+        and fingerprint(other) returns mark
+        and fingerprint(earlier) returns earlier_mark {
+      other == earlier or mark != earlier_mark
+    }
+  }
+
+  claim if encode(earlier, sample) returns written and file == joined(written) {
+    not (decode(layout, file) fails _)
+  }
+
+  claim if encode(earlier, sample) returns written
+      and file == joined(written)
+      and decode(layout, file) returns pieces {
+    pieces.flat_map(piece => piece.bytes)
+      == csv_of(layout.schema.fields, with_defaults(layout.schema, sample.records()))
+  }
+
+  spec stored = Stored { records: shortened(earlier, sample.records()) }
+  samples.records_are_cells(sample)
+  records_are_restored(earlier, sample.records())
+  old_records_are_restored(layout, earlier, sample.records())
+  prove if encode(earlier, sample) returns written
+      and file == joined(written)
+      and fingerprint(earlier) returns mark {
+    holds(file, earlier, mark, stored.records) and is_sealed(file, mark)
+  }
+
+  prove if encode(earlier, sample) returns written
+      and file == joined(written)
+      and fingerprint(earlier) returns _
+      and writer_of(layout, file) returns writer {
+    writer == earlier
+  }
+
+  prove if encode(earlier, sample) returns _ { fingerprint(earlier) returns _ }
+  prove if decode(layout, file) returns _ { writer_of(layout, file) returns _ }
+  prove if decode(layout, file) fails _ { writer_of(layout, file) returns _ }
+  prove are_readable(layout, stored.records)
+  prove if encode(earlier, sample) returns written
+      and file == joined(written)
+      and writer_of(layout, file) returns writer {
+    fingerprint(writer) returns _ and holds(file, writer, fingerprint(writer), stored.records)
   }
 }
 
@@ -157,4 +210,9 @@ spec fn are_readable(layout: Layout, records: [List<u8>]) -> Bool {
   every record in records {
     samples.are_cells(layout.schema.fields, layout.values_in(record))
   }
+}
+
+// These records, each with the defaults of the columns that it doesn't have.
+spec fn with_defaults(schema: Schema, records: [List<List<u8>>]) -> List<List<List<u8>>> {
+  records.map(values => values + schema.defaults[min(values.size, schema.defaults.size)..])
 }

@@ -44,3 +44,90 @@ proof fn written_holds(layout: Layout, record: [u8], values: [List<u8>], column:
     written_holds(layout, record, values[..values.size - 1], column)
   }
 }
+
+// Whether two layouts have the same field at each of their first `count` positions, and grew at the
+// same ones.
+spec fn begin_alike(a: Layout, b: Layout, count: Int) -> Bool {
+  0 <= count <= min(a.slots.size, b.slots.size)
+    and a.schema.boundary == b.schema.boundary
+    and every at in 0..count {
+      a.order[at] == b.order[at]
+        and a.schema.fields[a.order[at]] == b.schema.fields[a.order[at]]
+        and a.schema.grew_at(at) == b.schema.grew_at(at)
+    }
+}
+
+proof fn slots_agree(a: Layout, b: Layout, count: Int) {
+  require begin_alike(a, b, count)
+  claim every at in 0..count { a.slots[a.order[at]] == b.slots[a.order[at]] }
+
+  if count > 0 { slots_agree(a, b, count - 1) }
+}
+
+proof fn ends_rise(layout: Layout, at: Int) {
+  require 0 <= at <= layout.order.size
+  claim layout.last_end(layout.order[..at]) == end_before(layout.order, layout.slots, at)
+
+  if at > 0 { ends_rise(layout, at - 1) }
+}
+
+proof fn added_field_is_past_the_end(layout: Layout, earlier: Layout, at: Int) {
+  require layout.has_grown_from(earlier), earlier.slots.size <= at < layout.slots.size
+  require layout.slots[..earlier.slots.size] == earlier.slots
+  claim layout.slots[layout.order[at]].offset >= earlier.exact_size(earlier.order)
+
+  ends_rise(earlier, earlier.order.size)
+  if at > earlier.slots.size { added_field_is_past_the_end(layout, earlier, at - 1) }
+}
+
+pub proof fn offsets_follow_from_the_order(a: Layout, b: Layout) {
+  claim if a.schema == b.schema and a.order == b.order { a == b }
+
+  if a.schema == b.schema and a.order == b.order {
+    slots_agree(a, b, a.slots.size)
+    prove every column in 0..a.slots.size { a.slots[column] == b.slots[column] }
+  }
+}
+
+// A layout has only one ancestor with each number of steps behind it.
+pub proof fn ancestors_are_the_same(layout: Layout, a: Layout, b: Layout) {
+  require layout.has_grown_from(a), layout.has_grown_from(b)
+  require a.schema.grew_from.size == b.schema.grew_from.size
+  claim a == b
+
+  kept_fields_stay(layout, a)
+  kept_fields_stay(layout, b)
+}
+
+pub proof fn old_record_reads_back(layout: Layout, earlier: Layout, values: [List<u8>]) {
+  require layout.has_grown_from(earlier), values.size == earlier.slots.size
+  require every column, field in earlier.schema.fields {
+    field.field_type.cell_of(values[column]) is not none
+  }
+
+  claim layout.values_in(earlier.record_of(values))
+    == values + layout.schema.defaults[values.size..]
+
+  record_reads_back(earlier, values)
+  size_is_bounded(earlier, earlier.schema.filled_in(values))
+  kept_fields_stay(layout, earlier)
+}
+
+proof fn older_order(order: [Size], grew_from: [Size], step: Size) {
+  require step < grew_from.size, is_history(grew_from, order.size)
+  require is_order(order, order.size), has_older_fields_first(order, grew_from)
+
+  spec count = grew_from[step]
+  claim is_order(order[..count], count)
+  claim has_older_fields_first(order[..count], grew_from[..step])
+
+  prove every at, column in order { (column < count) == (at < count) }
+  prove every column in 0..count { order[..count].has(column) } by { prove order.has(column) }
+
+  prove every at in 0..count { not order[..count][..at].has(order[at]) }
+}
+
+proof fn rounding_keeps_order(low: Int, high: Int, boundary: Boundary) {
+  require 0 <= low <= high
+  claim (low + boundary - 1) / boundary * boundary <= (high + boundary - 1) / boundary * boundary
+}

@@ -110,6 +110,21 @@ proof fn records_are_restored(layout: Layout, records: [List<List<u8>>]) {
   }
 }
 
+proof fn old_records_are_restored(layout: Layout, earlier: Layout, records: [List<List<u8>>]) {
+  require layout.has_grown_from(earlier)
+  require samples.are_cells(layout.schema.fields, layout.schema.defaults)
+  require every values in records { samples.are_cells(earlier.schema.fields, values) }
+  claim restored(layout, shortened(earlier, records)) == with_defaults(layout.schema, records)
+  claim are_readable(layout, shortened(earlier, records))
+
+  prove every at in 0..records.size {
+    layout.values_in(earlier.record_of(records[at]))
+      == records[at] + layout.schema.defaults[earlier.slots.size..]
+  } by {
+    layouts.old_record_reads_back(layout, earlier, records[at])
+  }
+}
+
 // How many records the jobs before this one read.
 spec fn before_job(records: [List<u8>], job: Int) -> Int {
   max(0, min(job * records_per_job, records.size))
