@@ -68,8 +68,6 @@ pub fn Schema.longest(self) -> Size {
 
   var end: Size = 0
   for column, field in @fields {
-    invariant end == @most_before(column)
-
     if @grew_from.has(column) { end = end.round_up(@boundary) }
     end += field.field_type.size() + field.field_type.alignment() - 1
   }

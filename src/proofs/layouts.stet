@@ -121,9 +121,6 @@ proof fn older_order(order: [Size], grew_from: [Size], step: Size) {
   claim is_order(order[..count], count)
   claim has_older_fields_first(order[..count], grew_from[..step])
 
-  prove every at, column in order { (column < count) == (at < count) }
-  prove every column in 0..count { order[..count].has(column) } by { prove order.has(column) }
-
   prove every at in 0..count { not order[..count][..at].has(order[at]) }
 }
 

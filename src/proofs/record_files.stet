@@ -7,8 +7,6 @@ proof fn parts_join(layout: Layout, a: [List<List<u8>>], b: [List<List<u8>>]) {
   claim lengths_of(layout.schema, shortened(layout, a + b))
     == lengths_of(layout.schema, shortened(layout, a))
       + lengths_of(layout.schema, shortened(layout, b))
-
-  prove shortened(layout, a + b) == shortened(layout, a) + shortened(layout, b)
 }
 
 proof fn parts_with_next(layout: Layout, records: [List<List<u8>>], at: Int) {
@@ -52,7 +50,6 @@ proof fn parts_of_file(file: [u8], layout: Layout, mark: u32, records: [List<u8>
   claim has_parts(file, layout.schema, mark, records)
 
   size_of_lengths(layout.schema, records)
-  prove layout.schema.most_bytes() >= layout.slots[0].end >= 1
 }
 
 proof fn piece_of_joined(pieces: [List<u8>], at: Int) {
