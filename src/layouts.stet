@@ -148,6 +148,7 @@ spec fn is_slot_for(slot: Slot, field: Field) -> Bool {
 
 spec fn are_apart(a: Slot, b: Slot) -> Bool { a.end <= b.offset or b.end <= a.offset }
 
+// The order is checked on every call, since it may come from the search or from a file.
 pub fn Layout.new(take schema: Schema, take order: List<Size>) -> Layout {
   require is_order(order, schema.fields.size), has_older_fields_first(order, schema.grew_from)
   claim result.schema == old schema and result.order == old order

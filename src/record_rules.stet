@@ -67,16 +67,6 @@ pub proof fn old_sample_reads_back(layout: Layout, earlier: Layout, sample: Samp
       and writer_of(layout, file) returns writer {
     writer == earlier
   }
-
-  prove if encode(earlier, sample) returns _ { fingerprint(earlier) returns _ }
-  prove if decode(layout, file) returns _ { writer_of(layout, file) returns _ }
-  prove if decode(layout, file) fails _ { writer_of(layout, file) returns _ }
-  prove are_readable(layout, stored.records)
-  prove if encode(earlier, sample) returns written
-      and file == joined(written)
-      and writer_of(layout, file) returns writer {
-    fingerprint(writer) returns _ and holds(file, writer, fingerprint(writer), stored.records)
-  }
 }
 
 // If any one byte of a file that was accepted is changed, no layout reads it.

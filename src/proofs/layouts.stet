@@ -120,8 +120,6 @@ proof fn older_order(order: [Size], grew_from: [Size], step: Size) {
   spec count = grew_from[step]
   claim is_order(order[..count], count)
   claim has_older_fields_first(order[..count], grew_from[..step])
-
-  prove every at in 0..count { not order[..count][..at].has(order[at]) }
 }
 
 proof fn rounding_keeps_order(low: Int, high: Int, boundary: Boundary) {
