@@ -35,8 +35,8 @@ and each has its fixed default or else a blank, so one that can't be blank needs
 They start from the first boundary at or after the end of the last kept field, in an order that's
 searched as usual. The report adds the size of a fresh plan's file, to show when to start again.
 
-A grown layout reads the records of every layout that it grew from, with the defaults for fields that
-were added since. It refuses those of any other layout.
+A grown layout reads the records of every layout that it grew from, with the defaults for fields
+that were added since. It refuses those of any other layout.
 
 ## Input
 The declarations have a `name: type` line for each field, in the original order. `#` starts a
@@ -80,7 +80,8 @@ boundaries exactly. The same input always gives the same order, which may not be
 
 On four cores, a million requests like the example's (117 MB of CSV) take about a second and 300 MB
 to plan, and 0.6 s to read. Time and memory grow in step with the sample and records.bin, which are
-both held in memory. With many more fields or patterns, the search adds a few seconds.
+both held in memory. With many more fields or patterns, the search adds a few seconds. `--keep`
+makes a fresh plan as well, for its report, and takes 1.6 s and 370 MB for that million.
 
 ## What's proved
 These hold for every sample and layout, for calls that return, so they don't rule out a panic or
@@ -96,36 +97,51 @@ running out of memory.
   bytes that the file gives it.
 - **Where a record ends.** It's the first boundary after its last nondefault field.
 - **Offsets.** Fields are aligned, never overlap, and have no more padding between them than
-  alignment needs. The boundary that's worked out for a run without `--boundary` is the largest
-  alignment.
+  alignment needs, except that added fields start from the next boundary. The boundary that's worked
+  out for a run without `--boundary` or `--keep` is the largest alignment.
+- **Fixed defaults.** A plan uses every fixed default, with `--keep` or without. A new field that
+  has none is blank.
+- **Keeping.** Declarations are accepted just when each kept field is declared with its type and no
+  other default, and each new one has a fixed default or may be blank. The boundary stays, kept
+  fields keep their types, offsets, defaults and columns, and new columns follow in declared order.
+  With no new fields, the plan's layout is the kept one.
+- **Old records.** A layout accepts the records.bin of one that it grew from, however many steps
+  back, and gives every record's cells, and then the defaults of the fields added since. The rule
+  for reading a field by its offset gives the same values. Reading the file supposes that no other
+  layout in that line of growth has the same 32-bit fingerprint.
 - **Never longer.** The sample's records take no more bytes in the proposed order than in the
-  declared one, and nor does their file. Every run compares the two orders, and keeps the declared
-  one unless it's beaten. The groups that it compares them on are proved to add up to the records.
+  original one, and nor does their file. That's the declared order, after any kept fields. Every run
+  compares the two orders, and keeps the original one unless it's beaten. The groups that it
+  compares them on are proved to add up to the records.
 - **The sizes of the two trimmed files,** as they're worked out for the report, are those of the
   bytes that each order would write.
-- **Damage.** A file is read only if its checksum is true and it has the layout's fingerprint. If
-  any one byte of a good file is changed, no layout reads it.
+- **Damage.** A file is read only if its checksum is true and it has the fingerprint of the layout
+  or of one that it grew from. If any one byte of a good file is changed, no layout reads it.
 
 The proofs begin with a row's cells, as the CSV reader gives them, and end with bytes in memory.
 They take from the code each type's size, alignment, sign and blank, and a layout's fingerprint.
 
 ## What's only tested
-- Those facts about the types, and reading the declarations.
+- Those facts about the types, and reading the declarations, including their fixed defaults.
 - Cutting the CSV into batches and rows, skipping blank lines, and handing the header and every
   other row to the proved code. Generated samples vary their quotes, line endings and blank lines,
   and a row of the wrong length is refused on its own line.
-- That layout.json reads back as the same layout, and that the commands pass the right things to
-  the proved code. test/large.py checks whole runs with a reader of its own.
-- That the fingerprint changes with the boundary and with any field's name, type, offset or default,
-  and that a file is refused if it's cut short or has impossible lengths or values. The fingerprint
-  and the checksum have 32 bits each, so they catch accidents, and not a forgery.
+- That layout.json reads back as the same layout, with defaults that stand for cells, and is written
+  again byte for byte. That files from before layouts could grow are unchanged, and can be kept.
+- That the commands pass the right things to the proved code, for a fresh plan's size too.
+  test/large.py checks whole runs, and months of growth, with a reader of its own.
+- That the fingerprint changes with the boundary, with how the layout grew, and with any field's
+  name, type, offset or default, so that later and unrelated layouts' records are refused. That a
+  file is refused if it's cut short or has impossible lengths or values. The fingerprint and the
+  checksum have 32 bits each, so they catch accidents, and not a forgery.
 - Choosing the commonest values, the report's text, and its other figures.
 - That the orders are good. The greedy pass matches a plain model. The search matches the best of
-  all orders on 20 cases of six fields, and a whole plan does on 20 of five. test/large.py fails if
-  any of its three samples takes more bytes than it does today.
+  all orders on 20 cases of six fields, and a whole plan does on 20 of five, and on 60 that add up
+  to three fields. test/large.py fails if any of its three samples takes more bytes than it does
+  today.
 - Saving. No input is replaced, two runs for one folder take turns, and after a kill, a power cut or
   a disk fault, no report is left beside other records, and no records are misread. A run fails if
   one output is a link to another.
 
-Every run also checks that the proposed order has each field once, and that records.bin has the size
-that's reported, and would panic before it saved anything if not.
+Every run also checks that the proposed order has each field once, with any kept ones first, and that
+records.bin has the size that's reported, and would panic before it saved anything if not.
