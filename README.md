@@ -58,8 +58,9 @@ of a signed type or a date, and otherwise as the highest, so `u8?` can't hold 25
 
 ## Output
 layout.json gives the boundary, and each field's name, type, original column, offset, size and
-default. Defaults may be values from the sample, so the layout is as private as the sample is. A grown
-layout also has `grew_from`, which gives the number of columns in each earlier one, oldest first.
+default. Defaults may be values from the sample, so the layout is as private as the sample is. A
+grown layout also has `grew_from`, which gives the number of columns in each earlier one, oldest
+first.
 
 To read a field, take its bytes if `offset + size` is within the record, and otherwise its default.
 That works on the records of earlier layouts too. records.bin has, in little-endian:
@@ -71,7 +72,8 @@ That works on the records of earlier layouts too. records.bin has, in little-end
    that sum goes by column, and is also rounded up after the last column of each earlier layout.
 4. The number of records (u64), a fingerprint of the layout (u32), and the CRC-32 of all the rest.
 
-In an earlier layout's file, the lengths and the fingerprint follow from that layout's columns alone.
+In an earlier layout's file, the lengths and the fingerprint follow from that layout's columns
+alone.
 
 ## The search
 Records are grouped by the fields that they fill together. A greedy pass builds an order from the
@@ -143,5 +145,5 @@ They take from the code each type's size, alignment, sign and blank, and a layou
   a disk fault, no report is left beside other records, and no records are misread. A run fails if
   one output is a link to another.
 
-Every run also checks that the proposed order has each field once, with any kept ones first, and that
-records.bin has the size that's reported, and would panic before it saved anything if not.
+Every run also checks that the proposed order has each field once, with any kept ones first, and
+that records.bin has the size that's reported, and would panic before it saved anything if not.
