@@ -1,7 +1,11 @@
 # Notes
 
 ## Open questions
-None.
+- **Which records does a renamed layout read?** The ticket on renaming doesn't say. Here a rename
+  is a step like growth. The renamed layout reads all that the kept one did, under the new names, as
+  rule 8 asks. The kept layout refuses records that were written after the rename, as rule 7 asks,
+  though their fields are in the same places. The alternative is to let it read them under its old
+  names, which after a swap would head each of two columns with the other's present name.
 
 ## Rules that must always hold
 1. Every shortened record reads back with all its original values.
@@ -11,11 +15,14 @@ None.
 5. A value that can't be stored exactly is refused, and is never cut or rounded.
 6. The savings that I'm told are those of the file that was written.
 7. Records that are damaged are refused and not misread. So are records that are read with a layout
-   that's neither theirs nor grown from theirs.
-8. Records read back with all their original values under every layout grown from theirs, and fields
-   added since read as their defaults.
+   that's neither theirs nor grown or renamed from theirs.
+8. Records read back with all their original values under every layout grown or renamed from theirs,
+   and fields added since read as their defaults.
 9. A kept field never changes its type, offset or default, and a fixed default is always the one
    used.
+10. A rename never changes a field's type, offset, default or column, and never makes records.bin
+    larger.
+11. A rename that's refused leaves every file as it was.
 
 ## Other rules
 - The permitted boundaries are the multiples of one power of two, counted from the record's start.
@@ -36,6 +43,12 @@ None.
 - With `--keep`, only the first field that doesn't match is named, before the sample is read.
 - How a layout grew is part of it. Adding two fields at once and adding them one at a time make
   different layouts, even if the offsets agree, and neither reads the other's records.
+- So is how it was renamed. Giving a field its old name back makes a third layout, which reads the
+  records of the other two. The order of a run's `--rename` options makes no difference. Renaming
+  and adding in one run makes the same layout as renaming in one and adding in the next.
+- OLD and NEW are taken exactly as given, with any spaces. `--rename a=a` still needs a field `a`,
+  and counts as giving that OLD.
+- Only one bad rename is named, before the declarations are matched.
 - Blank lines in a sample are skipped, but if there's only one field, each one after the header is a
   record. A line of just `""` is a row of one cell, and isn't blank.
 - The first bad row stops the run before anything is written.
