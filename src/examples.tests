@@ -76,10 +76,27 @@ pub fn any_growth(layout: Layout, edit rng: random.Rng) -> Layout {
     defaults: kept.defaults + added.defaults,
     boundary: kept.boundary,
     grew_from: kept.grew_from + [kept.fields.size],
+    renamed: kept.renamed,
   }
 
   order: List<Size> = any_order(added.fields.size, edit rng).map(at => kept.fields.size + at)
   Layout.new(schema, layout.order + order)
+}
+
+// Changes at least one name. They come from so few that they're often exchanged or given back.
+pub fn any_new_names(fields: [Field], edit rng: random.Rng) -> List<Text> {
+  loop {
+    var names: List<Text> = List.filled_by(fields.size, column => "f{column}") + ["spare"]
+    for _ in 0..rng.below(3) { names.swap(rng.below(names.size), rng.below(names.size)) }
+    names.truncate(fields.size)
+    if names != fields.map(field => field.name) { return names }
+  }
+}
+
+// Grows a layout or renames it.
+pub fn any_step(layout: Layout, edit rng: random.Rng) -> Layout {
+  if rng.below(2) == 0 { return any_growth(layout, edit rng) }
+  layout.with_names(any_new_names(layout.schema.fields, edit rng))
 }
 
 // Follows the spec a byte at a time, and calls nothing of the layout's.

@@ -51,7 +51,7 @@ pub fn schema_for(kept: Schema, declared: Declarations) -> Schema fails InputErr
 
   if fields.size == kept.fields.size { return kept }
   grew_from: List<Size> = kept.grew_from + [kept.fields.size]
-  Schema { fields, defaults, boundary: kept.boundary, grew_from }
+  Schema { fields, defaults, boundary: kept.boundary, grew_from, renamed: kept.renamed }
 }
 
 spec fn is_new(kept: Schema, field: Field) -> Bool {

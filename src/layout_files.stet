@@ -3,9 +3,17 @@ import json { Json }
 import ./declarations { Field, InputError }
 import ./field_types { FieldType }
 import ./layouts { Boundary, Layout, Schema }
+import ./renamings { Renaming }
 
-// The fields are listed by offset. `grew_from` is left out unless the layout has grown.
-data SavedLayout { boundary: Boundary, grew_from: List<Size>?, fields: List<SavedField> }
+// The fields are listed by offset. `grew_from` is left out unless the layout has grown, and
+// `renamed` unless it has been renamed.
+data SavedLayout {
+  boundary: Boundary,
+  grew_from: List<Size>?,
+  renamed: List<Renaming>?,
+  fields: List<SavedField>,
+}
+
 data SavedField { name: Text, type_name: Text, column: Size, offset: Size, size: Size, cell: Text }
 
 SavedLayout is Json { is_saved = true }
@@ -52,7 +60,15 @@ pub fn decode(text: Str) -> Layout fails InputError {
     defaults.push(value)
   }
 
-  layout = Layout.new(Schema { fields, defaults, boundary: saved.boundary, grew_from }, order)
+  renamed = saved.renamed else []
+  if not renamings.is_history(renamed, grew_from, fields.size)
+      or not renamings.lead_to(renamed, fields)
+      or saved.renamed == [] {
+    fail invalid("\"renamed\" doesn't match the fields")
+  }
+
+  schema = Schema { fields, defaults, boundary: saved.boundary, grew_from, renamed }
+  layout = Layout.new(schema, order)
   if to_saved(layout) != saved {
     fail invalid("the offsets and sizes don't follow from the types")
   }
@@ -76,9 +92,11 @@ fn to_saved(layout: Layout) -> SavedLayout {
   })
 
   grew_from = layout.schema.grew_from
+  renamed = layout.schema.renamed
   SavedLayout {
     boundary: layout.schema.boundary,
     grew_from: if grew_from.is_empty() { none } else { grew_from },
+    renamed: if renamed.is_empty() { none } else { renamed },
     fields,
   }
 }

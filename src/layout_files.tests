@@ -45,8 +45,48 @@ test "a layout that can't have grown as it says is refused" {
   expect decode(grown_text.replace("[2]", grew_from)) fails InputError { .. }
 }
 
+const renamed_text = grown_text.replace(
+  `"fields":`,
+  `"renamed":[{"field_count":2,"renames":[{"column":0,"old_name":"stage","new_name":"bins"},`
+    + `{"column":1,"old_name":"bins","new_name":"area"}]},`
+    + `{"field_count":3,"renames":[{"column":1,"old_name":"area","new_name":"ward"}]}],"fields":`,
+)
+
+test "a renamed layout's file, worked by hand" {
+  first = decode(saved_text.replace("bins", "stage").replace("ward", "bins"))
+  renamed = first.with_names(["bins", "area"]).schema.renamed
+  grown = decode(grown_text.replace("ward", "area"))
+  last = Layout.new(Schema { ..grown.schema, renamed }, grown.order)
+    .with_names(["bins", "ward", "stage"])
+  expect encode(last) == "{json.pretty(renamed_text)}\n" and decode(renamed_text) == last
+}
+
+test "a layout that can't have been renamed as it says is refused" {
+  (part, replacement) = each(
+    (`"field_count":2`, `"field_count":1`),
+    (`"field_count":3`, `"field_count":4`),
+    (`"grew_from":[2],`, ""),
+    (`[{"field_count":2`, `[{"field_count":3,"renames":[]},{"field_count":2`),
+    (`[{"field_count":2`, `[{"field_count":2,"renames":[]},{"field_count":2`),
+    (`"column":0,"old_name"`, `"column":2,"old_name"`),
+    (`"column":0,"old_name"`, `"column":1,"old_name"`),
+    (`"old_name":"stage"`, `"old_name":"bins"`),
+    (`"new_name":"area"`, `"new_name":"zone"`),
+    (`"name":"ward"`, `"name":"zone"`),
+  )
+  expect decode(renamed_text.replace(part, replacement)) fails InputError {
+    message: `"renamed" doesn't match the fields`,
+    ..,
+  }
+
+  expect decode(saved_text.replace(`"fields":`, `"renamed":[],"fields":`)) fails InputError { .. }
+}
+
 test "any layout reads back" (seed: u32) {
   var rng = random.new(seed)
-  layout = examples.any_layout(1 + rng.below(9), edit rng)
-  expect decode(encode(layout)) == layout
+  var layout = examples.any_layout(1 + rng.below(9), edit rng)
+  for _ in 0..4 {
+    expect decode(encode(layout)) == layout
+    layout = examples.any_step(layout, edit rng)
+  }
 }

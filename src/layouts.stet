@@ -4,11 +4,13 @@
 // *filled* if its value isn't its default.
 //
 // A layout *grows* by adding columns. Their fields start at a boundary after all the earlier ones,
-// which is where the longest earlier record ends.
+// which is where the longest earlier record ends. A layout is *renamed* by changing some fields'
+// names and nothing else.
 part proofs/layouts
 
 import ./declarations { Field }
 import ./field_types
+import ./renamings { Renaming }
 
 // Records may end only at multiples of this.
 pub type Boundary = Int
@@ -19,11 +21,13 @@ pub data Schema {
   fields: List<Field>,
   defaults: List<List<u8>>,
   boundary: Boundary,
-  grew_from: List<Size> = [],  // The number of fields in each earlier layout, oldest first.
+  grew_from: List<Size> = [],    // The number of fields in each earlier layout, oldest first.
+  renamed: List<Renaming> = [],  // Oldest first.
 }
   where defaults.size == fields.size
     and (every column in 0..fields.size { fields[column].field_type.fits(defaults[column]) })
     and is_history(grew_from, fields.size)
+    and renamings.is_history(renamed, grew_from, fields.size)
 
 // Whether each earlier layout had some fields, and fewer than any later one.
 pub fn is_history(grew_from: [Size], field_count: Size) -> Bool {
@@ -50,7 +54,8 @@ pub spec fn Schema.keeps(self, kept: Schema) -> Bool {
       and @fields[..count] == kept.fields
       and @defaults[..count] == kept.defaults
       and @boundary == kept.boundary
-      and @grew_from == kept.grew_from + [count])
+      and @grew_from == kept.grew_from + [count]
+      and @renamed == kept.renamed)
 }
 
 // Where the field at this position in an order may start, if the one before it ends at `end`.
@@ -235,6 +240,16 @@ pub fn has_older_fields_first(order: [Size], grew_from: [Size]) -> Bool {
   every step in 0..grew_from.size {
     every at in 0..order.size { (order[at] < grew_from[step]) == (at < grew_from[step]) }
   }
+}
+
+// Gives each field the name in its column of `names`.
+pub fn Layout.with_names(self, names: [Text]) -> Layout {
+  require names.size == @slots.size
+
+  renaming = Renaming.to(@schema.fields, names)
+  if renaming.renames.is_empty() { return self }
+  fields = List.filled_by(names.size, at => Field { ..@schema.fields[at], name: names[at] })
+  place(Schema { ..@schema, fields, renamed: @schema.renamed + [renaming] }, @order)
 }
 
 // The layout as it was before one of its steps of growth, counted from 0.

@@ -31,6 +31,18 @@ test "added fields start from a boundary, and are then aligned as usual" {
   expect layout.slots.map(slot => slot.offset) == offsets
 }
 
+test "a rename changes only names, and is recorded unless it changes none" {
+  layout = small_layout(4)
+  expect layout.with_names(["a", "b", "c", "d"]) == layout
+
+  later = layout.with_names(["a", "c", "b", "e"])
+  expect later.schema.fields == declarations.parse("a: u8\nc: u32\nb: u16\ne: text(5)").fields
+  expect later.slots == layout.slots and later.order == layout.order
+  expect Schema { ..later.schema, fields: layout.schema.fields, renamed: [] } == layout.schema
+  expect later.schema.renamed.map(step => step.renames.map(rename => rename.old_name))
+    == [["b", "c", "d"]]
+}
+
 test "a record of defaults has no bytes" {
   layout = small_layout(4)
   expect layout.shortened(layout.schema.defaults).is_empty()
