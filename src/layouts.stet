@@ -252,39 +252,68 @@ pub fn Layout.with_names(self, names: [Text]) -> Layout {
   place(Schema { ..@schema, fields, renamed: @schema.renamed + [renaming] }, @order)
 }
 
-// The layout as it was before one of its steps of growth, counted from 0.
-pub fn Layout.before_growth(self, step: Size) -> Layout {
-  require step < @schema.grew_from.size
-  claim @has_grown_from(result) and result.schema.grew_from.size == step
+// The layout as it was before it last grew or was renamed, if it ever did.
+pub fn Layout.previous(self) -> Layout? {
+  claim (result is none) == (@schema.step_count() == 0)
+  claim if result is some(earlier) {
+    @descends_from(earlier) and earlier.schema.step_count() == @schema.step_count() - 1
+  }
 
-  count = @schema.grew_from[step]
+  if @schema.renamed.last() is some(renaming) and renaming.field_count == @slots.size {
+    var fields = copy @schema.fields
+    renaming.undo(edit fields)
+    renamed = @schema.renamed[..@schema.renamed.size - 1]
+    return place(Schema { ..copy @schema, fields, renamed }, copy @order)
+  }
+
+  count = try @schema.grew_from.last()
+  step = @schema.grew_from.size - 1
   schema = Schema {
     fields: @schema.fields[..count],
     defaults: @schema.defaults[..count],
     boundary: @schema.boundary,
     grew_from: @schema.grew_from[..step],
+    renamed: copy @schema.renamed,
   }
 
   proof older_order(@order, @schema.grew_from, step)
   place(schema, @order[..count])
 }
 
-// Whether this is `earlier` with more fields, which were added in any number of steps.
-pub spec fn Layout.has_grown_from(self, earlier: Layout) -> Bool {
+// How many times the layout has grown or been renamed.
+pub fn Schema.step_count(self) -> Int { @grew_from.size + @renamed.size }
+
+// Whether this is `earlier` after any number of steps that grew or renamed it, or after none.
+pub spec fn Layout.descends_from(self, earlier: Layout) -> Bool {
   count = earlier.slots.size
-  step = earlier.schema.grew_from.size
-  step < @schema.grew_from.size
-    and @schema.grew_from[step] == count
-    and @schema.grew_from[..step] == earlier.schema.grew_from
+  growths = earlier.schema.grew_from.size
+  renames = earlier.schema.renamed.size
+  growths <= @schema.grew_from.size
+    and (@schema.grew_from.get(growths) else @slots.size) == count
+    and @schema.grew_from[..growths] == earlier.schema.grew_from
+    and renames <= @schema.renamed.size
+    and @schema.renamed[..renames] == earlier.schema.renamed
+    and (every step in renames..@schema.renamed.size { @schema.renamed[step].field_count >= count })
     and @schema.boundary == earlier.schema.boundary
-    and @schema.fields[..count] == earlier.schema.fields
     and @schema.defaults[..count] == earlier.schema.defaults
     and @order[..count] == earlier.order
+    and every column, field in earlier.schema.fields {
+      field.field_type == @schema.fields[column].field_type
+        and field.name == @schema.name_before(renames, column)
+    }
+}
+
+// A field's name before one of the renamings, counted from 0.
+spec fn Schema.name_before(self, step: Int, column: Int) -> Text {
+  decreases @renamed.size - step
+
+  renaming = @renamed.get(step) else return @fields.get(column)?.name else ""
+  renamings.old_name(renaming.renames, column) else @name_before(step + 1, column)
 }
 
 // Kept fields stay where they are, and added ones are past the end of every earlier record.
 pub proof fn kept_fields_stay(layout: Layout, earlier: Layout) {
-  require layout.has_grown_from(earlier)
+  require layout.descends_from(earlier)
   claim layout.slots[..earlier.slots.size] == earlier.slots
   claim every column in earlier.slots.size..layout.slots.size {
     layout.slots[column].offset >= earlier.exact_size(earlier.order)
@@ -300,10 +329,10 @@ pub proof fn kept_fields_stay(layout: Layout, earlier: Layout) {
   }
 }
 
-// So all that holds after one step of growth holds after any number.
-pub proof fn growth_adds_up(last: Layout, middle: Layout, first: Layout) {
-  require last.has_grown_from(middle), middle.has_grown_from(first)
-  claim last.has_grown_from(first)
+// So all that holds after one step holds after any number.
+pub proof fn steps_add_up(last: Layout, middle: Layout, first: Layout) {
+  require last.descends_from(middle), middle.descends_from(first)
+  claim last.descends_from(first)
 }
 
 // The size of a record that leaves nothing off.

@@ -54,7 +54,7 @@ pub fn keep(kept: Layout, schema: Schema, sample: Sample) -> Plan {
   claim if schema == kept.schema {
     result.proposed == kept
   } else {
-    result.proposed.has_grown_from(kept)
+    result.proposed.descends_from(kept)
   } by {
     layouts.offsets_follow_from_the_order(result.proposed, kept)
   }

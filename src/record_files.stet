@@ -59,6 +59,14 @@ fn fingerprint(layout: Layout) -> u32 {
     checksum = add_padded(checksum, layout.schema.defaults[column], field.field_type.size())
   }
 
+  // Names alone can't tell a renamed layout from one whose fields only came to be called the same.
+  for renaming in layout.schema.renamed {
+    checksum = crc.crc32(checksum, "renamed with {renaming.field_count} fields\n")
+    for rename in renaming.renames {
+      checksum = crc.crc32(checksum, "{rename.column} was {rename.old_name}\n")
+    }
+  }
+
   checksum
 }
 
@@ -148,7 +156,7 @@ fn put_number(edit out: List<u8>, number: u64, width: Size) {
 }
 
 // Returns the CSV in pieces, with a header and with all the layout's columns in order. The file may
-// have been written with any layout that this one grew from.
+// have been written with any layout that this one grew or was renamed from.
 pub fn decode(layout: Layout, file: [u8]) -> List<Text> fails Problem {
   spec writer = writer_of(layout, file)
   claim writer_of(layout, file) returns _
@@ -171,13 +179,13 @@ pub fn decode(layout: Layout, file: [u8]) -> List<Text> fails Problem {
   pieces
 }
 
-// Which of `layout` and those that it grew from has the file's fingerprint. If none does, it's
+// Which of `layout` and those that it descends from has the file's fingerprint. If none does, it's
 // `layout`, and `split` says what's wrong.
 fn writer_of(layout: Layout, file: [u8]) -> Layout {
-  claim result == layout or layout.has_grown_from(result)
+  claim layout.descends_from(result)
   claim if is_sealed(file, fingerprint(layout)) { result == layout }
   claim every earlier: Layout {
-    if layout.has_grown_from(earlier)
+    if layout.descends_from(earlier)
         and fingerprint(earlier) returns mark
         and is_sealed(file, mark) {
       fingerprint(result) returns _ and fingerprint(result) == mark
@@ -185,31 +193,11 @@ fn writer_of(layout: Layout, file: [u8]) -> Layout {
   }
 
   mark = file.le32(file.size - 8) else return layout
-  if layout.schema.grew_from.is_empty() or fingerprint(layout) == mark { return layout }
-  for step in 0..layout.schema.grew_from.size {
-    invariant every other: Layout {
-      if layout.has_grown_from(other)
-          and other.schema.grew_from.size < step
-          and fingerprint(other) returns other_mark {
-        other_mark != mark
-      }
-    }
+  if layout.schema.step_count() == 0 { return layout }
+  var candidate = layout
+  while fingerprint(candidate) != mark { candidate = candidate.previous() else return layout }
 
-    earlier = layout.before_growth(step)
-    prove every other: Layout {
-      if layout.has_grown_from(other) and other.schema.grew_from.size == step {
-        identical(other, earlier)
-      }
-    } by {
-      if layout.has_grown_from(other) and other.schema.grew_from.size == step {
-        layouts.ancestors_are_the_same(layout, other, earlier)
-      }
-    }
-
-    if fingerprint(earlier) == mark { return earlier }
-  }
-
-  layout
+  candidate
 }
 
 fn csv_pieces(layout: Layout, records: [[u8]]) -> List<Text> fails Problem {

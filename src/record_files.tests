@@ -178,7 +178,20 @@ test "records read back under every later layout, and are refused by every earli
   var rng = random.new(seed)
   var line: List<Layout> = [examples.any_layout(1 + rng.below(4), edit rng)]
   for at in 0..3 { line.push(examples.any_growth(line[at], edit rng)) }
+  check_line(line, edit rng)
+}
 
+test "so do records whose fields are renamed, exchange names or get their old ones back" (
+  seed: u32,
+) {
+  var rng = random.new(seed)
+  var line: List<Layout> = [examples.any_layout(1 + rng.below(4), edit rng)]
+  for at in 0..5 { line.push(examples.any_step(line[at], edit rng)) }
+  for at in 0..5 { expect line[at + 1].previous() == line[at] }
+  check_line(line, edit rng)
+}
+
+fn check_line(line: [Layout], edit rng: random.Rng) {
   for at, writer in line {
     rows = examples.any_rows(writer.schema.fields, rng.below(6), edit rng)
     file = file_for(writer, rows)
@@ -217,6 +230,24 @@ test "a layout that isn't an ancestor is refused, even if its fields begin the s
     grown("a: u8\nb: u8\nc: u8\nd: u8", [1]),
   )
   expect decode(reader, file_for(writer, [])) fails :other_layout
+}
+
+test "a layout that isn't an ancestor is refused, even if a rename gives it the same names" {
+  parent = grown("a: u8\nb: u8", [1])
+  (one, other) = each(
+    (parent.with_names(["a", "c"]), grown("a: u8\nc: u8", [1])),
+    (parent.with_names(["b", "a"]), grown("b: u8\na: u8", [1])),
+    (parent.with_names(["a", "c"]), grown("a: u8\nx: u8", [1]).with_names(["a", "c"])),
+    (parent.with_names(["c", "d"]), parent.with_names(["c", "b"]).with_names(["c", "d"])),
+  )
+  expect decode(one, file_for(other, [])) fails :other_layout
+  expect decode(other, file_for(one, [])) fails :other_layout
+}
+
+test "a renamed layout's fingerprint, worked by hand" {
+  file = file_for(grown("a: u8\nb: u8", []).with_names(["a", "c"]), [])
+  fields = concat([u64(1).le_bytes(), "a: u8 at 0\n", [0], "c: u8 at 1\n", [0]])
+  expect file.load_le32(16) == crc.crc32(0, concat([fields, "renamed with 2 fields\n1 was b\n"]))
 }
 
 test "an old record can't reach into added fields, even with a true checksum" {

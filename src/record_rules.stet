@@ -26,14 +26,15 @@ pub proof fn sample_reads_back(layout: Layout, sample: Sample, file: [u8]) {
   }
 }
 
-// A grown layout reads an earlier one's file, with defaults for the fields that were added since.
+// A grown or renamed layout reads an earlier one's file under its own headings, with defaults for
+// the fields that were added since.
 pub proof fn old_sample_reads_back(layout: Layout, earlier: Layout, sample: Sample, file: [u8]) {
-  require layout.has_grown_from(earlier), earlier.schema.fields == sample.fields
+  require layout.descends_from(earlier), earlier.schema.fields == sample.fields
   require samples.are_cells(layout.schema.fields, layout.schema.defaults)
 
-  // Fingerprints have 32 bits, so nothing rules out that two in one line of growth are the same.
+  // Fingerprints have 32 bits, so nothing rules out that two in one line of descent are the same.
   require every other: Layout {
-    if (other == layout or layout.has_grown_from(other))
+    if layout.descends_from(other)
         and fingerprint(other) returns mark
         and fingerprint(earlier) returns earlier_mark {
       other == earlier or mark != earlier_mark

@@ -36,6 +36,16 @@ pub fn Renaming.undo(self, edit fields: [Field]) {
   for rename in @renames { fields[rename.column].name = rename.old_name }
 }
 
+// The old name of the field in this column, if it's one of those that were renamed.
+pub spec fn old_name(renames: [Rename], column: Int) -> Text? {
+  rename = try renames.last()
+  if rename.column == column {
+    rename.old_name
+  } else {
+    old_name(renames[..renames.size - 1], column)
+  }
+}
+
 // Whether runs could have made these renamings, and left the fields with the names that they have.
 pub fn lead_to(renamings: [Renaming], fields: [Field]) -> Bool {
   var later = copy fields

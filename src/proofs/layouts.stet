@@ -72,7 +72,7 @@ proof fn ends_rise(layout: Layout, at: Int) {
 }
 
 proof fn added_field_is_past_the_end(layout: Layout, earlier: Layout, at: Int) {
-  require layout.has_grown_from(earlier), earlier.slots.size <= at < layout.slots.size
+  require layout.descends_from(earlier), earlier.slots.size <= at < layout.slots.size
   require layout.slots[..earlier.slots.size] == earlier.slots
   claim layout.slots[layout.order[at]].offset >= earlier.exact_size(earlier.order)
 
@@ -91,8 +91,8 @@ pub proof fn offsets_follow_from_the_order(a: Layout, b: Layout) {
 
 // A layout has only one ancestor with each number of steps behind it.
 pub proof fn ancestors_are_the_same(layout: Layout, a: Layout, b: Layout) {
-  require layout.has_grown_from(a), layout.has_grown_from(b)
-  require a.schema.grew_from.size == b.schema.grew_from.size
+  require layout.descends_from(a), layout.descends_from(b)
+  require a.schema.step_count() == b.schema.step_count()
   claim a == b
 
   kept_fields_stay(layout, a)
@@ -100,7 +100,7 @@ pub proof fn ancestors_are_the_same(layout: Layout, a: Layout, b: Layout) {
 }
 
 pub proof fn old_record_reads_back(layout: Layout, earlier: Layout, values: [List<u8>]) {
-  require layout.has_grown_from(earlier), values.size == earlier.slots.size
+  require layout.descends_from(earlier), values.size == earlier.slots.size
   require every column, field in earlier.schema.fields {
     field.field_type.cell_of(values[column]) is not none
   }

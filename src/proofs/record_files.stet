@@ -108,7 +108,7 @@ proof fn records_are_restored(layout: Layout, records: [List<List<u8>>]) {
 }
 
 proof fn old_records_are_restored(layout: Layout, earlier: Layout, records: [List<List<u8>>]) {
-  require layout.has_grown_from(earlier)
+  require layout.descends_from(earlier)
   require samples.are_cells(layout.schema.fields, layout.schema.defaults)
   require every values in records { samples.are_cells(earlier.schema.fields, values) }
   claim restored(layout, shortened(earlier, records)) == with_defaults(layout.schema, records)
