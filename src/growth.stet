@@ -1,6 +1,25 @@
-// Matches declarations with a layout that's kept, and finds the fields that they add to it.
+// Renames the fields of a layout that's kept, matches declarations with them, and finds the fields
+// that those add.
 import ./declarations { Declarations, Field, InputError, have_distinct_names }
-import ./layouts { Schema }
+import ./layouts { Layout, Schema }
+
+// `new_names` is keyed by the names in `kept`, so the renames take effect together.
+pub fn rename(kept: Layout, new_names: Map<Text, Text>) -> Layout fails InputError {
+  columns = columns_by_name(kept.schema.fields)
+  for old_name, _ in new_names {
+    if not columns.has(old_name) { fail mismatch("there's no field \"{old_name}\" to rename") }
+  }
+
+  var names = List<Text>(), taken = Set<Text>()
+  for field in kept.schema.fields {
+    name = new_names.get(field.name) else field.name
+    if taken.has(name) { fail mismatch("two fields would be named \"{name}\"") }
+    taken.add(name)
+    names.push(name)
+  }
+
+  kept.with_names(names)
+}
 
 // The kept columns as they are, and then the new ones in declared order.
 pub fn schema_for(kept: Schema, declared: Declarations) -> Schema fails InputError {

@@ -41,3 +41,40 @@ test "a new field that can't be blank needs a fixed default" {
   expect refusal("id: u8\nteam: text(8)\nward: u8?\nnew: {each("u8", "i64", "bool", "date")}")
     == `"new" is new and can't be blank, so it needs a fixed default`
 }
+
+fn kept_layout() -> Layout { Layout.new(kept_schema(), [1, 0, 2]) }
+
+fn names_after(renames: [(Text, Text)]) -> List<Text> {
+  rename(kept_layout(), Map.of_pairs(renames)).schema.fields.map(field => field.name)
+}
+
+test "renames take effect together, in whatever order they're given" {
+  expect names_after([("team", "crew")]) == ["id", "crew", "ward"]
+  expect names_after([("team", "ward"), ("ward", "team")]) == ["id", "ward", "team"]
+  expect names_after([("id", "team"), ("team", "ward"), ("ward", "x")]) == ["team", "ward", "x"]
+  expect rename(kept_layout(), Map.of_pairs([("id", "a"), ("ward", "b")]))
+    == rename(kept_layout(), Map.of_pairs([("ward", "b"), ("team", "team"), ("id", "a")]))
+}
+
+test "giving a field the name that it has changes nothing" {
+  expect rename(kept_layout(), Map.of_pairs([("team", "team")])) == kept_layout()
+}
+
+test "an old name that isn't in the layout is given, even if another rename brings it in" {
+  expect names_after([("team", "crew"), ("crew", each("gang", "crew"))]) fails InputError {
+    message: `there's no field "crew" to rename`,
+    ..,
+  }
+}
+
+test "a name that two fields would have is given" {
+  expect names_after([(each("id", "ward"), "team")]) fails InputError {
+    message: `two fields would be named "team"`,
+    ..,
+  }
+
+  expect names_after([("id", "x"), ("ward", "x")]) fails InputError {
+    message: `two fields would be named "x"`,
+    ..,
+  }
+}
