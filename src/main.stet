@@ -1,4 +1,5 @@
-// tails plan DECLARATIONS SAMPLE --out FOLDER [--boundary BYTES | --keep LAYOUT]
+// tails plan DECLARATIONS SAMPLE --out FOLDER
+//   [--boundary BYTES | --keep LAYOUT [--rename OLD=NEW]...]
 // tails read LAYOUT RECORDS
 import cli
 import io
@@ -24,12 +25,20 @@ data PlanOptions {
   out: cli.File,                // where to write layout.json, records.bin and savings.txt
   boundary: layouts.Boundary?,  // end records at multiples of this (default: the largest alignment)
   keep: cli.File?,              // keep an earlier layout.json's fields, and add new ones after them
-} where keep is none or boundary is none, "--keep can't be used with --boundary"
+  rename: List<(Text, Text)>,   // give the kept field OLD the name NEW
+}
+  where keep is none or boundary is none, "--keep can't be used with --boundary",
+    keep is not none or rename.is_empty(), "--rename needs --keep",
+    rename.all(names => names.1 != ""), "--rename needs a name after its =",
+    Map.of_pairs(rename).size == rename.size, "--rename is given the same OLD twice"
 
 Options is cli.Cli { command as "COMMAND" }
 
 PlanOptions is cli.Cli {
-  out as "-o --out FOLDER", boundary as "--boundary BYTES", keep as "--keep LAYOUT"
+  out as "-o --out FOLDER"
+  boundary as "--boundary BYTES"
+  keep as "--keep LAYOUT"
+  rename as "--rename OLD=NEW"
 }
 
 const output_names: List<Text> = ["layout.json", "records.bin", "savings.txt"]
@@ -74,9 +83,16 @@ fn run_plan(declared: Path, sampled: Path, boundary: layouts.Boundary?, folder: 
   carry_out(plan, sample, none, folder)
 }
 
-fn run_keep(declared: Path, sampled: Path, layout_path: Path, folder: Path) {
+fn run_keep(
+  declared: Path,
+  sampled: Path,
+  layout_path: Path,
+  new_names: Map<Text, Text>,
+  folder: Path,
+) {
   wanted = read_declarations(declared)
-  kept = read_layout(layout_path)
+  given = read_layout(layout_path)
+  kept = growth.rename(given, new_names) catch e { fail bad_input(layout_path, e) }
   schema = growth.schema_for(kept.schema, wanted) catch e { fail bad_input(declared, e) }
   text = io.read_text(sampled)
   refuse_to_replace([declared, sampled, layout_path], folder)
@@ -134,7 +150,8 @@ fn run_read(layout_path: Path, records_path: Path) {
 fn run(command: Command) {
   match command {
     :plan(declared, sampled, options) => if options.keep is some(layout) {
-      run_keep(declared.path(), sampled.path(), layout.path(), options.out.path())
+      new_names = Map.of_pairs(options.rename)
+      run_keep(declared.path(), sampled.path(), layout.path(), new_names, options.out.path())
     } else {
       run_plan(declared.path(), sampled.path(), options.boundary, options.out.path())
     }

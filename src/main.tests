@@ -511,3 +511,223 @@ test "every month's records read back with the last layout, however it grew" (se
     }
   })
 }
+
+// ## Renaming a kept field
+
+const january_layout = `{"boundary":4,"fields":[`
+  + `{"name":"ref","type":"u32","column":0,"offset":0,"size":4,"default":"1"},`
+  + `{"name":"opens","type":"text(5)","column":3,"offset":4,"size":5,"default":"09:00"},`
+  + `{"name":"team","type":"text(8)","column":2,"offset":9,"size":8,"default":""},`
+  + `{"name":"notes","type":"text(21)","column":1,"offset":17,"size":21,"default":""}]}`
+
+const renamed_months: List<(Text, Text)> = [
+  ("feb.fields", "ref: u32\nnotes: text(21)\nservice_team: text(8)\nopens: text(5) = 09:00\n"),
+  (
+    "feb.csv",
+    "service_team,ref,notes,opens\n,11,,09:00\nWaste,12,missed,09:00\nRoads,13,,10:30\n,14,,09:00\n",
+  ),
+  (
+    "mar.fields",
+    "reference: u32\nsummary: text(21)\nservice_team: text(8)\nopens: text(5)\nnotes: text(40)\n",
+  ),
+  (
+    "mar.csv",
+    "reference,summary,service_team,opens,notes\n21,,,09:00,\n22,lamp out,Roads,09:00,rang back twice\n23,,Waste,09:00,\n",
+  ),
+  ("apr.fields", "ref: u32\nservice_team: text(21)\nnotes: text(8)\nopens: text(5)\n"),
+  (
+    "apr.csv",
+    "ref,service_team,notes,opens\n31,Parks and Cemeteries,,09:00\n32,,late,09:00\n33,,,09:00\n",
+  ),
+]
+
+const renaming_plans: List<Text> = [
+  "plan feb.fields feb.csv --keep jan/layout.json --rename team=service_team --out feb",
+  "plan mar.fields mar.csv --keep feb/layout.json --rename notes=summary"
+    + " --rename ref=reference --out mar",
+  "plan apr.fields apr.csv --keep feb/layout.json --rename notes=service_team"
+    + " --rename service_team=notes --out apr",
+]
+
+// Runs the scene once February has renamed January's layout, and March and April each February's.
+fn after_renames(scene: fn()) {
+  with_tool(() => {
+    for (name, text) in months[..2] + renamed_months { write_file(name, text) }
+    expect run_command(monthly_plans[0]).exit_code == 0
+    expect read_file("jan/layout.json") == "{json.pretty(january_layout)}\n"
+    for command in renaming_plans {
+      result = run_command(command)
+      expect result == CommandResult { stdout: result.stdout }
+      expect read_file("{command.last_bytes(3)}/savings.txt") == result.stdout
+    }
+
+    scene()
+  })
+}
+
+fn csv_from(layout_folder: Str, records_folder: Str) -> Text {
+  result = run_command("read {layout_folder}/layout.json {records_folder}/records.bin")
+  expect result == CommandResult { stdout: result.stdout }
+  result.stdout
+}
+
+test "a renamed field has its new name in the report and the header" with scenarios {
+  after_renames(() => {
+    expect read_file("feb/savings.txt") == """
+      Records: 4
+      Patterns of filled fields: 3
+      Boundary: 4 bytes
+
+      Bytes                    Records  File
+      Original order, whole        160   160
+      Original order, trimmed       68    96
+      Proposed order, trimmed       68    96
+
+      Against whole records, the file saves 64 bytes (40.0%).
+      Against the original order trimmed, it saves nothing.
+      A fresh plan's file would take 92 bytes.
+
+      Offset  Field         Type      Filled  Default
+           0  ref           u32            4  1
+           4  opens         text(5)        1  09:00
+           9  service_team  text(8)        2  (blank)
+          17  notes         text(21)       1  (blank)
+
+      """
+    expect csv_from("feb", "feb") == """
+      ref,notes,service_team,opens
+      11,,,09:00
+      12,missed,Waste,09:00
+      13,,Roads,10:30
+      14,,,09:00
+
+      """
+  })
+}
+
+test "a new field may take a name that's freed in the same run" with scenarios {
+  after_renames(() => {
+    expect read_file("mar/savings.txt") == """
+      Records: 3
+      Patterns of filled fields: 3
+      Boundary: 4 bytes
+
+      Bytes                    Records  File
+      Original order, whole        240   240
+      Original order, trimmed      104   131
+      Proposed order, trimmed      104   131
+
+      Against whole records, the file saves 109 bytes (45.4%).
+      Against the original order trimmed, it saves nothing.
+      A fresh plan's file would take 115 bytes.
+
+      Offset  Field         Type      Filled  Default
+           0  reference     u32            3  1
+           4  opens         text(5)        0  09:00
+           9  service_team  text(8)        2  (blank)
+          17  summary       text(21)       1  (blank)
+          40  notes         text(40)       1  (blank)
+
+      """
+    expect csv_from("mar", "mar") == """
+      reference,summary,service_team,opens,notes
+      21,,,09:00,
+      22,lamp out,Roads,09:00,rang back twice
+      23,,Waste,09:00,
+
+      """
+  })
+}
+
+test "two fields may swap names" with scenarios {
+  after_renames(() => {
+    expect read_file("apr/savings.txt") == """
+      Records: 3
+      Patterns of filled fields: 3
+      Boundary: 4 bytes
+
+      Bytes                    Records  File
+      Original order, whole        120   120
+      Original order, trimmed       64    91
+      Proposed order, trimmed       64    91
+
+      Against whole records, the file saves 29 bytes (24.1%).
+      Against the original order trimmed, it saves nothing.
+      A fresh plan's file would take 79 bytes.
+
+      Offset  Field         Type      Filled  Default
+           0  ref           u32            3  1
+           4  opens         text(5)        0  09:00
+           9  notes         text(8)        1  (blank)
+          17  service_team  text(21)       1  (blank)
+
+      """
+  })
+}
+
+test "a rename that's refused says why, and leaves every file as it was" with scenarios {
+  folder = each("refused", "mar")
+  (options, refusal) = each(
+    (
+      "--keep jan/layout.json --rename team=service_team --rename crew=gang",
+      failure(1, `jan/layout.json: there's no field "crew" to rename`),
+    ),
+    (
+      "--keep feb/layout.json --rename notes=opens",
+      failure(1, `feb/layout.json: two fields would be named "opens"`),
+    ),
+    (
+      "--keep jan/layout.json --rename team=crew",
+      failure(1, `feb.fields: "crew" is in the kept layout, but isn't declared`),
+    ),
+    (
+      "--keep jan/layout.json --rename team=notes --rename notes=service_team",
+      failure(1, `feb.fields: "service_team" must keep its type, text(21)`),
+    ),
+    ("--rename team=service_team", failure(2, "--rename needs --keep (see --help)")),
+  )
+  after_renames(() => {
+    before = ["jan", "feb", folder].map(name => outputs_in(name))
+    expect run_command("plan feb.fields feb.csv {options} --out {folder}") == refusal
+    expect ["jan", "feb", folder].map(name => outputs_in(name)) == before
+  })
+}
+
+test "--rename needs an = between two names, and takes each OLD once" with scenarios {
+  (renames, message) = each(
+    (each("id", "=id", "=", "==id"), "--rename takes NAME=VALUE"),
+    ("id=", "--rename needs a name after its ="),
+    (
+      "id={each("id", "key")} --rename id={each("id", "key")}",
+      "--rename is given the same OLD twice",
+    ),
+  )
+  with_tool(() => {
+    expect run_command("plan fields in.csv -o old").exit_code == 0
+    expect run_command("plan fields in.csv --keep old/layout.json --rename {renames} -o new")
+      == failure(2, "{message} (see --help)")
+    expect outputs_in("new") == [none, none, none]
+  })
+}
+
+test "OLD ends at the first =" with scenarios {
+  with_tool(() => {
+    expect run_command("plan fields in.csv -o old").exit_code == 0
+    write_file("fields", "note: text(40)\na=b: u16\n")
+    write_file("in.csv", "note,a=b\n,7\n")
+    expect run_command("plan fields in.csv --keep old/layout.json --rename id=a=b -o new").exit_code
+      == 0
+    expect csv_from("new", "new") == "note,a=b\n,7\n"
+    expect run_command("plan fields in.csv --keep new/layout.json --rename a=b=id -o next")
+      == failure(1, `new/layout.json: there's no field "a" to rename`)
+  })
+}
+
+test "a renamed layout is kept byte for byte, if nothing more is renamed" with scenarios {
+  option = each("", " --rename service_team=service_team")
+  after_renames(() => {
+    expect run_command("plan feb.fields feb.csv --keep feb/layout.json{option} -o again").exit_code
+      == 0
+    expect outputs_in("again") == outputs_in("feb")
+  })
+}
