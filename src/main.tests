@@ -731,3 +731,82 @@ test "a renamed layout is kept byte for byte, if nothing more is renamed" with s
     expect outputs_in("again") == outputs_in("feb")
   })
 }
+
+test "old records are read under the new names, but new ones aren't with an old layout"
+    with scenarios {
+  after_renames(() => {
+    rows = csv_from("jan", "jan").trim_prefix("ref,notes,team,opens\n")
+    expect csv_from("feb", "jan") == "ref,notes,service_team,opens\n{rows}"
+    expect csv_from("apr", "jan") == "ref,service_team,notes,opens\n{rows}"
+    expect csv_from("mar", "jan")
+      == "reference,summary,service_team,opens,notes\n{rows.replace("\n", ",\n")}"
+    for (layout, records) in [("jan", "feb"), ("feb", "apr"), ("mar", "apr"), ("apr", "mar")] {
+      expect run_command("read {layout}/layout.json {records}/records.bin")
+        == failure(1, "{records}/records.bin: it was written with another layout")
+    }
+  })
+}
+
+test "names that are exchanged by hand in a renamed layout are still noticed" with scenarios {
+  names = ["reference", "summary", "service_team", "opens", "notes"]
+  first = each(1..5)
+  (one, other) = (`"name": "` + names[first], `"name": "` + names[each(0..first)])
+  after_renames(() => {
+    layout = read_file("mar/layout.json") else panic("plan wrote it")
+    write_file("other.json", layout.replace(one, "?").replace(other, one).replace("?", other))
+    for month in ["jan", "feb", "mar"] {
+      result = run_command("read other.json {month}/records.bin")
+      expect result.exit_code == 1 and result.stdout == ""
+    }
+  })
+}
+
+// Plans these rows with the layout of the month before, in the folder `{line}{month}`.
+fn plan_month(
+  line: Str,
+  month: Int,
+  fields: [declarations.Field],
+  rows: [List<Text>],
+  options: Str,
+) -> List<u8> {
+  write_file("fields", fields.map(field => "{field.name}: {field.field_type.name()}\n").join(""))
+  write_file("in.csv", examples.csv_file(fields, rows))
+  keep: Text = if month == 0 { "" } else { " --keep {line}{month - 1}/layout.json" }
+  expect run_command("plan fields in.csv -o {line}{month}{keep}{options}").exit_code == 0
+  read_file_bytes("{line}{month}/records.bin") else panic("plan wrote it")
+}
+
+test "renames change no stored record, and every month reads back under the last names" (seed: u32)
+    with scenarios {
+  var rng = random.new(seed)
+  with_tool(() => {
+    var plain = examples.any_fields(1 + rng.below(4), edit rng)
+    var fields = copy plain, samples_by_month = List<List<List<Text>>>()
+    for month in 0..4 {
+      var options = ""
+      if month > 0 {
+        for column, name in examples.any_new_names(fields, edit rng) {
+          options.add(" --rename {fields[column].name}={name}")
+          fields[column].name = name
+        }
+
+        added = examples.any_fields(1, edit rng)[0]
+        if added.field_type.may_be_blank() {
+          plain.push(declarations.Field { ..added, name: "f{plain.size}" })
+          fields.push(plain[plain.size - 1])
+        }
+      }
+
+      rows = examples.any_rows(fields, rng.below(6), edit rng)
+      samples_by_month.push(rows)
+      file = plan_month("renamed", month, fields, rows, options)
+      plain_file = plan_month("plain", month, plain, rows, "")
+      expect file[..file.size - 8] == plain_file[..plain_file.size - 8]
+    }
+
+    for month, rows in samples_by_month {
+      whole = rows.map(row => row + fields[row.size..].map(_ => ""))
+      expect csv_from("renamed3", "renamed{month}") == examples.csv_file(fields, whole)
+    }
+  })
+}

@@ -142,23 +142,31 @@ def check_many_fields():
     check("wide.fields", "wide.csv", "--boundary", "1", at_most=4_332_612)
 
 
-def check_growth():
-    """Adds fields to the example's layout for six months, and reads each month with the last layout."""
+def check_growth(renames_per_month):
+    """Adds fields to the example's layout for six months, and reads each month with the last layout.
+
+    Each month, some of the kept fields may also pass their names round.
+    """
     rng = random.Random(1)
-    lines = (EXAMPLE / "requests.fields").read_text().splitlines()
+    lines = [line.split("#")[0] for line in (EXAMPLE / "requests.fields").read_text().splitlines()]
+    kinds = [line.split(":")[1] for line in lines if line.strip()]
     with open(EXAMPLE / "requests.csv", newline="") as text:
         header, *rows = csv.reader(text)
     months, defaults = [], [None] * len(header)
     for month in range(7):
+        olds = rng.sample(header, renames_per_month) if month and renames_per_month else []
+        renames = dict(zip(olds, olds[1:] + [f"name{month}"]))
+        header = [renames.get(name, name) for name in header]
         for _ in range(month % 4):
             kind, default = rng.choice([("u8 = 7", "7"), ("i64?", ""), ("text(97)", ""), ("text(3) = a:b", "a:b")])
             header, defaults = header + [f"f{len(header)}"], defaults + [default]
-            lines.append(f"{header[-1]}: {kind}")
+            kinds.append(kind)
             rows = [row + [str(rng.randrange(9)) if rng.randrange(9) == 0 else default] for row in rows]
-        pathlib.Path("month.fields").write_text("\n".join(lines))
+        pathlib.Path("month.fields").write_text("\n".join(f"{name}: {kind}" for name, kind in zip(header, kinds, strict=True)))
         with open("month.csv", "w", newline="") as text:
             csv.writer(text).writerows([header, *rows])
         keep = ["--keep", f"month{month - 1}/layout.json"] if month else []
+        keep += [f"--rename={old}={new}" for old, new in renames.items()]
         run("plan", "month.fields", "month.csv", *keep, "--out", f"month{month}")
         months.append((json.loads(pathlib.Path(f"month{month}/layout.json").read_text()), rows))
 
@@ -166,7 +174,7 @@ def check_growth():
     fields = sorted(last["fields"], key=lambda field: field["column"])
     for month, (layout, rows) in enumerate(months):
         count = len(layout["fields"])
-        assert last["fields"][:count] == layout["fields"]
+        assert last["fields"][:count] == [{**field, "name": header[field["column"]]} for field in layout["fields"]]
         expected = [row + defaults[count:] for row in rows]
         printed = run("read", "month6/layout.json", f"month{month}/records.bin").decode()
         assert list(csv.reader(printed.splitlines(keepends=True))) == [header, *expected]
@@ -177,4 +185,5 @@ def check_growth():
 check(EXAMPLE / "requests.fields", EXAMPLE / "requests.csv", at_most=22_448)
 check_many_records()
 check_many_fields()
-check_growth()
+check_growth(renames_per_month=0)
+check_growth(renames_per_month=5)
