@@ -5,13 +5,34 @@ import ./layouts { Layout, Schema }
 
 // `new_names` is keyed by the names in `kept`, so the renames take effect together.
 pub fn rename(kept: Layout, new_names: Map<Text, Text>) -> Layout fails InputError {
+  claim succeeds == can_rename(kept.schema.fields, new_names)
+  claim if succeeds {
+    result.differs_only_in_names(kept) and result.descends_from(kept)
+  }
+
+  claim if succeeds { have_distinct_names(result.schema.fields) }
+  claim if succeeds {
+    every column, field in kept.schema.fields {
+      result.schema.fields[column].name == new_name(field, new_names)
+    }
+  }
+
+  claim if succeeds and every old_name, name in new_names { name == old_name } { result == kept }
+
   columns = columns_by_name(kept.schema.fields)
   for old_name, _ in new_names {
     if not columns.has(old_name) { fail mismatch("there's no field \"{old_name}\" to rename") }
   }
 
   var names = List<Text>(), taken = Set<Text>()
-  for field in kept.schema.fields {
+  for column, field in kept.schema.fields {
+    invariant names.size == column
+      and every at in 0..column { names[at] == new_name(kept.schema.fields[at], new_names) }
+    invariant (every name in names { taken.has(name) }) and every name in taken { names.has(name) }
+    invariant every j in 0..column {
+      every i in 0..j { names[i] != names[j] }
+    }
+
     name = new_names.get(field.name) else field.name
     if taken.has(name) { fail mismatch("two fields would be named \"{name}\"") }
     taken.add(name)
@@ -19,6 +40,22 @@ pub fn rename(kept: Layout, new_names: Map<Text, Text>) -> Layout fails InputErr
   }
 
   kept.with_names(names)
+}
+
+// Whether each old name is a field's, and no two fields would end up with one name.
+spec fn can_rename(fields: [Field], new_names: Map<Text, Text>) -> Bool {
+  (every old_name, _ in new_names {
+    any field in fields { field.name == old_name }
+  })
+    and every j in 0..fields.size {
+      every i in 0..j {
+        new_name(fields[i], new_names) != new_name(fields[j], new_names)
+      }
+    }
+}
+
+spec fn new_name(field: Field, new_names: Map<Text, Text>) -> Text {
+  new_names.get(field.name) else field.name
 }
 
 // The kept columns as they are, and then the new ones in declared order.

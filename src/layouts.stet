@@ -245,11 +245,29 @@ pub fn has_older_fields_first(order: [Size], grew_from: [Size]) -> Bool {
 // Gives each field the name in its column of `names`.
 pub fn Layout.with_names(self, names: [Text]) -> Layout {
   require names.size == @slots.size
+  claim result.differs_only_in_names(self) and result.descends_from(self) by {
+    kept_fields_stay(result, self)
+  }
+
+  claim every column, field in result.schema.fields { field.name == names[column] }
+  claim if every column, field in @schema.fields { field.name == names[column] } { result == self }
 
   renaming = Renaming.to(@schema.fields, names)
   if renaming.renames.is_empty() { return self }
   fields = List.filled_by(names.size, at => Field { ..@schema.fields[at], name: names[at] })
   place(Schema { ..@schema, fields, renamed: @schema.renamed + [renaming] }, @order)
+}
+
+// Whether each column has the same type, offset and default in both layouts.
+pub spec fn Layout.differs_only_in_names(self, other: Layout) -> Bool {
+  @slots == other.slots
+    and @order == other.order
+    and @schema.defaults == other.schema.defaults
+    and @schema.boundary == other.schema.boundary
+    and @schema.grew_from == other.schema.grew_from
+    and every column, field in @schema.fields {
+      field.field_type == other.schema.fields[column].field_type
+    }
 }
 
 // The layout as it was before it last grew or was renamed, if it ever did.
@@ -333,6 +351,13 @@ pub proof fn kept_fields_stay(layout: Layout, earlier: Layout) {
 pub proof fn steps_add_up(last: Layout, middle: Layout, first: Layout) {
   require last.descends_from(middle), middle.descends_from(first)
   claim last.descends_from(first)
+
+  spec renames = first.schema.renamed.size
+  prove every column in 0..first.slots.size {
+    last.schema.name_before(renames, column) == middle.schema.name_before(renames, column)
+  } by {
+    old_names_agree(last.schema, middle.schema, renames, column)
+  }
 }
 
 // The size of a record that leaves nothing off.

@@ -90,6 +90,10 @@ fn run_keep(
   new_names: Map<Text, Text>,
   folder: Path,
 ) {
+  // No file is touched until the renames and the declarations have been accepted.
+  claim never uses files except [io.read_text, io.is_same_file, save_outputs]
+  claim before save_outputs { growth.rename returned _ and growth.schema_for returned _ }
+
   wanted = read_declarations(declared)
   given = read_layout(layout_path)
   kept = growth.rename(given, new_names) catch e { fail bad_input(layout_path, e) }

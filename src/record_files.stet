@@ -193,9 +193,28 @@ fn writer_of(layout: Layout, file: [u8]) -> Layout {
   }
 
   mark = file.le32(file.size - 8) else return layout
-  if layout.schema.step_count() == 0 { return layout }
+  if layout.schema.step_count() == 0 {
+    proof layouts.only_ancestor_at_its_step(layout, layout)
+    return layout
+  }
+
   var candidate = layout
-  while fingerprint(candidate) != mark { candidate = candidate.previous() else return layout }
+  while fingerprint(candidate) != mark {
+    invariant layout.descends_from(candidate)
+    invariant if fingerprint(layout) returns own and own == mark { candidate == layout }
+    invariant every other: Layout {
+      if layout.descends_from(other)
+          and other.schema.step_count() > candidate.schema.step_count()
+          and fingerprint(other) returns other_mark {
+        other_mark != mark
+      }
+    }
+
+    proof layouts.only_ancestor_at_its_step(layout, candidate)
+    earlier = candidate.previous() else return layout
+    proof layouts.steps_add_up(layout, candidate, earlier)
+    candidate = earlier
+  }
 
   candidate
 }

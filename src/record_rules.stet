@@ -30,6 +30,7 @@ pub proof fn sample_reads_back(layout: Layout, sample: Sample, file: [u8]) {
 // the fields that were added since.
 pub proof fn old_sample_reads_back(layout: Layout, earlier: Layout, sample: Sample, file: [u8]) {
   require layout.descends_from(earlier), earlier.schema.fields == sample.fields
+  require sample.fields.size > 0
   require samples.are_cells(layout.schema.fields, layout.schema.defaults)
 
   // Fingerprints have 32 bits, so nothing rules out that two in one line of descent are the same.
@@ -68,6 +69,16 @@ pub proof fn old_sample_reads_back(layout: Layout, earlier: Layout, sample: Samp
       and writer_of(layout, file) returns writer {
     writer == earlier
   }
+}
+
+// The same records make a file of the same size, whatever their fields are called.
+pub proof fn a_rename_keeps_the_size(renamed: Layout, kept: Layout, after: Sample, before: Sample) {
+  require renamed.differs_only_in_names(kept), after.records() == before.records()
+  claim if encode(renamed, after) returns new_file and encode(kept, before) returns old_file {
+    new_file.sum(piece => piece.size) == old_file.sum(piece => piece.size)
+  }
+
+  layouts.sizes_ignore_names(renamed, kept, before.records())
 }
 
 // If any one byte of a file that was accepted is changed, no layout reads it.

@@ -19,9 +19,20 @@ pub fn is_history(renamings: [Renaming], grew_from: [Size], field_count: Size) -
 // The renaming that gives each field the name in its column of `names`.
 pub fn Renaming.to(fields: [Field], names: [Text]) -> Renaming {
   require names.size == fields.size
+  claim result.field_count == fields.size
+  claim every rename in result.renames { rename.column < fields.size }
+  claim result.renames.is_empty() == every column, field in fields { field.name == names[column] }
+  claim every column, field in fields {
+    (old_name(result.renames, column) else names[column]) == field.name
+  }
 
   var renames = List<Rename>()
   for column, field in fields {
+    invariant every i in 0..fields.size {
+      old_name(renames, i)
+        == if i < column and names[i] != fields[i].name { some(fields[i].name) } else { none }
+    }
+
     if names[column] != field.name {
       renames.push(Rename { column, old_name: field.name, new_name: names[column] })
     }
@@ -32,8 +43,17 @@ pub fn Renaming.to(fields: [Field], names: [Text]) -> Renaming {
 
 pub fn Renaming.undo(self, edit fields: [Field]) {
   require every rename in @renames { rename.column < fields.size }
+  claim every column, field in old fields {
+    fields[column] == Field { ..field, name: old_name(@renames, column) else field.name }
+  }
 
-  for rename in @renames { fields[rename.column].name = rename.old_name }
+  for at, rename in @renames {
+    invariant every column, field in old fields {
+      fields[column] == Field { ..field, name: old_name(@renames[..at], column) else field.name }
+    }
+
+    fields[rename.column].name = rename.old_name
+  }
 }
 
 // The old name of the field in this column, if it's one of those that were renamed.

@@ -52,7 +52,7 @@ spec fn begin_alike(a: Layout, b: Layout, count: Int) -> Bool {
     and a.schema.boundary == b.schema.boundary
     and every at in 0..count {
       a.order[at] == b.order[at]
-        and a.schema.fields[a.order[at]] == b.schema.fields[a.order[at]]
+        and a.schema.fields[a.order[at]].field_type == b.schema.fields[a.order[at]].field_type
         and a.schema.grew_at(at) == b.schema.grew_at(at)
     }
 }
@@ -90,13 +90,69 @@ pub proof fn offsets_follow_from_the_order(a: Layout, b: Layout) {
 }
 
 // A layout has only one ancestor with each number of steps behind it.
-pub proof fn ancestors_are_the_same(layout: Layout, a: Layout, b: Layout) {
+pub proof fn only_ancestor_at_its_step(layout: Layout, earlier: Layout) {
+  require layout.descends_from(earlier)
+  claim every other: Layout {
+    if layout.descends_from(other) and other.schema.step_count() == earlier.schema.step_count() {
+      identical(other, earlier)
+    }
+  } by {
+    if layout.descends_from(other) and other.schema.step_count() == earlier.schema.step_count() {
+      ancestors_are_the_same(layout, other, earlier)
+    }
+  }
+}
+
+proof fn ancestors_are_the_same(layout: Layout, a: Layout, b: Layout) {
   require layout.descends_from(a), layout.descends_from(b)
   require a.schema.step_count() == b.schema.step_count()
   claim a == b
 
   kept_fields_stay(layout, a)
   kept_fields_stay(layout, b)
+}
+
+proof fn old_names_agree(later: Schema, earlier: Schema, step: Int, column: Int) {
+  spec count = earlier.renamed.size
+
+  require 0 <= step <= count <= later.renamed.size, later.renamed[..count] == earlier.renamed
+  require later.name_before(count, column) == earlier.name_before(count, column)
+  decreases count - step
+
+  claim later.name_before(step, column) == earlier.name_before(step, column)
+
+  if step < count { old_names_agree(later, earlier, step + 1, column) }
+}
+
+pub proof fn sizes_ignore_names(a: Layout, b: Layout, records: [List<List<u8>>]) {
+  require a.differs_only_in_names(b)
+  claim a.exact_total(records) == b.exact_total(records)
+  claim a.schema.most_bytes() == b.schema.most_bytes()
+
+  room_ignores_names(a, b, a.slots.size)
+  prove every values in records {
+    a.exact_size(a.schema.filled_in(values)) == b.exact_size(b.schema.filled_in(values))
+  } by {
+    filled_ignores_names(a, b, values)
+    end_ignores_names(a, b, a.schema.filled_in(values))
+  }
+}
+
+proof fn room_ignores_names(a: Layout, b: Layout, count: Int) {
+  require a.differs_only_in_names(b), 0 <= count <= a.slots.size
+  claim a.schema.most_before(count) == b.schema.most_before(count)
+
+  if count > 0 { room_ignores_names(a, b, count - 1) }
+}
+
+proof fn filled_ignores_names(a: Layout, b: Layout, values: [List<u8>]) {
+  require a.differs_only_in_names(b)
+  claim a.schema.filled_in(values) == b.schema.filled_in(values)
+}
+
+proof fn end_ignores_names(a: Layout, b: Layout, filled: [Size]) {
+  require a.differs_only_in_names(b)
+  claim a.last_end(filled) == b.last_end(filled)
 }
 
 pub proof fn old_record_reads_back(layout: Layout, earlier: Layout, values: [List<u8>]) {
