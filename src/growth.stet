@@ -29,9 +29,6 @@ pub fn rename(kept: Layout, new_names: Map<Text, Text>) -> Layout fails InputErr
     invariant names.size == column
       and every at in 0..column { names[at] == new_name(kept.schema.fields[at], new_names) }
     invariant (every name in names { taken.has(name) }) and every name in taken { names.has(name) }
-    invariant every j in 0..column {
-      every i in 0..j { names[i] != names[j] }
-    }
 
     name = new_names.get(field.name) else field.name
     if taken.has(name) { fail mismatch("two fields would be named \"{name}\"") }

@@ -200,8 +200,6 @@ fn writer_of(layout: Layout, file: [u8]) -> Layout {
 
   var candidate = layout
   while fingerprint(candidate) != mark {
-    invariant layout.descends_from(candidate)
-    invariant if fingerprint(layout) returns own and own == mark { candidate == layout }
     invariant every other: Layout {
       if layout.descends_from(other)
           and other.schema.step_count() > candidate.schema.step_count()

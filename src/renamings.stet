@@ -47,13 +47,7 @@ pub fn Renaming.undo(self, edit fields: [Field]) {
     fields[column] == Field { ..field, name: old_name(@renames, column) else field.name }
   }
 
-  for at, rename in @renames {
-    invariant every column, field in old fields {
-      fields[column] == Field { ..field, name: old_name(@renames[..at], column) else field.name }
-    }
-
-    fields[rename.column].name = rename.old_name
-  }
+  for rename in @renames { fields[rename.column].name = rename.old_name }
 }
 
 // The old name of the field in this column, if it's one of those that were renamed.

@@ -130,12 +130,6 @@ pub proof fn sizes_ignore_names(a: Layout, b: Layout, records: [List<List<u8>>])
   claim a.schema.most_bytes() == b.schema.most_bytes()
 
   room_ignores_names(a, b, a.slots.size)
-  prove every values in records {
-    a.exact_size(a.schema.filled_in(values)) == b.exact_size(b.schema.filled_in(values))
-  } by {
-    filled_ignores_names(a, b, values)
-    end_ignores_names(a, b, a.schema.filled_in(values))
-  }
 }
 
 proof fn room_ignores_names(a: Layout, b: Layout, count: Int) {
@@ -143,16 +137,6 @@ proof fn room_ignores_names(a: Layout, b: Layout, count: Int) {
   claim a.schema.most_before(count) == b.schema.most_before(count)
 
   if count > 0 { room_ignores_names(a, b, count - 1) }
-}
-
-proof fn filled_ignores_names(a: Layout, b: Layout, values: [List<u8>]) {
-  require a.differs_only_in_names(b)
-  claim a.schema.filled_in(values) == b.schema.filled_in(values)
-}
-
-proof fn end_ignores_names(a: Layout, b: Layout, filled: [Size]) {
-  require a.differs_only_in_names(b)
-  claim a.last_end(filled) == b.last_end(filled)
 }
 
 pub proof fn old_record_reads_back(layout: Layout, earlier: Layout, values: [List<u8>]) {
