@@ -38,6 +38,25 @@ searched as usual. The report adds the size of a fresh plan's file, to show when
 A grown layout reads the records of every layout that it grew from, with the defaults for fields
 that were added since. It refuses those of any other layout.
 
+## Renaming a kept field
+    tmp/tails plan april.fields april.csv --keep tmp/march/layout.json --out tmp/april \
+      --rename team=service_team
+
+`--rename OLD=NEW` gives the kept field OLD the name NEW, and may be given several times. OLD ends
+at the first `=`, so a field whose name has an `=` can't be renamed. The declarations and the
+sample's header use NEW, and so does all that's written or read with the new layout. The field keeps
+its type, offset, default and column. Later runs don't need the option, and may rename it again.
+
+A run's renames take effect together, before the declarations are matched. So two fields may swap
+names, and a new field may take one that was freed. Giving a field its own name changes nothing.
+
+A renamed layout reads all the records that the kept one did, under the new names. The kept layout
+refuses the records that are written after the rename.
+
+If OLD isn't in the layout, or two kept fields would have one name, the run gives that name, writes
+nothing and exits with 1. It exits with 2 if there's no `--keep`, if the option has no `=` or an
+empty side, or if one OLD is given twice.
+
 ## Input
 The declarations have a `name: type` line for each field, in the original order. `#` starts a
 comment. The sample is CSV, with a header that names each field once, in any order.
@@ -60,7 +79,8 @@ of a signed type or a date, and otherwise as the highest, so `u8?` can't hold 25
 layout.json gives the boundary, and each field's name, type, original column, offset, size and
 default. Defaults may be values from the sample, so the layout is as private as the sample is. A
 grown layout also has `grew_from`, which gives the number of columns in each earlier one, oldest
-first.
+first. A renamed one has `renamed`, with an entry for each run that changed names, oldest first.
+That gives the `field_count` before the run, and each rename's `column`, `old_name` and `new_name`.
 
 To read a field, take its bytes if `offset + size` is within the record, and otherwise its default.
 That works on the records of earlier layouts too. records.bin has, in little-endian:
@@ -72,8 +92,8 @@ That works on the records of earlier layouts too. records.bin has, in little-end
    that sum goes by column, and is also rounded up after the last column of each earlier layout.
 4. The number of records (u64), a fingerprint of the layout (u32), and the CRC-32 of all the rest.
 
-In an earlier layout's file, the lengths and the fingerprint follow from that layout's columns
-alone.
+In an earlier layout's file, the lengths and the fingerprint follow from that layout alone. A rename
+changes only the fingerprint and the checksum.
 
 ## The search
 Records are grouped by the fields that they fill together. A greedy pass builds an order from the
@@ -107,10 +127,15 @@ running out of memory.
   other default, and each new one has a fixed default or may be blank. The boundary stays, kept
   fields keep their types, offsets, defaults and columns, and new columns follow in declared order.
   With no new fields, the plan's layout is the kept one.
-- **Old records.** A layout accepts the records.bin of one that it grew from, however many steps
-  back, and gives every record's cells, and then the defaults of the fields added since. The rule
-  for reading a field by its offset gives the same values. Reading the file supposes that no other
-  layout in that line of growth has the same 32-bit fingerprint.
+- **Renaming.** Renames are accepted just when each OLD is a kept field's name and no two fields
+  would share one. Each field then has its new name, or else its old one, and the same type, offset,
+  default and column. If no name changes, the layout is the kept one. The same records make a file
+  of the same size in the renamed layout as in the kept one. No file is changed until the renames
+  and the declarations have been accepted.
+- **Old records.** A layout accepts the records.bin of one that it grew or was renamed from, however
+  many steps back. Under its own headings, it gives every record's cells, and then the defaults of
+  the fields added since. The rule for reading a field by its offset gives the same values. Reading
+  the file supposes that no other layout in that line of steps has the same 32-bit fingerprint.
 - **Never longer.** The sample's records take no more bytes in the proposed order than in the
   original one, and nor does their file. That's the declared order, after any kept fields. Every run
   compares the two orders, and keeps the original one unless it's beaten. The groups that it
@@ -118,7 +143,8 @@ running out of memory.
 - **The sizes of the two trimmed files,** as they're worked out for the report, are those of the
   bytes that each order would write.
 - **Damage.** A file is read only if its checksum is true and it has the fingerprint of the layout
-  or of one that it grew from. If any one byte of a good file is changed, no layout reads it.
+  or of one that it grew or was renamed from. If any one byte of a good file is changed, no layout
+  reads it.
 
 The proofs begin with a row's cells, as the CSV reader gives them, and end with bytes in memory.
 They take from the code each type's size, alignment, sign and blank, and a layout's fingerprint.
@@ -131,11 +157,13 @@ They take from the code each type's size, alignment, sign and blank, and a layou
 - That layout.json reads back as the same layout, with defaults that stand for cells, and is written
   again byte for byte. That files from before layouts could grow are unchanged, and can be kept.
 - That the commands pass the right things to the proved code, for a fresh plan's size too.
-  test/large.py checks whole runs, and months of growth, with a reader of its own.
-- That the fingerprint changes with the boundary, with how the layout grew, and with any field's
-  name, type, offset or default, so that later and unrelated layouts' records are refused. That a
-  file is refused if it's cut short or has impossible lengths or values. The fingerprint and the
-  checksum have 32 bits each, so they catch accidents, and not a forgery.
+  test/large.py checks whole runs, and months of growth and renames, with a reader of its own.
+- Reading `--rename` and refusing a wrong one. That renames don't affect the order of the fields
+  that are added, so that a whole run stores the same records as it would without them.
+- That the fingerprint changes with the boundary, with how the layout grew or was renamed, and with
+  any field's name, type, offset or default, so that later and unrelated layouts' records are
+  refused. That a file is refused if it's cut short or has impossible lengths or values. The
+  fingerprint and the checksum have 32 bits each, so they catch accidents, and not a forgery.
 - Choosing the commonest values, the report's text, and its other figures.
 - That the orders are good. The greedy pass matches a plain model. The search matches the best of
   all orders on 20 cases of six fields, and a whole plan does on 20 of five, and on 60 that add up
