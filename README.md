@@ -107,10 +107,11 @@ makes a fresh plan as well, for its report, and takes 1.6 s and 370 MB for that 
 
 ## What's proved
 These hold for every sample and layout, for calls that return, so they don't rule out a panic or
-running out of memory.
+running out of memory. The proofs begin with a row's cells and end with bytes in memory. Reading the
+input files, saving the results, and how the commands join these steps are only tested.
 - **Cells.** A cell is stored as the table above says, and reads back as exactly the same text. It's
-  refused only if no bytes stand for it, and no cell can be stored in two ways. Until it's put in a
-  record, its value takes no more bytes than its text, or than 8, however wide its field is.
+  refused only if its type can't hold it as written, and no cell can be stored in two ways. Until
+  it's put in a record, it takes at most 8 bytes or its text's length, however wide its field is.
 - **Rows.** A header is accepted just when it names each field once. A row with a cell for each
   heading is refused only if one of its cells is. Otherwise it becomes one more record, with each
   cell in the field that its heading names, and changes no other record.
@@ -134,23 +135,21 @@ running out of memory.
   and the declarations have been accepted.
 - **Old records.** A layout accepts the records.bin of one that it grew or was renamed from, however
   many steps back. Under its own headings, it gives every record's cells, and then the defaults of
-  the fields added since. The rule for reading a field by its offset gives the same values. Reading
-  the file supposes that no other layout in that line of steps has the same 32-bit fingerprint.
-- **Never longer.** The sample's records take no more bytes in the proposed order than in the
-  original one, and nor does their file. That's the declared order, after any kept fields. Every run
-  compares the two orders, and keeps the original one unless it's beaten. The groups that it
-  compares them on are proved to add up to the records.
-- **The sizes of the two trimmed files,** as they're worked out for the report, are those of the
-  bytes that each order would write.
+  the fields added since. The rule for reading a field by its offset gives the same values. The
+  proof assumes that no two layouts in that history happen to share a 32-bit fingerprint.
+- **Never longer than the original order, trimmed.** The sample's records take no more bytes in the
+  proposed order than in the original one, and nor does their file. The original order is any kept
+  fields and then the rest as declared, trimmed with the same defaults and boundary. It's kept
+  unless it's beaten. The file can still be larger than whole records, or than with other defaults.
+- **Sizes.** The two trimmed file sizes that are worked out for the report are exactly what each
+  order would write.
 - **Damage.** A file is read only if its checksum is true and it has the fingerprint of the layout
   or of one that it grew or was renamed from. If any one byte of a good file is changed, no layout
-  reads it.
-
-The proofs begin with a row's cells, as the CSV reader gives them, and end with bytes in memory.
-They take from the code each type's size, alignment, sign and blank, and a layout's fingerprint.
+  reads it. That different layouts get different fingerprints is only tested.
 
 ## What's only tested
-- Those facts about the types, and reading the declarations, including their fixed defaults.
+- That each type has the size, alignment, sign and blank given above, which the proofs take from the
+  code. Reading the declarations, including their fixed defaults.
 - Cutting the CSV into batches and rows, skipping blank lines, and handing the header and every
   other row to the proved code. Generated samples vary their quotes, line endings and blank lines,
   and a row of the wrong length is refused on its own line.
