@@ -1,5 +1,6 @@
 // These tests run the real main on a simulated machine.
 import codec
+import file_details
 import json
 import random
 import server/scenarios {
@@ -206,6 +207,29 @@ test "after a kill, a power cut or a disk fault, nothing is misreported or misre
       } else {
         failure(1, "out/records.bin: it was written with another layout")
       }
+  })
+}
+
+// ## Who may read the files
+
+// A file's mode and group.
+fn access_to(path: Path) -> (Int, Int) {
+  metadata = file_details.metadata(path, follow: true) else panic("{path} is there")
+  (metadata.mode, metadata.group)
+}
+
+fn set_access(path: Path, mode: Int, group: Int) {
+  file_details.chown(path, none, group)
+  file_details.chmod(path, mode)
+}
+
+test "planning again leaves a private report private" with scenarios {
+  (mode, group) = each((0o600, 0), (0o640, 50))
+  with_tool(() => {
+    expect run_command("plan fields in.csv -o out").exit_code == 0
+    set_access("out/savings.txt", mode, group)
+    expect run_command("plan fields in.csv -o out").exit_code == 0
+    expect access_to("out/savings.txt") == (mode, group)
   })
 }
 
