@@ -1,10 +1,11 @@
 // These tests run the real main on a simulated machine.
 import codec
 import file_details
+import io
 import json
 import random
 import server/scenarios {
-  CommandResult, check_concurrent, read_file, read_file_bytes, run_command, write_file,
+  CommandResult, check_concurrent, main_host, read_file, read_file_bytes, run_command, write_file,
 }
 import ./examples
 
@@ -230,6 +231,73 @@ test "planning again leaves a private report private" with scenarios {
     set_access("out/savings.txt", mode, group)
     expect run_command("plan fields in.csv -o out").exit_code == 0
     expect access_to("out/savings.txt") == (mode, group)
+  })
+}
+
+test "each file keeps any mode and group, wherever it's linked to" (
+  wanted: [(u16, u8, Bool); 3],
+  is_kept: Bool,
+) with scenarios {
+  with_tool(() => {
+    expect run_command("plan fields in.csv -o first --boundary 8").exit_code == 0
+    expect run_command("plan fields in.csv -o out").exit_code == 0
+    io.make_folders("out/private")
+    for at, (mode, group, is_linked) in wanted {
+      name = output_names[at]
+      set_access("out/{name}", Int((mode & 0o777) | 0o600), group)
+      if is_linked {
+        io.rename("out/{name}", "out/private/{name}")
+        file_details.make_symlink_below(io.Folder.open_to_edit("out"), name, "private/{name}")
+      }
+    }
+
+    before = access_in_out()
+    option = if is_kept { "--keep first/layout.json" } else { "--boundary 8" }
+    expect run_command("plan fields in.csv -o out {option}").exit_code == 0
+    expect read_file_bytes("out/records.bin") == read_file_bytes("first/records.bin")
+    expect access_in_out() == before
+  })
+}
+
+// Every name in the folder, with its own kind, mode and group. A file that takes the place of a
+// link would be out of the folder that protected it.
+fn access_in_out() -> List<Text> {
+  folder: Path = "out"
+  io.walk(folder, _ => true).map(entry => {
+    path = folder.inside(entry.name) else panic("it was listed")
+    metadata = file_details.metadata(path, follow: false) else panic("it was listed")
+    "{entry.name} {metadata.kind} {metadata.mode.to_radix(8, 3)} {metadata.group}"
+  })
+}
+
+test "whatever stops a run, it opens no file to others, and nor does the next" with scenarios {
+  with_tool(() => {
+    expect run_command("plan fields in.csv -o out").exit_code == 0
+    for name in output_names { set_access("out/{name}", 0o640, 50) }
+    before = access_in_out()
+
+    _ = simulate(() => run_command("plan fields in.csv -o out --boundary 8"))
+    for name in io.list_names("out") {
+      access = access_to("out/{name}")
+      expect access == (0o640, 50) or access.0 == 0o600
+    }
+
+    expect run_command("plan fields in.csv -o out --boundary 8").exit_code == 0
+    expect access_in_out() == before
+  })
+}
+
+test "a run fails if its user can't give a file its group" with scenarios {
+  (name, mode) = (each(output_names), each(0o640, 0o604, 0o644))
+  with_tool(() => {
+    main_host().edit_disk(disk => { disk.user = 1000 })
+    expect run_command("plan fields in.csv -o out").exit_code == 0
+    main_host().edit_disk(disk => { disk.user = 0 })
+    set_access("out/{name}", mode, 50)
+    main_host().edit_disk(disk => { disk.user = 1000 })
+
+    expect run_command("plan fields in.csv -o out") == failure(2, "out/{name}: access is denied")
+    expect access_to("out/{name}") == (mode, 50)
   })
 }
 
