@@ -301,6 +301,31 @@ test "a run fails if its user can't give a file its group" with scenarios {
   })
 }
 
+// ## A save that fails
+
+// All that's in the folder: each name, who may read it, and each file's bytes.
+fn state_of_out() -> (List<Text>, List<List<u8>?>) {
+  (access_in_out(), io.list_names("out").map(name => read_file_bytes("out/{name}")))
+}
+
+test "a layout.json that's too large to write leaves the earlier files" with scenarios {
+  names = List.filled_by(30, column => "f{column}")
+  ones = "{names.join(",")}\n{names.map(_ => "1").join(",")}\n"
+  with_tool(() => {
+    write_file("fields", names.map(name => "{name}: u8\n").join(""))
+    write_file("ones.csv", ones)
+    write_file("twos.csv", "{names.join(",")}\n{names.map(_ => "2").join(",")}\n")
+    expect run_command("plan fields ones.csv -o out").exit_code == 0
+    before = state_of_out()
+
+    main_host().edit_disk(disk => { disk.max_file_size = 1024 })
+    expect run_command("plan fields twos.csv -o out")
+      == failure(2, "out/layout.json: it's too large")
+    expect state_of_out() == before
+    expect csv_from("out", "out") == ones
+  })
+}
+
 // ## Keeping a layout
 
 const months: List<(Text, Text)> = [

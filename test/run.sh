@@ -33,6 +33,17 @@ expect_text err 'damaged'
 expect_exit 2 "$PROGRAM" plan fields missing --out new/plan
 expect_text err 'no such file or folder'
 
+# The records fit under this limit on a file's size, but layout.json doesn't.
+seq -f 'f%g: u8' 30 > wide.fields
+for value in 1 2; do
+  { seq -f 'f%g' 30 | paste -sd, -; seq 30 | sed "s/.*/$value/" | paste -sd, -; } > $value.csv
+done
+expect_exit 0 "$PROGRAM" plan wide.fields 1.csv --out limited
+cp -R limited before
+(ulimit -f 1; expect_exit 2 "$PROGRAM" plan wide.fields 2.csv --out limited)
+expect_text err 'limited/layout.json: '
+diff -r before limited
+
 mkdir linked
 ln -s records.bin linked/layout.json
 expect_exit 2 "$PROGRAM" plan fields sample.csv --out linked
