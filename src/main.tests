@@ -326,6 +326,88 @@ test "a layout.json that's too large to write leaves the earlier files" with sce
   })
 }
 
+// Plans another sample into a folder that has these files of an earlier run. `attempt` is given
+// the command. It has to save all three files, or else exit with 2 and change nothing.
+fn expect_all_or_nothing(earlier: [Text], attempt: fn(Str) -> CommandResult) {
+  write_file("later.csv", "note,id\nx,4\nx,4\nx,5\n")
+  whole = run_command("plan fields later.csv -o whole")
+  expect run_command("plan fields in.csv -o out").exit_code == 0
+  for name in output_names {
+    if earlier.has(name) { set_access("out/{name}", 0o640, 50) } else { io.remove("out/{name}") }
+  }
+
+  before = state_of_out()
+  result = attempt("plan fields later.csv -o out")
+  if result.exit_code == 0 {
+    expect result.stdout == whole.stdout and outputs_in("out") == outputs_in("whole")
+
+    // An earlier file that couldn't be removed is named.
+    for name in io.list_names("out") {
+      expect output_names.has(name) or result.stderr.contains("out/{name}")
+    }
+  } else {
+    expect result.exit_code == 2 and result.stdout == ""
+    expect state_of_out() == before
+  }
+}
+
+test "whichever call to the disk fails, a run saves everything or changes nothing" with scenarios {
+  earlier: List<Text> = each(output_names, [], ["records.bin"])
+  (supports_links, passed) = (each(true, false), each(0..200))
+  with_tool(() => expect_all_or_nothing(earlier, command => {
+    main_host().edit_disk(disk => {
+      disk.supports_links = supports_links
+      disk.failing_calls = [passed]
+    })
+
+    result = run_command(command)
+    was_reached = main_host().edit_disk(disk => replace(edit disk.failing_calls, []).is_empty())
+    expect was_reached or result.exit_code == 0
+    expect passed < 199 or not was_reached  // Every call has had its turn.
+    result
+  }))
+}
+
+test "a disk that stops syncing for good is left with all the new files or all the old"
+    with scenarios {
+  earlier: List<Text> = each(output_names, [])
+  passed = each(0..20)
+  with_tool(() => expect_all_or_nothing(earlier, command => {
+    main_host().edit_disk(disk => { disk.syncs_before_failure = passed })
+    result = run_command(command)
+    expect passed < 19 or result.exit_code == 0
+    result
+  }))
+}
+
+test "however little room there is, a run saves everything or changes nothing" with scenarios {
+  room = 50 * each(0..20)
+  with_tool(() => expect_all_or_nothing(output_names, command => {
+    main_host().edit_disk(disk => { disk.free_bytes = room })
+    result = run_command(command)
+    expect room < 950 or result.exit_code == 0
+    result
+  }))
+}
+
+test "a folder, a pipe or a bad link at one output's name leaves the other files" with scenarios {
+  (name, obstacle) = (each(output_names), each("folder", "pipe", "link"))
+  with_tool(() => {
+    expect run_command("plan fields in.csv -o out").exit_code == 0
+    io.remove("out/{name}")
+    folder = io.Folder.open_to_edit("out")
+    match obstacle {
+      "folder" => folder.make_folders(name)
+      "pipe" => file_details.make_pipe("out/{name}", 0o644)
+      else => file_details.make_symlink_below(folder, name, each(output_names))
+    }
+
+    before = state_of_out()
+    expect run_command("plan fields in.csv -o out --boundary 8").exit_code == 2
+    expect state_of_out() == before
+  })
+}
+
 // ## Keeping a layout
 
 const months: List<(Text, Text)> = [
