@@ -1,7 +1,10 @@
 // tails plan DECLARATIONS SAMPLE --out FOLDER
 //   [--boundary BYTES | --keep LAYOUT [--rename OLD=NEW]...]
 // tails read LAYOUT RECORDS
+part saving
+
 import cli
+import file_details
 import io
 import system
 import ./declarations { Declarations, Field, InputError }
@@ -41,8 +44,6 @@ PlanOptions is cli.Cli {
   rename as "--rename OLD=NEW"
 }
 
-const output_names: List<Text> = ["layout.json", "records.bin", "savings.txt"]
-
 type Failure = bad_input(Text) | bad_output(Text)
 
 fn bad_input(path: Path, mistake: InputError) -> Failure {
@@ -64,17 +65,6 @@ fn read_layout(path: Path) -> layouts.Layout {
   layout_files.decode(io.read_text(path)) catch InputError(e) { fail bad_input(path, e) }
 }
 
-fn refuse_to_replace(inputs: [Path], folder: Path) {
-  for name in output_names {
-    output: Path = "{folder}/{name}"
-    for input in inputs {
-      if io.is_same_file(output, input) {
-        fail Failure.bad_output("{output} is an input, so it can't be replaced")
-      }
-    }
-  }
-}
-
 fn run_plan(declared: Path, sampled: Path, boundary: layouts.Boundary?, folder: Path) {
   wanted = read_declarations(declared)
   sample = parse_sample(wanted.fields, sampled, io.read_text(sampled))
@@ -91,7 +81,12 @@ fn run_keep(
   folder: Path,
 ) {
   // No file is touched until the renames and the declarations have been accepted.
-  claim never uses files except [io.read_text, io.is_same_file, save_outputs]
+  claim never uses files except [
+    io.read_text,
+    io.is_same_file,
+    file_details.resolve_link,
+    save_outputs,
+  ]
   claim before save_outputs { growth.rename returned _ and growth.schema_for returned _ }
 
   wanted = read_declarations(declared)
@@ -117,29 +112,6 @@ fn carry_out(plan: plans.Plan, sample: samples.Sample, fresh_size: Int?, folder:
   report = savings.report(plan, fresh_size)
   save_outputs(folder, pieces, layout_files.encode(plan.proposed), report)
   io.with_stdout(add => add(report))
-}
-
-// Each file is replaced whole, but a run may stop between them. Then the fingerprint keeps the
-// records from being read with the wrong layout, and there's no report to misdescribe them.
-fn save_outputs(folder: Path, records: [List<u8>], layout: Str, report: Str) {
-  io.make_folders(folder)
-  _lock = io.lock("{folder}/")
-  io.remove("{folder}/savings.txt")
-  io.save_with("{folder}/records.bin", add => for piece in records { add(piece) })
-  io.save("{folder}/layout.json", layout)
-  refuse_linked_outputs(folder)
-  io.save("{folder}/savings.txt", report)
-}
-
-// A link from one output to another shows only once the file that it leads to has been saved.
-fn refuse_linked_outputs(folder: Path) {
-  for at, name in output_names {
-    for later in output_names[at + 1..] {
-      if io.is_same_file("{folder}/{name}", "{folder}/{later}") {
-        fail Failure.bad_output("{folder}/{name} and {folder}/{later} are the same file")
-      }
-    }
-  }
 }
 
 fn run_read(layout_path: Path, records_path: Path) {

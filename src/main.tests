@@ -11,6 +11,7 @@ import ./examples
 
 const declared = "note: text(40)\nid: u16\n"
 const sample = "note,id\n,1\n,2\n,3\n\"a, b\",4\n"
+const output_names: List<Text> = ["layout.json", "records.bin", "savings.txt"]
 
 fn with_tool(scene: fn()) {
   scenarios.run(main, autostart: false, files: [("fields", declared), ("in.csv", sample)], scene)
@@ -127,7 +128,7 @@ test "a fixed default is saved in the layout, and a bad one is reported on its l
 }
 
 test "an input is never replaced" with scenarios {
-  name = each("layout.json", "records.bin", "savings.txt")
+  name = each(output_names) + each("", ".tails-new", ".tails-old")
   (contents, inputs) = each((sample, "fields {name}"), (declared, "{name} in.csv"))
   with_tool(() => {
     write_file(name, contents)
@@ -170,17 +171,19 @@ test "two plans for one folder act as if one ran after the other" with scenarios
   })
 }
 
-test "a run that stops partway leaves no report of an earlier one" with scenarios {
+test "a run that can't write its layout keeps the earlier report, and leaves no records"
+    with scenarios {
   with_tool(() => {
     write_file("out/savings.txt", "an earlier report")
     write_file("out/layout.json/obstacle", "")
     expect run_command("plan fields in.csv -o out").exit_code == 2
-    expect read_file("out/records.bin") is not none and read_file("out/savings.txt") is none
+    expect read_file("out/records.bin") is none
+    expect read_file("out/savings.txt") == "an earlier report"
   })
 }
 
 fn outputs_in(folder: Str) -> List<List<u8>?> {
-  ["layout.json", "records.bin", "savings.txt"].map(name => read_file_bytes("{folder}/{name}"))
+  output_names.map(name => read_file_bytes("{folder}/{name}"))
 }
 
 test "after a kill, a power cut or a disk fault, nothing is misreported or misread" with scenarios {
@@ -222,10 +225,11 @@ fn access_to(path: Path) -> (Int, Int) {
 fn set_access(path: Path, mode: Int, group: Int) {
   file_details.chown(path, none, group)
   file_details.chmod(path, mode)
+  io.sync(path)  // Otherwise a power cut could undo the test's own change.
 }
 
 test "planning again leaves a private report private" with scenarios {
-  (mode, group) = each((0o600, 0), (0o640, 50))
+  (mode, group) = each((0o600, 0), (0o640, 50), (0o2640, 50))
   with_tool(() => {
     expect run_command("plan fields in.csv -o out").exit_code == 0
     set_access("out/savings.txt", mode, group)
@@ -244,7 +248,7 @@ test "each file keeps any mode and group, wherever it's linked to" (
     io.make_folders("out/private")
     for at, (mode, group, is_linked) in wanted {
       name = output_names[at]
-      set_access("out/{name}", Int((mode & 0o777) | 0o600), group)
+      set_access("out/{name}", Int((mode & 0o7777) | 0o600), group)
       if is_linked {
         io.rename("out/{name}", "out/private/{name}")
         file_details.make_symlink_below(io.Folder.open_to_edit("out"), name, "private/{name}")
@@ -254,7 +258,7 @@ test "each file keeps any mode and group, wherever it's linked to" (
     before = access_in_out()
     option = if is_kept { "--keep first/layout.json" } else { "--boundary 8" }
     expect run_command("plan fields in.csv -o out {option}").exit_code == 0
-    expect read_file_bytes("out/records.bin") == read_file_bytes("first/records.bin")
+    expect io.read("out/records.bin") == io.read("first/records.bin")
     expect access_in_out() == before
   })
 }
@@ -298,6 +302,22 @@ test "a run fails if its user can't give a file its group" with scenarios {
 
     expect run_command("plan fields in.csv -o out") == failure(2, "out/{name}: access is denied")
     expect access_to("out/{name}") == (mode, 50)
+  })
+}
+
+test "a read-only layout or records.bin stops a run, and a read-only report is replaced"
+    with scenarios {
+  name = each(output_names)
+  with_tool(() => {
+    expect run_command("plan fields in.csv -o out").exit_code == 0
+    file_details.chmod("out/{name}", 0o400)
+    before = state_of_out()
+    result = run_command("plan fields in.csv -o out --boundary 8")
+    if name == "savings.txt" {
+      expect read_file("out/savings.txt") == result.stdout and access_in_out() == before.0
+    } else {
+      expect result == failure(2, "out/{name}: access is denied") and state_of_out() == before
+    }
   })
 }
 
