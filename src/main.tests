@@ -7,6 +7,7 @@ import random
 import server/scenarios {
   CommandResult, check_concurrent, main_host, read_file, read_file_bytes, run_command, write_file,
 }
+import system { FakeDisk }
 import ./examples
 
 const declared = "note: text(40)\nid: u16\n"
@@ -107,6 +108,7 @@ test "bad input is reported with its place, and nothing is written" with scenari
     )
     expect run_command("plan in.csv fields -o out") == failure(1, "in.csv:1: expected NAME: TYPE")
     expect run_command("plan fields nope -o out") == failure(2, "nope: no such file or folder")
+    expect run_command("plan fields in.csv -o bad.csv") == failure(2, "bad.csv: it isn't a folder")
     expect read_file("out/records.bin") is none
   })
 }
@@ -182,8 +184,12 @@ test "a run that can't write its layout keeps the earlier report, and leaves no 
   })
 }
 
+// read_file_bytes would find a file that has a hard link under only one of its names.
 fn outputs_in(folder: Str) -> List<List<u8>?> {
-  output_names.map(name => read_file_bytes("{folder}/{name}"))
+  output_names.map(name => {
+    path: Path = "./{folder}/{name}"
+    if io.exists(path) { io.read(path) } else { none }
+  })
 }
 
 test "after a kill, a power cut or a disk fault, nothing is misreported or misread" with scenarios {
@@ -346,68 +352,112 @@ test "a layout.json that's too large to write leaves the earlier files" with sce
   })
 }
 
-// Plans another sample into a folder that has these files of an earlier run. `attempt` is given
-// the command. It has to save all three files, or else exit with 2 and change nothing.
-fn expect_all_or_nothing(earlier: [Text], attempt: fn(Str) -> CommandResult) {
-  write_file("later.csv", "note,id\nx,4\nx,4\nx,5\n")
-  whole = run_command("plan fields later.csv -o whole")
-  expect run_command("plan fields in.csv -o out").exit_code == 0
-  for name in output_names {
-    if earlier.has(name) { set_access("out/{name}", 0o640, 50) } else { io.remove("out/{name}") }
-  }
-
-  before = state_of_out()
-  result = attempt("plan fields later.csv -o out")
-  if result.exit_code == 0 {
-    expect result.stdout == whole.stdout and outputs_in("out") == outputs_in("whole")
-
-    // An earlier file that couldn't be removed is named.
-    for name in io.list_names("out") {
-      expect output_names.has(name) or result.stderr.contains("out/{name}")
+// Plans into a folder that has some earlier files, with the fault that `set_fault` gives for 0, 1,
+// 2 and so on, until a run meets none. Each has to save all three files, or else change nothing.
+fn expect_all_or_nothing(
+  set_fault: nonblocking fn(edit FakeDisk, Int),
+  was_met: nonblocking fn(FakeDisk) -> Bool,
+) {
+  earlier: List<Text> = each(output_names, [], ["records.bin"])
+  whole = run_command("plan fields in.csv -o whole")
+  var step = 0
+  loop {
+    io.remove_tree("out")
+    io.make_folders("out")
+    for name in earlier {
+      io.save("out/{name}", "the earlier {name}")
+      set_access("out/{name}", 0o640, 50)
     }
-  } else {
-    expect result.exit_code == 2 and result.stdout == ""
-    expect state_of_out() == before
+
+    before = state_of_out()
+    main_host().edit_disk(disk => set_fault(edit disk, step))
+    result = run_command("plan fields in.csv -o out")
+    has_met_fault = main_host().edit_disk(disk => was_met(disk))
+    main_host().edit_disk(disk => {
+      disk.failing_calls = []
+      disk.syncs_before_failure = none
+      disk.has_met_fault = false
+    })
+
+    if result.exit_code == 0 {
+      expect result.stdout == whole.stdout and outputs_in("out") == outputs_in("whole")
+
+      // An earlier file that couldn't be removed is named.
+      for name in io.list_names("out") {
+        expect output_names.has(name) or result.stderr.contains("out/{name}")
+      }
+    } else {
+      expect result.exit_code == 2 and result.stdout == "" and state_of_out() == before
+    }
+
+    if not has_met_fault {
+      expect step > 0 and result == whole
+      return
+    }
+
+    step += 1
   }
 }
 
 test "whichever call to the disk fails, a run saves everything or changes nothing" with scenarios {
-  earlier: List<Text> = each(output_names, [], ["records.bin"])
-  (supports_links, passed) = (each(true, false), each(0..200))
-  with_tool(() => expect_all_or_nothing(earlier, command => {
-    main_host().edit_disk(disk => {
-      disk.supports_links = supports_links
-      disk.failing_calls = [passed]
-    })
-
-    result = run_command(command)
-    was_reached = main_host().edit_disk(disk => replace(edit disk.failing_calls, []).is_empty())
-    expect was_reached or result.exit_code == 0
-    expect passed < 199 or not was_reached  // Every call has had its turn.
-    result
-  }))
+  supports_links = each(true, false)
+  with_tool(() => {
+    main_host().edit_disk(disk => { disk.supports_links = supports_links })
+    expect_all_or_nothing(
+      (edit disk, passed) => { disk.failing_calls = [passed] },
+      disk => disk.failing_calls.is_empty(),
+    )
+  })
 }
 
 test "a disk that stops syncing for good is left with all the new files or all the old"
     with scenarios {
-  earlier: List<Text> = each(output_names, [])
-  passed = each(0..20)
-  with_tool(() => expect_all_or_nothing(earlier, command => {
-    main_host().edit_disk(disk => { disk.syncs_before_failure = passed })
-    result = run_command(command)
-    expect passed < 19 or result.exit_code == 0
-    result
-  }))
+  with_tool(
+    () => expect_all_or_nothing(
+      (edit disk, passed) => { disk.syncs_before_failure = passed },
+      disk => disk.has_met_fault,
+    )
+  )
+}
+
+test "if putting the earlier files back fails too, none is lost, and the run says where they are"
+    with scenarios {
+  failing: List<Int> = [each(0..40), each(0..8)]
+  with_tool(() => {
+    expect run_command("plan fields in.csv -o whole").exit_code == 0
+    expect run_command("plan fields in.csv -o out --boundary 8").exit_code == 0
+    before = outputs_in("out")
+    main_host().edit_disk(disk => { disk.failing_changes = failing })
+    result = run_command("plan fields in.csv -o out")
+    expect failing[0] < 39 or result.stderr == ""  // Every change has had its turn.
+
+    files = outputs_in("out")
+    if result.exit_code == 0 {
+      expect files == outputs_in("whole")
+    } else if files != before {
+      expect result.exit_code == 2 and result.stderr.contains("NAME.tails-old")
+      expect files[2] is none or files == outputs_in("whole")
+      for at, name in output_names {
+        expect files[at] == before[at] or io.read("out/{name}.tails-old") == before[at]
+      }
+    }
+  })
 }
 
 test "however little room there is, a run saves everything or changes nothing" with scenarios {
   room = 50 * each(0..20)
-  with_tool(() => expect_all_or_nothing(output_names, command => {
+  with_tool(() => {
+    expect run_command("plan fields in.csv -o whole").exit_code == 0
+    expect run_command("plan fields in.csv -o out --boundary 8").exit_code == 0
+    before = state_of_out()
     main_host().edit_disk(disk => { disk.free_bytes = room })
-    result = run_command(command)
-    expect room < 950 or result.exit_code == 0
-    result
-  }))
+    exit_code = run_command("plan fields in.csv -o out").exit_code
+    if room >= outputs_in("whole").sum(file => file?.size else 0) {
+      expect exit_code == 0 and outputs_in("out") == outputs_in("whole")
+    } else {
+      expect exit_code == 2 and state_of_out() == before
+    }
+  })
 }
 
 test "a folder, a pipe or a bad link at one output's name leaves the other files" with scenarios {

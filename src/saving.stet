@@ -9,7 +9,8 @@ type Output { path: Path, file: Path, draft: Path, backup: Path, is_report: Bool
 // `stet check` warns that it can't trace the names beside `file`. They're in the folder whenever
 // that is, and the limits in package.stet refuse a link that leads out of it.
 fn Output.new(path: Path, is_report: Bool = false) -> Output {
-  file = file_details.resolve_link(path)
+  // If --out isn't a folder, making it says so more plainly.
+  file = file_details.resolve_link(path) catch io.Error { reason: :not_folder, .. } { path }
   Output { path, file, draft: "{file}.tails-new", backup: "{file}.tails-old", is_report }
 }
 
@@ -84,10 +85,53 @@ fn write_draft(output: Output, pieces: [List<u8>]) {
   }
 }
 
+// Renames the drafts, and puts the earlier files back if that fails.
 fn put_in_place(outputs: [Output; 3]) {
-  report = outputs[2]
-  if io.exists(report.file) { io.rename(report.file, report.backup) }
-  for output in outputs { io.rename(output.draft, output.file) }
+  existed = outputs.map(output => io.exists(output.file))
+  for at, output in outputs {
+    if existed[at] { io.remove(output.backup, durable: false) }  // It's from a run that was killed.
+  }
+
+  {
+    for at, output in reverse outputs {
+      if existed[at] { back_up(output) }
+    }
+
+    for output in outputs { io.rename(output.draft, output.file) }
+  } catch e {
+    put_back(outputs, existed) catch second {
+      io.print_error("tails: {second.unquoted()}, so earlier files may be left as NAME.tails-old")
+    }
+
+    fail e
+  }
+}
+
+// The report is moved aside. Readers can still find the others, unless the disk has no hard links.
+fn back_up(output: Output) {
+  if output.is_report { return io.rename(output.file, output.backup) }
+  file_details.make_hard_link(output.file, output.backup) catch _ {
+    io.rename(output.file, output.backup)
+  }
+}
+
+// A rename that fails may still have happened, so this goes by what's on the disk. It carries on
+// if a sync fails, as that may be why it's needed.
+fn put_back(outputs: [Output; 3], existed: [Bool]) {
+  for at, output in reverse outputs {
+    if (output.is_report or not existed[at]) and not io.exists(output.draft) {
+      io.remove(output.file, durable: false)
+      io.sync_parent(output.file) catch _ {}
+    }
+  }
+
+  for at, output in outputs {
+    if existed[at] and io.exists(output.backup) {
+      io.rename(output.backup, output.file, durable: false)
+      io.sync_parent(output.file) catch _ {}
+      discard(output.backup)  // A rename leaves both names if they're links to one file.
+    }
+  }
 }
 
 // A file that's left over doesn't change whether the run succeeded.

@@ -69,5 +69,27 @@ for name in $outputs; do
   done
 done
 
+# A link may lead anywhere inside the folder, where the file stays private, but not outside it.
+umask 022
+for name in $outputs; do
+  for target in sub/../sub/file "$PWD/private/sub/file" ../outside; do
+    rm -rf private before
+    cp -R limited private
+    mkdir private/sub
+    (cd private; mv "$name" "$target"; ln -s "$target" "$name"; chmod 600 $outputs)
+    cp -R private before
+    if [ "$target" = ../outside ]; then
+      expect_exit 2 "$PROGRAM" plan fields sample.csv --out private
+      diff -r before private
+      cmp "limited/$name" outside
+    else
+      expect_exit 0 "$PROGRAM" plan fields sample.csv --out private
+      cmp "new/plan/$name" private/sub/file
+      [ "$(find private -type f -perm 600 | wc -l)" -eq 3 ]
+      [ "$(find private -type f | wc -l)" -eq 3 ]
+    fi
+  done
+done
+
 expect_exit 0 "$PROGRAM" --help
 expect_text out usage
