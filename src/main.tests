@@ -1079,3 +1079,54 @@ test "renames change no stored record, and every month reads back under the last
     }
   })
 }
+
+// ## Defaults and swaps that can't be what was meant
+
+const requests = "ref: u32\nopened: date\nclosed: date\n"
+
+fn after_january(scene: fn()) {
+  with_tool(() => {
+    write_file("jan.fields", requests)
+    write_file(
+      "jan.csv",
+      "ref,opened,closed\n1,2027-01-09,2027-01-02\n2,2027-01-09,2027-01-02\n"
+        + "3,2027-01-09,2027-01-05\n",
+    )
+    expect run_command("plan jan.fields jan.csv --out jan") == CommandResult {
+      stdout: """
+        Records: 3
+        Patterns of filled fields: 3
+        Boundary: 4 bytes
+
+        Bytes                    Records  File
+        Original order, whole         36    36
+        Original order, trimmed       16    43
+        Proposed order, trimmed       12    39
+
+        Against whole records, the file costs 3 bytes more.
+        Against the original order trimmed, it saves 4 bytes (9.3%).
+
+        Offset  Field   Type  Filled  Default
+             0  ref     u32        2  1
+             4  closed  date       1  2027-01-02
+             8  opened  date       0  2027-01-09
+
+        """,
+    }
+
+    scene()
+  })
+}
+
+test "a default isn't cut short at a #" with scenarios {
+  (name, size, cell) = each(("address", 9, "Flat #2"), ("colour", 7, "#ff0000"))
+  after_january(() => {
+    write_file("fields", "{requests}{name}: text({size}) = {cell}\n")
+    write_file("in.csv", "ref,opened,closed,{name}\n4,2027-02-02,2027-02-09,{cell}\n")
+    expect run_command("plan fields in.csv --keep jan/layout.json --out refused") == failure(
+      1,
+      "fields:4: a default can't hold #. To start a comment, put a space on each side of the #",
+    )
+    expect not io.exists("refused")
+  })
+}
