@@ -69,3 +69,38 @@ fn mistake_in(text: Str) -> InputError {
   _ = parse(text) catch e { return e }
   panic("{text} has a mistake")
 }
+
+// Every text of up to `most` of these pieces.
+fn texts_of(pieces: [Text], most: Int) -> List<Text> {
+  if most == 0 { return [""] }
+  [""] + texts_of(pieces, most - 1).flat_map(start => pieces.map(piece => start + piece))
+}
+
+// The default that this line fixes, or none if it's a mistake.
+fn default_of(line: Str, ending: Str) -> List<u8>? {
+  declared = parse("id: u8#1\n{line}{ending}") catch e {
+    expect e.line == 2
+    return none
+  }
+
+  declared.fixed[1] else panic("{line} fixes a default")
+}
+
+test "a text default is all that's written before a # that stands alone, or else it's refused" {
+  ending = each("", "\n", "\r\n")
+  for written in texts_of(["é", " ", "\t", "#", "="], 5) {
+    // The = is a word too, so a # that touches it doesn't stand alone.
+    line = "t: text(10) ={written}"
+    words = line.replace("\t", " ").split(' ').list()
+    size = words[..words.find("#") else words.size].join(" ").size
+    meant = line.first_bytes(size).trim_prefix("t: text(10) =").trim()
+    expect default_of(line, ending) == if meant.has('#') { none } else { copy meant.bytes }
+  }
+}
+
+test "any # starts a comment on a line that fixes no text default" {
+  line = each("", "a: text(9)", "a: u8 = 3", "a: date? =", "a: text(9) = b: text(9)")
+  for comment in texts_of([" ", "#", "= x", ": u8"], 3) {
+    expect parse("id: u8\n{line}#{comment}") == parse("id: u8\n{line}")
+  }
+}
