@@ -29,13 +29,21 @@ pub fn parse(text: Str) -> Declarations fails InputError {
   for index, whole_line in without_byte_order_mark(text).lines() {
     invariant have_distinct_names(fields) and every field in fields { names.has(field.name) }
 
-    content = whole_line.cut('#').0.trim()
+    (before_comment, comment) = whole_line.cut('#')
+    content = before_comment.trim()
     if content.is_empty() { continue }
 
     (declaration, cell) = cut_default(content)
     field = parse_field(declaration, index + 1)
     if names.has(field.name) {
       fail InputError { line: index + 1, message: "\"{field.name}\" is declared twice" }
+    }
+
+    if cell is not none
+        and field.field_type is :text(_)
+        and not stands_alone(before_comment, comment) {
+      message = "a default can't hold #. To start a comment, put a space on each side of the #"
+      fail InputError { line: index + 1, message }
     }
 
     names.add(field.name)
@@ -48,6 +56,12 @@ pub fn parse(text: Str) -> Declarations fails InputError {
   }
 
   Declarations { fields, fixed }
+}
+
+// Whether a line's first #, if it has one, is plainly not a part of the text before or after it.
+fn stands_alone(before: Str, comment: Str?) -> Bool {
+  after = comment else return true
+  before.bytes.last() is some(' ' | '\t') and after.bytes.first() is none | some(' ' | '\t')
 }
 
 // Cuts a line into its `NAME: TYPE` and any default. Both a name and a default may contain : and =,
