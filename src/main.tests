@@ -1130,3 +1130,15 @@ test "a default isn't cut short at a #" with scenarios {
     expect not io.exists("refused")
   })
 }
+
+test "quotes don't become part of a default" with scenarios {
+  after_january(() => {
+    write_file("note.fields", "{requests}note: text(9) = \"\"\n")
+    write_file("note.csv", "ref,opened,closed,note\n4,2027-02-02,2027-02-09,\n")
+    expect run_command("plan note.fields note.csv --keep jan/layout.json --out refused") == failure(
+      1,
+      `note.fields:4: write the default of "note" without quotes, or nothing for a blank`,
+    )
+    expect not io.exists("refused")
+  })
+}
