@@ -25,7 +25,7 @@ fn one_field(name: Text, type_name: Str, fixed: List<u8>?) -> Declarations {
 
 test "a fixed default is the cell's text, without a comment or the spaces around it" {
   expect parse("a: u8 = 3\nb: u8\nc:u16=258# why").fixed == [some([3]), none, some([2, 1])]
-  cell = each("09:00", `"a, b"`, "a  b", "=", "x=1: y", "é", "a: u8 = 3")
+  cell = each("09:00", "a, b", `12"`, "a  b", "=", "x=1: y", "é", "a: u8 = 3")
   expect parse("t: text(9) = \t{cell}  # a: u8 = 3") == one_field("t", "text(9)", copy cell.bytes)
 }
 
@@ -103,4 +103,20 @@ test "any # starts a comment on a line that fixes no text default" {
   for comment in texts_of([" ", "#", "= x", ": u8"], 3) {
     expect parse("id: u8\n{line}#{comment}") == parse("id: u8\n{line}")
   }
+}
+
+test "no text can be put in quotes to make a default, and any other quote mark is kept" {
+  ending = each("", " ", "\t# 'why'")
+  pieces: List<Text> = ["é", " ", "\"", "'"]
+  quoted = texts_of(pieces, 3).flat_map(inner => ["\"{inner}\"", "'{inner}'"])
+  for written in texts_of(pieces, 5) {
+    cell = written.trim()
+    expect default_of("t: text(10) ={written}", ending)
+      == if quoted.has(cell) { none } else { copy cell.bytes }
+  }
+}
+
+test "a # or quotes are named as the mistake, even if the default is too long as well" {
+  expect mistake_in("a: text(1) = {each("ab#", `"#"`)}").message.contains("can't hold #")
+  expect mistake_in("a: text(1) = {each(`""`, "'ab'")}").message.contains("without quotes")
 }
