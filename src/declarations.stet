@@ -93,6 +93,11 @@ fn cut_around(content: Str, equals_sign: Size) -> (Str, Str?) {
 fn parse_default(field: Field, cell: Str, line: Int) -> List<u8> {
   claim if succeeds { field.field_type.cell_of(result) == some(cell.bytes) }
 
+  if field.field_type is :text(_) and is_quoted(cell) {
+    message = "write the default of \"{field.name}\" without quotes, or nothing for a blank"
+    fail InputError { line, message }
+  }
+
   var value = List<u8>()
   if not field.field_type.encode(cell, edit value) {
     message = "the default of \"{field.name}\" must be {field.field_type.expectation()}"
@@ -100,6 +105,10 @@ fn parse_default(field: Field, cell: Str, line: Int) -> List<u8> {
   }
 
   value
+}
+
+fn is_quoted(cell: Str) -> Bool {
+  cell.size >= 2 and cell[0] is '"' | '\'' and cell[cell.size - 1] == cell[0]
 }
 
 fn parse_field(content: Str, line: Int) -> Field {

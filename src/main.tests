@@ -1142,3 +1142,25 @@ test "quotes don't become part of a default" with scenarios {
     expect not io.exists("refused")
   })
 }
+
+fn hex_bytes(hex: Str) -> List<u8> { codec.from_hex(hex) else panic("that's hex") }
+
+test "a # or quotes may still be the commonest value, and an old layout's default" with scenarios {
+  compact = `{"boundary":1,"fields":[`
+    + `{"name":"a","type":"text(4)","column":0,"offset":0,"size":4,"default":"\"\""},`
+    + `{"name":"b","type":"text(4)","column":1,"offset":4,"size":4,"default":"#1"}]}`
+  records =
+    hex_bytes("5441494c5320310a78000000222200007900000000040803000000000000005fe1544607279ff9")
+  rows = [`a,b`, `"""""",#1`, `x,#1`, `"""""",y`, ""].join("\n")
+  option = each("", " --keep old/layout.json")
+  with_tool(() => {
+    write_file("old/layout.json", "{json.pretty(compact)}\n")
+    write_file("old/records.bin", records)
+    expect csv_from("old", "old") == rows
+
+    write_file("fields", "a: text(4)\nb: text(4)\n")
+    write_file("in.csv", rows)
+    expect run_command("plan fields in.csv -o new{option}").exit_code == 0
+    expect outputs_in("new")[..2] == outputs_in("old")[..2]
+  })
+}
