@@ -1164,3 +1164,99 @@ test "a # or quotes may still be the commonest value, and an old layout's defaul
     expect outputs_in("new")[..2] == outputs_in("old")[..2]
   })
 }
+
+const swap_dates = "--rename opened=closed --rename closed=opened"
+
+const swapped_months: List<(Text, Text)> = [
+  (
+    "feb.fields",
+    requests
+      + "address: text(9) = Flat 2  # ground floor\n"
+      + "pipe: text(3) = 12\"\n"
+      + "note: text(20) =\t#\n"
+      + "stage: u8 = 1#new\n",
+  ),
+  (
+    "feb.csv",
+    "ref,opened,closed,address,pipe,note,stage\n"
+      + "4,2027-02-02,2027-02-09,Flat 2,\"12\"\"\",,1\n"
+      + "5,2027-02-03,2027-02-04,Flat #2,\"9\"\"\",\"\"\"late\"\"\",2\n"
+      + "6,2027-02-05,2027-02-06,Flat 2,\"12\"\"\",,1\n",
+  ),
+  (
+    "mar.csv",
+    "ref,opened,closed,address,pipe,note,stage\n"
+      + "7,2027-03-02,2027-03-09,Flat 2,\"12\"\"\",,1\n"
+      + "8,2027-03-03,2027-03-04,Flat 3,\"12\"\"\",,1\n",
+  ),
+]
+
+test "a swap that's left in a later month's command is refused" with scenarios {
+  month = each("feb", "mar")
+  after_january(() => {
+    for (name, text) in swapped_months { write_file(name, text) }
+    february = run_command("plan feb.fields feb.csv --keep jan/layout.json {swap_dates} --out feb")
+    expect february.exit_code == 0 and february.stdout == """
+      Records: 3
+      Patterns of filled fields: 2
+      Boundary: 4 bytes
+
+      Bytes                    Records  File
+      Original order, whole        144   144
+      Original order, trimmed       72    99
+      Proposed order, trimmed       72    99
+
+      Against whole records, the file saves 45 bytes (31.2%).
+      Against the original order trimmed, it saves nothing.
+      A fresh plan's file would take 87 bytes.
+
+      Offset  Field    Type      Filled  Default
+           0  ref      u32            3  1
+           4  opened   date           3  2027-01-02
+           8  closed   date           3  2027-01-09
+          12  address  text(9)        1  Flat 2
+          21  pipe     text(3)        1  12"
+          24  note     text(20)       1  (blank)
+          44  stage    u8             1  1
+
+      """
+    march = run_command("plan feb.fields mar.csv --keep feb/layout.json --out mar")
+    expect march.exit_code == 0 and march.stdout == """
+      Records: 2
+      Patterns of filled fields: 2
+      Boundary: 4 bytes
+
+      Bytes                    Records  File
+      Original order, whole         96    96
+      Original order, trimmed       36    62
+      Proposed order, trimmed       36    62
+
+      Against whole records, the file saves 34 bytes (35.4%).
+      Against the original order trimmed, it saves nothing.
+      A fresh plan's file would take 50 bytes.
+
+      Offset  Field    Type      Filled  Default
+           0  ref      u32            2  1
+           4  opened   date           2  2027-01-02
+           8  closed   date           2  2027-01-09
+          12  address  text(9)        1  Flat 2
+          21  pipe     text(3)        0  12"
+          24  note     text(20)       0  (blank)
+          44  stage    u8             0  1
+
+      """
+
+    again = "plan feb.fields mar.csv --keep {month}/layout.json {swap_dates} --out refused"
+    expect run_command(again) == failure(
+      1,
+      "{month}/layout.json: \"closed\" and \"opened\" swapped names in the latest rename, "
+        + "and can't swap again",
+    )
+    expect not io.exists("refused")
+    expect csv_from("mar", "jan")
+      == "ref,closed,opened,address,pipe,note,stage\n"
+        + "1,2027-01-09,2027-01-02,Flat 2,\"12\"\"\",,1\n"
+        + "2,2027-01-09,2027-01-02,Flat 2,\"12\"\"\",,1\n"
+        + "3,2027-01-09,2027-01-05,Flat 2,\"12\"\"\",,1\n"
+  })
+}
