@@ -93,6 +93,18 @@ pub fn any_new_names(fields: [Field], edit rng: random.Rng) -> List<Text> {
   }
 }
 
+// Whether two fields swap names between the first list and the second, and again in the third.
+pub fn swaps_twice(first: [Text], second: [Text], third: [Text]) -> Bool {
+  for j in 0..first.size {
+    for i in 0..j {
+      pair = (first[i], first[j])
+      if (second[j], second[i]) == pair and (third[i], third[j]) == pair { return true }
+    }
+  }
+
+  false
+}
+
 // Grows a layout or renames it.
 pub fn any_step(layout: Layout, edit rng: random.Rng) -> Layout {
   if rng.below(2) == 0 { return any_growth(layout, edit rng) }

@@ -2,10 +2,12 @@
 // that those add.
 import ./declarations { Declarations, Field, InputError, have_distinct_names }
 import ./layouts { Layout, Schema }
+import ./renamings
 
 // `new_names` is keyed by the names in `kept`, so the renames take effect together.
 pub fn rename(kept: Layout, new_names: Map<Text, Text>) -> Layout fails InputError {
-  claim succeeds == can_rename(kept.schema.fields, new_names)
+  claim succeeds
+    == (can_rename(kept.schema.fields, new_names) and not swaps_again(kept.schema, new_names))
   claim if succeeds {
     result.differs_only_in_names(kept) and result.descends_from(kept)
   }
@@ -49,6 +51,20 @@ spec fn can_rename(fields: [Field], new_names: Map<Text, Text>) -> Bool {
         new_name(fields[i], new_names) != new_name(fields[j], new_names)
       }
     }
+}
+
+// Whether two fields each had the other's name before the latest renaming, and would have it again.
+spec fn swaps_again(kept: Schema, new_names: Map<Text, Text>) -> Bool {
+  latest = kept.renamed.last() else return false
+  any j, second in kept.fields {
+    any i, first in kept.fields {
+      i < j
+        and (renamings.old_name(latest.renames, i) else first.name) == second.name
+        and (renamings.old_name(latest.renames, j) else second.name) == first.name
+        and new_name(first, new_names) == second.name
+        and new_name(second, new_names) == first.name
+    }
+  }
 }
 
 spec fn new_name(field: Field, new_names: Map<Text, Text>) -> Text {
