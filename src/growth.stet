@@ -21,6 +21,7 @@ pub fn rename(kept: Layout, new_names: Map<Text, Text>) -> Layout fails InputErr
 
   claim if succeeds and every old_name, name in new_names { name == old_name } { result == kept }
 
+  refuse_second_swap(kept.schema, new_names)
   columns = columns_by_name(kept.schema.fields)
   for old_name, _ in new_names {
     if not columns.has(old_name) { fail mismatch("there's no field \"{old_name}\" to rename") }
@@ -39,6 +40,28 @@ pub fn rename(kept: Layout, new_names: Map<Text, Text>) -> Layout fails InputErr
   }
 
   kept.with_names(names)
+}
+
+// A swap frees no name, so nothing else shows that it was left in from an earlier run's command.
+fn refuse_second_swap(kept: Schema, new_names: Map<Text, Text>) {
+  claim if fails { swaps_again(kept, new_names) }
+  claim if succeeds and have_distinct_names(kept.fields) { not swaps_again(kept, new_names) }
+
+  latest = kept.renamed.last() else return
+  var before = copy kept.fields
+  latest.undo(edit before)
+  columns = columns_by_name(kept.fields)
+  for column, field in kept.fields {
+    other = columns.get(before[column].name) else continue
+    name = kept.fields[other].name
+    if column < other
+        and before[other].name == field.name
+        and (new_names.get(field.name) else field.name) == name
+        and (new_names.get(name) else name) == field.name {
+      pair = "\"{field.name}\" and \"{name}\""
+      fail mismatch("{pair} swapped names in the latest rename, and can't swap again")
+    }
+  }
 }
 
 // Whether each old name is a field's, and no two fields would end up with one name.

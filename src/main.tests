@@ -1051,10 +1051,19 @@ test "renames change no stored record, and every month reads back under the last
   with_tool(() => {
     var plain = examples.any_fields(1 + rng.below(4), edit rng)
     var fields = copy plain, samples_by_month = List<List<List<Text>>>()
+    var earlier_names = List<Text>()
     for month in 0..4 {
       var options = ""
       if month > 0 {
-        for column, name in examples.any_new_names(fields, edit rng) {
+        // A pair that has just swapped names can't swap again.
+        names = fields.map(field => field.name)
+        var new_names = examples.any_new_names(fields, edit rng)
+        while examples.swaps_twice(earlier_names, names, new_names) {
+          new_names = examples.any_new_names(fields, edit rng)
+        }
+
+        earlier_names = names
+        for column, name in new_names {
           options.add(" --rename {fields[column].name}={name}")
           fields[column].name = name
         }
@@ -1258,5 +1267,29 @@ test "a swap that's left in a later month's command is refused" with scenarios {
         + "1,2027-01-09,2027-01-02,Flat 2,\"12\"\"\",,1\n"
         + "2,2027-01-09,2027-01-02,Flat 2,\"12\"\"\",,1\n"
         + "3,2027-01-09,2027-01-05,Flat 2,\"12\"\"\",,1\n"
+  })
+}
+
+test "a layout that has already swapped twice still reads its records, and is kept" with scenarios {
+  compact = `{"boundary":1,"renamed":[`
+    + `{"field_count":2,"renames":[{"column":0,"old_name":"a","new_name":"b"},`
+    + `{"column":1,"old_name":"b","new_name":"a"}]},`
+    + `{"field_count":2,"renames":[{"column":0,"old_name":"b","new_name":"a"},`
+    + `{"column":1,"old_name":"a","new_name":"b"}]}],"fields":[`
+    + `{"name":"a","type":"u8","column":0,"offset":0,"size":1,"default":"1"},`
+    + `{"name":"b","type":"u8","column":1,"offset":1,"size":1,"default":"2"}]}`
+  (hex, rows) = each(
+    ("5441494c5320310a0304000202000000000000003e779fc42b25c75c", "a,b\n1,2\n3,4\n"),
+    ("5441494c5320310a0201040302020200000000000000aac58af718aefcd7", "a,b\n2,1\n4,3\n"),
+    ("5441494c5320310a030400020200000000000000a40aab88a4215316", "a,b\n1,2\n3,4\n"),
+  )
+  with_tool(() => {
+    write_file("old/layout.json", "{json.pretty(compact)}\n")
+    write_file("old/records.bin", hex_bytes(hex))
+    write_file("fields", "a: u8\nb: u8\n")
+    write_file("in.csv", "a,b\n")
+    expect run_command("plan fields in.csv --keep old/layout.json -o new").exit_code == 0
+    expect read_file("new/layout.json") == read_file("old/layout.json")
+    expect csv_from("old", "old") == rows and csv_from("new", "old") == rows
   })
 }
