@@ -1,11 +1,11 @@
 # Notes
 
 ## Open questions
-- **Which records does a renamed layout read?** The ticket on renaming doesn't say. Here a rename
-  is a step like growth. The renamed layout reads all that the kept one did, under the new names, as
-  rule 8 asks. The kept layout refuses records that were written after the rename, as rule 7 asks,
-  though their fields are in the same places. The alternative is to let it read them under its old
-  names, which after a swap would head each of two columns with the other's present name.
+- **Is the printed report an output?** Here the outputs are the three files. The report is printed
+  once they're saved, so if standard output is full or closed, the run fails with the new files in
+  place. The alternative would let `plan … | head` undo a save.
+- **Does another rename in between allow a second swap?** Here it does. "Whatever else is renamed"
+  is taken to mean in either of the two swaps' runs, since only the latest rename is checked.
 
 ## Rules that must always hold
 1. Every shortened record reads back with all its original values.
@@ -23,6 +23,9 @@
 10. A rename never changes a field's type, offset, default or column, and never makes records.bin
     larger.
 11. A rename that's refused leaves every file as it was.
+12. A run that fails to write an output leaves the earlier files as they were.
+13. Replacing a file never changes who may read it.
+14. Files that an earlier version wrote read back as they did.
 
 ## Other rules
 - The permitted boundaries are the multiples of one power of two, counted from the record's start.
@@ -48,7 +51,7 @@
   and adding in one run makes the same layout as renaming in one and adding in the next.
 - OLD and NEW are taken exactly as given, with any spaces. `--rename a=a` still needs a field `a`,
   and counts as giving that OLD.
-- Only one bad rename is named, before the declarations are matched.
+- Only one bad rename is named, before the declarations are matched. A second swap is named first.
 - Blank lines in a sample are skipped, but if there's only one field, each one after the header is a
   record. A line of just `""` is a row of one cell, and isn't blank.
 - The first bad row stops the run before anything is written.
@@ -62,5 +65,15 @@
 - Whole records are charged nothing for lengths or a header, so trimming can be reported as a loss.
   They're padded to the boundary as trimmed ones are, so a large `--boundary` makes them larger too.
 - `plan` replaces an earlier run's files, but never one of its own inputs, so `--keep` needs another
-  folder than its layout's. If it stops partway, there's no savings.txt, and it has to be run again.
-  It fails if one output is a link to another.
+  folder than its layout's. It fails if one output is a link to another, or is a folder or a pipe.
+- An output that's a link stays one, and the file that it leads to is replaced.
+- A run fails if its user may not write a file that it would replace, unless that's their own
+  savings.txt. A colleague's file becomes theirs, unless they're root.
+- An output's name with `.tails-new` or `.tails-old` after it is the program's own, so an input
+  can't have it. A file that's missing after a kill gets the mode and group of its `.tails-old`.
+- A failed run into a new folder leaves that folder, empty.
+- If the disk also refuses to put the earlier files back, the run says so, and leaves them with
+  `.tails-old` after their names. If it only refuses to remove one after a save, the run names it
+  and exits with 0.
+- On a disk with no hard links, layout.json and records.bin are missing for a moment during a save,
+  and so may be missing after a kill.

@@ -22,6 +22,21 @@ Records end at multiples of the largest alignment, which keeps them aligned in t
 The exit code is 1 for a mistake or damage in a file, and 2 for a wrong command line, or a file that
 can't be read, can't be written or isn't UTF-8.
 
+## Saving
+**A run replaces its folder's earlier records,** layout and report without asking, so give each
+month a folder of its own. Each file keeps its mode and group, and a run fails if it can't give
+them. An output may be a link to another place in its folder, but can't link outside it.
+
+If any of the three can't be written, as on a full disk, the run exits with 2 and leaves the
+folder's files as they were, with nothing extra. It needs room for the old files and the new at
+once.
+
+**A kill or a power cut can lose the earlier records, layout and report,** without leaving new ones
+that can be read. There may be no savings.txt, and a layout.json that refuses the records.bin beside
+it. But no report is left beside other records, and no records are misread. Run it again to finish.
+It may also leave files whose names end in `.tails-new` or `.tails-old`, which are as private as the
+ones that they stand for. The next run removes them, so copy any that you want first.
+
 ## Keeping a layout
     tmp/tails plan march.fields march.csv --keep tmp/plan/layout.json --out tmp/march
     tmp/tails read tmp/march/layout.json tmp/plan/records.bin
@@ -50,6 +65,12 @@ its type, offset, default and column. Later runs don't need the option, and may 
 A run's renames take effect together, before the declarations are matched. So two fields may swap
 names, and a new field may take one that was freed. Giving a field its own name changes nothing.
 
+Two fields that swapped names in the kept layout's latest rename can't swap them again, however many
+runs ago that was, and whatever else is renamed. The run gives both names, writes nothing and exits
+with 1. To swap back takes a spare name and two runs, such as `--rename a=spare --rename b=a` and
+then `--rename spare=b`. Rings of three or more names aren't checked, so one that's left in a
+command goes round again.
+
 A renamed layout reads all the records that the kept one did, under the new names. The kept layout
 refuses the records that are written after the rename.
 
@@ -62,8 +83,20 @@ The declarations have a `name: type` line for each field, in the original order.
 comment. The sample is CSV, with a header that names each field once, in any order.
 
 A field's default is its commonest value in the sample, unless its line ends with a fixed one, as in
-`priority: u8 = 3` or `opens: text(5) = 09:00`. That's the cell's text, never quoted, and nothing
-after the `=` means blank.
+`priority: u8 = 3` or `opens: text(5) = 09:00`. That's the cell's text, and nothing after the `=`
+means blank. A text field's line is a mistake if its fixed default:
+- is followed by a `#` that doesn't stand alone. The line's first `#` needs a space or tab before
+  it, and a space, a tab or the line's end after it. So `Flat #2` and `#ff0000` are refused, but
+  **`Flat # 2` still means `Flat`.**
+- has two or more characters, and begins and ends with the same quote mark, `"` or `'`. So `""` is
+  refused, and `12"` is fine.
+
+Samples may hold such values, and one may be chosen as commonest. To keep a layout that has one as a
+default, declare that field with no `=`.
+
+**A resident's details can become a default,** in layout.json and in the report too, and `--keep`
+copies them into every later one. Even a value that's seen only once may be the commonest. To
+prevent that, fix a blank, as in `customer_name: text(40) =`.
 
 | Type | Cells | Stored as | Alignment |
 |-|-|-|-|
@@ -128,11 +161,12 @@ input files, saving the results, and how the commands join these steps are only 
   other default, and each new one has a fixed default or may be blank. The boundary stays, kept
   fields keep their types, offsets, defaults and columns, and new columns follow in declared order.
   With no new fields, the plan's layout is the kept one.
-- **Renaming.** Renames are accepted just when each OLD is a kept field's name and no two fields
-  would share one. Each field then has its new name, or else its old one, and the same type, offset,
-  default and column. If no name changes, the layout is the kept one. The same records make a file
-  of the same size in the renamed layout as in the kept one. No file is changed until the renames
-  and the declarations have been accepted.
+- **Renaming.** Renames are accepted just when each OLD is a kept field's name, no two fields would
+  share one, and no two that swapped names in the latest rename would swap again. Each field then
+  has its new name, or else its old one, and the same type, offset, default and column. If no name
+  changes, the layout is the kept one. The same records make a file of the same size in the renamed
+  layout as in the kept one. No file is changed until the renames and the declarations have been
+  accepted.
 - **Old records.** A layout accepts the records.bin of one that it grew or was renamed from, however
   many steps back. Under its own headings, it gives every record's cells, and then the defaults of
   the fields added since. The rule for reading a field by its offset gives the same values. The
@@ -149,12 +183,14 @@ input files, saving the results, and how the commands join these steps are only 
 
 ## What's only tested
 - That each type has the size, alignment, sign and blank given above, which the proofs take from the
-  code. Reading the declarations, including their fixed defaults.
+  code. Reading the declarations, including their fixed defaults. Every short default of spaces,
+  letters and `#` or quotes is tried.
 - Cutting the CSV into batches and rows, skipping blank lines, and handing the header and every
   other row to the proved code. Generated samples vary their quotes, line endings and blank lines,
   and a row of the wrong length is refused on its own line.
 - That layout.json reads back as the same layout, with defaults that stand for cells, and is written
   again byte for byte. That files from before layouts could grow are unchanged, and can be kept.
+  That a layout with a `#` or quotes in a default, or that swapped twice, is read and can be kept.
 - That the commands pass the right things to the proved code, for a fresh plan's size too.
   test/large.py checks whole runs, and months of growth and renames, with a reader of its own.
 - Reading `--rename` and refusing a wrong one. That renames don't affect the order of the fields
@@ -170,7 +206,8 @@ input files, saving the results, and how the commands join these steps are only 
   today.
 - Saving. No input is replaced, two runs for one folder take turns, and after a kill, a power cut or
   a disk fault, no report is left beside other records, and no records are misread. A run fails if
-  one output is a link to another.
+  one output is a link to another. With each call to a simulated disk failing in turn, a run saves
+  all three files or changes none. Each keeps its mode and group, even through a kill and a rerun.
 
 Every run also checks that the proposed order has each field once, with any kept ones first, and
 that records.bin has the size that's reported, and would panic before it saved anything if not.

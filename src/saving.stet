@@ -6,10 +6,10 @@ part of main
 // disk and no easier to reach.
 type Output { path: Path, file: Path, draft: Path, backup: Path, is_report: Bool }
 
-// `stet check` warns that it can't trace the names beside `file`. They're in the folder whenever
-// that is, and the limits in package.stet refuse a link that leads out of it.
+// `stet check` warns that it can't trace a name beside a link's target. The limits in package.stet
+// still keep each of these paths inside --out when the program runs.
 fn Output.new(path: Path, is_report: Bool = false) -> Output {
-  // If --out isn't a folder, making it says so more plainly.
+  // If --out isn't a folder, save_outputs gives the plainer message.
   file = file_details.resolve_link(path) catch io.Error { reason: :not_folder, .. } { path }
   Output { path, file, draft: "{file}.tails-new", backup: "{file}.tails-old", is_report }
 }
