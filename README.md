@@ -25,7 +25,12 @@ can't be read, can't be written or isn't UTF-8.
 ## Saving
 **A run replaces its folder's earlier records,** layout and report without asking, so give each
 month a folder of its own. Each file keeps its mode and group, and a run fails if it can't give
-them. An output may be a link to another place in its folder, but can't link outside it.
+them. A colleague's file becomes yours when you replace it, unless you're root. An output may be a
+link to another place in its folder, but can't link outside it. A run never replaces one of its own
+inputs, so `--keep` needs another folder than its layout's.
+
+The outputs are those three files. The report is printed once they're saved, so if standard output
+is full or closed, the run fails with the new files in place.
 
 If any of the three can't be written, as on a full disk, the run exits with 2 and leaves the
 folder's files as they were, with nothing extra. It needs room for the old files and the new at
@@ -69,7 +74,8 @@ Two fields that swapped names in the kept layout's latest rename can't swap them
 runs ago that was, and whatever else is renamed. The run gives both names, writes nothing and exits
 with 1. To swap back takes a spare name and two runs, such as `--rename a=spare --rename b=a` and
 then `--rename spare=b`. Rings of three or more names aren't checked, so one that's left in a
-command goes round again.
+command goes round again. Only the latest rename is checked, so a run that renames something else
+in between lets a second swap through.
 
 A renamed layout reads all the records that the kept one did, under the new names. The kept layout
 refuses the records that are written after the rename.
@@ -84,7 +90,8 @@ comment. The sample is CSV, with a header that names each field once, in any ord
 
 A field's default is its commonest value in the sample, unless its line ends with a fixed one, as in
 `priority: u8 = 3` or `opens: text(5) = 09:00`. That's the cell's text, and nothing after the `=`
-means blank. A text field's line is a mistake if its fixed default:
+means blank. Defaults aren't searched along with the order, so if your records already stop at
+blanks, fix those as the defaults. A text field's line is a mistake if its fixed default:
 - is followed by a `#` that doesn't stand alone. The line's first `#` needs a space or tab before
   it, and a space, a tab or the line's end after it. So `Flat #2` and `#ff0000` are refused, but
   **`Flat # 2` still means `Flat`.**
@@ -103,7 +110,7 @@ prevent that, fix a blank, as in `customer_name: text(40) =`.
 | `u8` to `u64`, `i8` to `i64` | `42`, `-7`, but not `007` or `+7` | little-endian | its size |
 | `bool` | `true`, `false` | a byte, 1 or 0 | 1 |
 | `date` | `2027-01-31` | an i32 of days since 1970-01-01 | 4 |
-| `text(N)` | up to N bytes with no NUL, or blank | UTF-8, padded with zeros | 1 |
+| `text(N)` | up to N bytes (N is at most 4 GiB) with no NUL, or blank | UTF-8, padded with zeros | 1 |
 
 A number, bool or date may be blank if its type ends in `?`. A blank is stored as the lowest number
 of a signed type or a date, and otherwise as the highest, so `u8?` can't hold 255.
