@@ -1,6 +1,6 @@
 import random
 import ./declarations
-import ./examples
+import ./testing/generators
 
 fn schema_of(declared: Str) -> Schema {
   fields = declarations.parse(declared).fields catch _ { panic("they're valid") }
@@ -50,7 +50,7 @@ fn plain_order(schema: Schema, found: [Pattern]) -> List<Size> {
 test "the order is the plain model's" (seed: u32) {
   var rng = random.new(seed)
   count = 1 + rng.below(12)
-  schema = examples.any_schema(count, edit rng)
-  found = examples.any_patterns(count, rng.below(12), edit rng)
+  schema = generators.any_schema(count, edit rng)
+  found = generators.any_patterns(count, rng.below(12), edit rng)
   expect order(schema, found) == plain_order(schema, found)
 }

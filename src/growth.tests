@@ -1,6 +1,7 @@
 import random
 import ./declarations
-import ./examples
+import ./testing/generators
+import ./testing/models
 
 fn kept_schema() -> Schema {
   fields = declarations.parse("id: u8\nteam: text(8)\nward: u8?").fields
@@ -96,18 +97,18 @@ fn rename_to(layout: Layout, names: [Text]) -> Layout {
 
 test "of any two renames, the second is refused just when it swaps a pair again" {
   var rng = random.new(1)
-  first = examples.any_layout(4, edit rng)
+  first = generators.any_layout(4, edit rng)
   choices = namings(names_in(first) + ["spare"], 4)
   second = each(choices)
   var kept = rename_to(first, second)
 
   // Runs that add fields or change no name don't count as the latest rename.
   if each(false, true) {
-    kept = rename_to(examples.any_growth(kept, edit rng), second)
+    kept = rename_to(generators.any_growth(kept, edit rng), second)
   }
 
   for third in choices {
-    if examples.swaps_twice(names_in(first), second, third) {
+    if models.swaps_twice(names_in(first), second, third) {
       expect rename_to(kept, third) fails InputError { .. }
     } else {
       expect names_in(rename_to(kept, third))[..4] == third

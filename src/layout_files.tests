@@ -1,5 +1,5 @@
 import random
-import ./examples
+import ./testing/generators
 
 const saved_text = `{"boundary":2,"fields":[`
   + `{"name":"ward","type":"text(3)","column":1,"offset":0,"size":3,"default":"N"},`
@@ -84,9 +84,9 @@ test "a layout that can't have been renamed as it says is refused" {
 
 test "any layout reads back" (seed: u32) {
   var rng = random.new(seed)
-  var layout = examples.any_layout(1 + rng.below(9), edit rng)
+  var layout = generators.any_layout(1 + rng.below(9), edit rng)
   for _ in 0..4 {
     expect decode(encode(layout)) == layout
-    layout = examples.any_step(layout, edit rng)
+    layout = generators.any_step(layout, edit rng)
   }
 }

@@ -1,6 +1,7 @@
 import random
 import ./declarations
-import ./examples
+import ./testing/generators
+import ./testing/models
 
 // The offsets are 0, 4, 8 and 10, and the fields end at 15.
 fn small_layout(boundary: Boundary) -> Layout {
@@ -68,13 +69,13 @@ test "an order has each column once" {
 
 test "a record has the plain model's size, and reads back" (seed: u32) {
   var rng = random.new(seed)
-  layout = examples.any_layout(1 + rng.below(9), edit rng)
+  layout = generators.any_layout(1 + rng.below(9), edit rng)
   schema = layout.schema
   order = layout.order
-  values = examples.any_values(schema.fields, edit rng)
+  values = generators.any_values(schema.fields, edit rng)
   record = layout.shortened(values)
 
   filled = order.filter(column => values[column] != schema.defaults[column])
-  expect record.size == examples.plain_size(schema, order, filled)
+  expect record.size == models.plain_size(schema, order, filled)
   for column, value in values { expect layout.value(record, column) == value }
 }

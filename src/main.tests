@@ -8,7 +8,9 @@ import server/scenarios {
   CommandResult, check_concurrent, main_host, read_file, read_file_bytes, run_command, write_file,
 }
 import system { FakeDisk }
-import ./examples
+import ./testing/generators
+import ./testing/inputs
+import ./testing/models
 
 const declared = "note: text(40)\nid: u16\n"
 const sample = "note,id\n,1\n,2\n,3\n\"a, b\",4\n"
@@ -39,11 +41,11 @@ const odd_names: List<Text> = ["a,b", "say \"hi\"", "x: u8", "back\\slash", "é"
 test "any sample reads back through the files, whatever its names and header order" (seed: u32)
     with scenarios {
   var rng = random.new(seed)
-  var fields = examples.any_fields(1 + rng.below(odd_names.size), edit rng)
+  var fields = generators.any_fields(1 + rng.below(odd_names.size), edit rng)
   for column, edit field in fields { field.name = odd_names[column] }
-  rows = examples.any_rows(fields, rng.below(8), edit rng)
-  header = examples.any_order(fields.size, edit rng)
-  shuffled = examples.csv_file(
+  rows = generators.any_rows(fields, rng.below(8), edit rng)
+  header = generators.any_order(fields.size, edit rng)
+  shuffled = inputs.csv_file(
     header.map(column => fields[column]),
     rows.map(row => header.map(column => row[column])),
   )
@@ -53,7 +55,7 @@ test "any sample reads back through the files, whatever its names and header ord
     write_file("in.csv", shuffled)
     expect run_command("plan fields in.csv -o out --boundary {1 << rng.below(5)}").exit_code == 0
     expect run_command("read out/layout.json out/records.bin")
-      == CommandResult { stdout: examples.csv_file(fields, rows) }
+      == CommandResult { stdout: inputs.csv_file(fields, rows) }
   })
 }
 
@@ -736,7 +738,7 @@ test "files from before layouts could grow are still written, read and kept" wit
 fn any_declaration(field: declarations.Field, edit rng: random.Rng) -> (Text, Text) {
   line = "{field.name}: {field.field_type.name()}"
   if field.field_type.may_be_blank() and rng.below(2) == 0 { return (line, "") }
-  cell = examples.any_cell(field, edit rng).trim()
+  cell = generators.any_cell(field, edit rng).trim()
   ("{line} = {cell}", cell)
 }
 
@@ -749,21 +751,21 @@ fn proposed_file_size(report: Str) -> Text {
 test "every month's records read back with the last layout, however it grew" (seed: u32)
     with scenarios {
   var rng = random.new(seed)
-  fields = examples.any_fields(7, edit rng)
+  fields = generators.any_fields(7, edit rng)
   declarations_of = fields.map(field => any_declaration(field, edit rng))
   boundary = 1 << rng.below(5)
   with_tool(() => {
     var count = 0, samples_by_month = List<List<List<Text>>>()
     for month in 0..3 {
       // The kept fields are declared in any order, after those that are new.
-      order = examples.any_order(count, edit rng)
+      order = generators.any_order(count, edit rng)
       added = declarations_of[count..count + rng.below(3) + Int(month == 0)]
       lines = added.map(line => line.0) + order.map(column => declarations_of[column].0)
       count += added.size
-      rows = examples.any_rows(fields[..count], rng.below(6), edit rng)
+      rows = generators.any_rows(fields[..count], rng.below(6), edit rng)
       samples_by_month.push(rows)
       write_file("fields", lines.join("\n"))
-      write_file("in.csv", examples.csv_file(fields[..count], rows))
+      write_file("in.csv", inputs.csv_file(fields[..count], rows))
 
       fresh = run_command("plan fields in.csv --boundary {boundary} -o fresh{month}")
       earlier: Text = if month == 0 { "fresh0" } else { "kept{month - 1}" }
@@ -776,7 +778,7 @@ test "every month's records read back with the last layout, however it grew" (se
     for month, rows in samples_by_month {
       whole = rows.map(row => row + declarations_of[row.size..count].map(line => line.1))
       expect run_command("read kept2/layout.json kept{month}/records.bin")
-        == CommandResult { stdout: examples.csv_file(fields[..count], whole) }
+        == CommandResult { stdout: inputs.csv_file(fields[..count], whole) }
     }
   })
 }
@@ -1039,7 +1041,7 @@ fn plan_month(
   options: Str,
 ) -> List<u8> {
   write_file("fields", fields.map(field => "{field.name}: {field.field_type.name()}\n").join(""))
-  write_file("in.csv", examples.csv_file(fields, rows))
+  write_file("in.csv", inputs.csv_file(fields, rows))
   keep: Text = if month == 0 { "" } else { " --keep {line}{month - 1}/layout.json" }
   expect run_command("plan fields in.csv -o {line}{month}{keep}{options}").exit_code == 0
   read_file_bytes("{line}{month}/records.bin") else panic("plan wrote it")
@@ -1049,7 +1051,7 @@ test "renames change no stored record, and every month reads back under the last
     with scenarios {
   var rng = random.new(seed)
   with_tool(() => {
-    var plain = examples.any_fields(1 + rng.below(4), edit rng)
+    var plain = generators.any_fields(1 + rng.below(4), edit rng)
     var fields = copy plain, samples_by_month = List<List<List<Text>>>()
     var earlier_names = List<Text>()
     for month in 0..4 {
@@ -1057,9 +1059,9 @@ test "renames change no stored record, and every month reads back under the last
       if month > 0 {
         // A pair that has just swapped names can't swap again.
         names = fields.map(field => field.name)
-        var new_names = examples.any_new_names(fields, edit rng)
-        while examples.swaps_twice(earlier_names, names, new_names) {
-          new_names = examples.any_new_names(fields, edit rng)
+        var new_names = generators.any_new_names(fields, edit rng)
+        while models.swaps_twice(earlier_names, names, new_names) {
+          new_names = generators.any_new_names(fields, edit rng)
         }
 
         earlier_names = names
@@ -1068,14 +1070,14 @@ test "renames change no stored record, and every month reads back under the last
           fields[column].name = name
         }
 
-        added = examples.any_fields(1, edit rng)[0]
+        added = generators.any_fields(1, edit rng)[0]
         if added.field_type.may_be_blank() {
           plain.push(declarations.Field { ..added, name: "f{plain.size}" })
           fields.push(plain[plain.size - 1])
         }
       }
 
-      rows = examples.any_rows(fields, rng.below(6), edit rng)
+      rows = generators.any_rows(fields, rng.below(6), edit rng)
       samples_by_month.push(rows)
       file = plan_month("renamed", month, fields, rows, options)
       plain_file = plan_month("plain", month, plain, rows, "")
@@ -1084,7 +1086,7 @@ test "renames change no stored record, and every month reads back under the last
 
     for month, rows in samples_by_month {
       whole = rows.map(row => row + fields[row.size..].map(_ => ""))
-      expect csv_from("renamed3", "renamed{month}") == examples.csv_file(fields, whole)
+      expect csv_from("renamed3", "renamed{month}") == inputs.csv_file(fields, whole)
     }
   })
 }

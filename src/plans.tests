@@ -1,7 +1,9 @@
 import random
 import ./declarations
-import ./examples
 import ./growth
+import ./testing/generators
+import ./testing/inputs
+import ./testing/models
 
 fn plan_for(declared: Str, text: Str, boundary: Boundary = 1) -> Plan {
   wanted = declarations.parse(declared)
@@ -38,10 +40,10 @@ test "the search saves what the greedy order misses" {
 // A search like this isn't sure to find the best order, so the cases are fixed.
 test "a plan for five fields has the best of all their orders" {
   var rng = random.new(each(0..20))
-  fields = examples.any_fields(5, edit rng)
-  text = examples.csv_file(fields, examples.any_rows(fields, 12, edit rng))
+  fields = generators.any_fields(5, edit rng)
+  text = inputs.csv_file(fields, generators.any_rows(fields, 12, edit rng))
   plan = make(samples.parse(fields, text), List.filled(5, none), 1 << rng.below(4))
-  least = examples.least_total(plan.original.schema, plan.patterns, [])
+  least = models.least_total(plan.original.schema, plan.patterns, [])
   expect total_size(plan.proposed, plan.patterns) == least
 }
 
@@ -60,18 +62,18 @@ test "a fixed default is used whatever the sample holds, in the original order t
 
 test "the totals match the plain model's, and the proposal is never longer" (seed: u32) {
   var rng = random.new(seed)
-  fields = examples.any_fields(1 + rng.below(8), edit rng)
-  rows = examples.any_rows(fields, rng.below(12), edit rng)
-  sample = samples.parse(fields, examples.csv_file(fields, rows), 1 + rng.below(60))
+  fields = generators.any_fields(1 + rng.below(8), edit rng)
+  rows = generators.any_rows(fields, rng.below(12), edit rng)
+  sample = samples.parse(fields, inputs.csv_file(fields, rows), 1 + rng.below(60))
   plan = make(sample, List.filled(fields.size, none), 1 << rng.below(5))
 
   schema = plan.proposed.schema
   declared: List<Size> = List.filled_by(fields.size, column => column)
   var before = 0, after = 0
   for row in rows {
-    filled = declared.filter(at => examples.value_of(fields[at], row[at]) != schema.defaults[at])
-    before += examples.plain_size(schema, declared, filled)
-    after += examples.plain_size(schema, plan.proposed.order, filled)
+    filled = declared.filter(at => inputs.value_of(fields[at], row[at]) != schema.defaults[at])
+    before += models.plain_size(schema, declared, filled)
+    after += models.plain_size(schema, plan.proposed.order, filled)
   }
 
   expect total_size(plan.original, plan.patterns) == before
@@ -103,24 +105,24 @@ test "the search counts padding from where the added fields really start" {
 }
 
 fn any_kept_plan(kept: Layout, edit rng: random.Rng) -> (Plan, List<List<Text>>) {
-  schema = examples.any_growth(kept, edit rng).schema
-  rows = examples.any_rows(schema.fields, rng.below(12), edit rng)
-  sample = samples.parse(schema.fields, examples.csv_file(schema.fields, rows), 1 + rng.below(60))
+  schema = generators.any_growth(kept, edit rng).schema
+  rows = generators.any_rows(schema.fields, rng.below(12), edit rng)
+  sample = samples.parse(schema.fields, inputs.csv_file(schema.fields, rows), 1 + rng.below(60))
   (keep(kept, schema, sample), rows)
 }
 
 // A search like this isn't sure to find the best order, so the cases are fixed.
 test "added fields have the best of all their orders" {
   var rng = random.new(each(0..60))
-  kept = examples.any_layout(1 + rng.below(4), edit rng)
+  kept = generators.any_layout(1 + rng.below(4), edit rng)
   (plan, _) = any_kept_plan(kept, edit rng)
-  least = examples.least_total(plan.original.schema, plan.patterns, kept.order)
+  least = models.least_total(plan.original.schema, plan.patterns, kept.order)
   expect total_size(plan.proposed, plan.patterns) == least
 }
 
 test "a kept field never moves, and the totals match the plain model's" (seed: u32) {
   var rng = random.new(seed)
-  kept = examples.any_layout(1 + rng.below(5), edit rng)
+  kept = generators.any_layout(1 + rng.below(5), edit rng)
   (plan, rows) = any_kept_plan(kept, edit rng)
   expect plan.proposed.slots[..kept.slots.size] == kept.slots
 
@@ -129,8 +131,8 @@ test "a kept field never moves, and the totals match the plain model's" (seed: u
   var before = 0, after = 0
   for row in rows {
     filled = columns.filter(at => row[at] != schema.default_cell(at))
-    before += examples.plain_size(schema, kept.order + columns[kept.slots.size..], filled)
-    after += examples.plain_size(schema, plan.proposed.order, filled)
+    before += models.plain_size(schema, kept.order + columns[kept.slots.size..], filled)
+    after += models.plain_size(schema, plan.proposed.order, filled)
   }
 
   expect total_size(plan.original, plan.patterns) == before
@@ -140,9 +142,9 @@ test "a kept field never moves, and the totals match the plain model's" (seed: u
 
 test "with no added fields, the plan is the kept layout" (seed: u32) {
   var rng = random.new(seed)
-  kept = examples.any_layout(1 + rng.below(8), edit rng)
+  kept = generators.any_layout(1 + rng.below(8), edit rng)
   fields = kept.schema.fields
-  text = examples.csv_file(fields, examples.any_rows(fields, rng.below(12), edit rng))
+  text = inputs.csv_file(fields, generators.any_rows(fields, rng.below(12), edit rng))
   plan = keep(kept, kept.schema, samples.parse(fields, text))
   expect plan.original == kept and plan.proposed == kept
 }

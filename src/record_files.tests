@@ -1,7 +1,8 @@
 import random
 import ./declarations
-import ./examples
 import ./patterns
+import ./testing/generators
+import ./testing/inputs
 
 const small_csv = "bins,is_urgent\n,false\n258,false\n,true\n"
 
@@ -155,9 +156,9 @@ test "records keep their order across jobs" {
 
 test "any sample reads back with any layout, from a file of the predicted size" (seed: u32) {
   var rng = random.new(seed)
-  layout = examples.any_layout(1 + rng.below(9), edit rng)
+  layout = generators.any_layout(1 + rng.below(9), edit rng)
   schema = layout.schema
-  text = examples.csv_file(schema.fields, examples.any_rows(schema.fields, rng.below(12), edit rng))
+  text = inputs.csv_file(schema.fields, generators.any_rows(schema.fields, rng.below(12), edit rng))
   sample = samples.parse(schema.fields, text, 1 + rng.below(60))
 
   file = encode(layout, sample).join([])
@@ -169,15 +170,15 @@ test "any sample reads back with any layout, from a file of the predicted size" 
 
 fn file_for(layout: Layout, rows: [List<Text>]) -> List<u8> {
   fields = layout.schema.fields
-  encode(layout, samples.parse(fields, examples.csv_file(fields, rows))).join([])
+  encode(layout, samples.parse(fields, inputs.csv_file(fields, rows))).join([])
 }
 
 test "records read back under every later layout, and are refused by every earlier one" (
   seed: u32,
 ) {
   var rng = random.new(seed)
-  var line: List<Layout> = [examples.any_layout(1 + rng.below(4), edit rng)]
-  for at in 0..3 { line.push(examples.any_growth(line[at], edit rng)) }
+  var line: List<Layout> = [generators.any_layout(1 + rng.below(4), edit rng)]
+  for at in 0..3 { line.push(generators.any_growth(line[at], edit rng)) }
   check_line(line, edit rng)
 }
 
@@ -185,22 +186,22 @@ test "so do records whose fields are renamed, exchange names or get their old on
   seed: u32,
 ) {
   var rng = random.new(seed)
-  var line: List<Layout> = [examples.any_layout(1 + rng.below(4), edit rng)]
-  for at in 0..5 { line.push(examples.any_step(line[at], edit rng)) }
+  var line: List<Layout> = [generators.any_layout(1 + rng.below(4), edit rng)]
+  for at in 0..5 { line.push(generators.any_step(line[at], edit rng)) }
   for at in 0..5 { expect line[at + 1].previous() == line[at] }
   check_line(line, edit rng)
 }
 
 fn check_line(line: [Layout], edit rng: random.Rng) {
   for at, writer in line {
-    rows = examples.any_rows(writer.schema.fields, rng.below(6), edit rng)
+    rows = generators.any_rows(writer.schema.fields, rng.below(6), edit rng)
     file = file_for(writer, rows)
     for earlier in line[..at] { expect decode(earlier, file) fails :other_layout }
     for later in line[at..] {
       added = later.schema.declared_order()[writer.slots.size..]
       cells = added.map(column => later.schema.default_cell(column))
       expect decode(later, file).join("")
-        == examples.csv_file(later.schema.fields, rows.map(row => row + cells))
+        == inputs.csv_file(later.schema.fields, rows.map(row => row + cells))
     }
   }
 }

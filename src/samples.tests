@@ -1,5 +1,6 @@
 import random
-import ./examples
+import ./testing/generators
+import ./testing/inputs
 
 fn read(declared: Str, text: Str, batch_bytes: Size = 1 << 20) -> Sample {
   parse(declarations.parse(declared).fields, text, batch_bytes)
@@ -75,10 +76,10 @@ test "a tie goes to the first value seen, even in an earlier batch" {
 
 test "every record is kept, and no value is commoner than the one chosen" (seed: u32) {
   var rng = random.new(seed)
-  fields = examples.any_fields(1 + rng.below(5), edit rng)
-  rows = examples.any_rows(fields, rng.below(20), edit rng)
-  sample = parse(fields, examples.csv_file(fields, rows), 1 + rng.below(60))
-  records = rows.map(row => List.filled_by(row.size, at => examples.value_of(fields[at], row[at])))
+  fields = generators.any_fields(1 + rng.below(5), edit rng)
+  rows = generators.any_rows(fields, rng.below(20), edit rng)
+  sample = parse(fields, inputs.csv_file(fields, rows), 1 + rng.below(60))
+  records = rows.map(row => List.filled_by(row.size, at => inputs.value_of(fields[at], row[at])))
   expect sample.visited() == records and sample.record_count() == rows.size
 
   for column, chosen in sample.commonest_values() {
@@ -101,8 +102,8 @@ test "a short text is held in its own bytes, however wide its field is" {
 
 test "wider text fields change nothing that's held for a sample" (seed: u32) {
   var rng = random.new(seed)
-  fields = examples.any_fields(1 + rng.below(5), edit rng)
-  text = examples.csv_file(fields, examples.any_rows(fields, rng.below(20), edit rng))
+  fields = generators.any_fields(1 + rng.below(5), edit rng)
+  text = inputs.csv_file(fields, generators.any_rows(fields, rng.below(20), edit rng))
   var wider = copy fields
   for edit field in wider {
     if field.field_type is :text(size) { field.field_type = :text(size + rng.below(1000)) }
@@ -151,17 +152,17 @@ fn any_spelling(fields: [Field], rows: [List<Text>], edit rng: random.Rng) -> (T
 
 test "blank lines, quotes, line endings and a byte-order mark change no record" (seed: u32) {
   var rng = random.new(seed)
-  fields = examples.any_fields(1 + rng.below(4), edit rng)
-  rows = examples.any_rows(fields, rng.below(8), edit rng)
+  fields = generators.any_fields(1 + rng.below(4), edit rng)
+  rows = generators.any_rows(fields, rng.below(8), edit rng)
   (text, _) = any_spelling(fields, rows, edit rng)
   expect parse(fields, text, 1 + rng.below(60)).visited()
-    == rows.map(row => List.filled_by(row.size, at => examples.value_of(fields[at], row[at])))
+    == rows.map(row => List.filled_by(row.size, at => inputs.value_of(fields[at], row[at])))
 }
 
 test "a bad cell is reported on its row's line, however the file is spelled" (seed: u32) {
   var rng = random.new(seed)
-  fields = examples.any_fields(1 + rng.below(4), edit rng)
-  var rows = examples.any_rows(fields, 1 + rng.below(8), edit rng)
+  fields = generators.any_fields(1 + rng.below(4), edit rng)
+  var rows = generators.any_rows(fields, 1 + rng.below(8), edit rng)
   bad = rng.below(rows.size)
   rows[bad][rng.below(fields.size)] = "\u{0}"
   (text, lines) = any_spelling(fields, rows, edit rng)
@@ -170,12 +171,12 @@ test "a bad cell is reported on its row's line, however the file is spelled" (se
 
 test "no row with too few or too many cells is dropped or accepted" (seed: u32) {
   var rng = random.new(seed)
-  fields = examples.any_fields(1 + rng.below(4), edit rng)
-  var rows = examples.any_rows(fields, 1 + rng.below(8), edit rng)
+  fields = generators.any_fields(1 + rng.below(4), edit rng)
+  var rows = generators.any_rows(fields, 1 + rng.below(8), edit rng)
   bad = rng.below(rows.size)
   for size in 1..fields.size + 3 {
     if size == fields.size { continue }
-    rows[bad] = List.filled_by(size, at => examples.any_cell(fields[at % fields.size], edit rng))
+    rows[bad] = List.filled_by(size, at => generators.any_cell(fields[at % fields.size], edit rng))
     (text, lines) = any_spelling(fields, rows, edit rng)
     expect refused_line(fields, text, 1 + rng.below(60)) == lines[bad]
   }

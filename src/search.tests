@@ -1,20 +1,22 @@
 import ./declarations { Field }
-import ./examples
+import ./testing/generators
+import ./testing/models
 
 test "the score matches the plain model's through changes and undoing" (seed: u32) {
   var rng = random.new(seed)
   count = 2 + rng.below(8)
-  schema = examples.any_schema(count, edit rng)
+  schema = generators.any_schema(count, edit rng)
 
   // With over 128 patterns, bits of one weight usually take more than a word.
-  found = examples.any_patterns(count, rng.below(200), edit rng)
+  found = generators.any_patterns(count, rng.below(200), edit rng)
   problem = Problem.new(schema, found, 0)
-  var current = Arrangement.new(problem, examples.any_order(count, edit rng)), spare = copy current
+  var current = Arrangement.new(problem, generators.any_order(count, edit rng))
+  var spare = copy current
   for _ in 0..10 {
     before = copy current
     window = current.vary(problem, edit spare, edit rng)
     expect layouts.is_order(current.order, count)
-    expect current.total(problem) == examples.plain_total(schema, found, current.order)
+    expect current.total(problem) == models.plain_total(schema, found, current.order)
     if rng.below(2) == 0 {
       current.trade(edit spare, window)
       expect current == before
@@ -25,9 +27,9 @@ test "the score matches the plain model's through changes and undoing" (seed: u3
 test "the score from an offset is what the fields add after a kept field of that size" (seed: u32) {
   var rng = random.new(seed)
   count = 2 + rng.below(8)
-  schema = examples.any_schema(count, edit rng)
-  found = examples.any_patterns(count, rng.below(20), edit rng)
-  order = examples.any_order(count, edit rng)
+  schema = generators.any_schema(count, edit rng)
+  found = generators.any_patterns(count, rng.below(20), edit rng)
+  order = generators.any_order(count, edit rng)
   offset = schema.boundary * (1 + rng.below(9))
   problem = Problem.new(schema, found, offset)
 
@@ -36,21 +38,21 @@ test "the score from an offset is what the fields add after a kept field of that
   whole = Schema { ..schema, fields, defaults: schema.defaults + [[]] }
   reaching = found.filter(pattern => pattern.filled.size > 0).sum(pattern => pattern.count)
   expect Arrangement.new(problem, order).total(problem)
-    == examples.plain_total(whole, found, [count] + order) - reaching * offset
+    == models.plain_total(whole, found, [count] + order) - reaching * offset
 }
 
 // A search like this isn't sure to find the best order, so the cases are fixed.
 test "it finds the best of all orders of six fields" {
   var rng = random.new(each(0..20))
-  schema = examples.any_schema(6, edit rng)
-  found = examples.any_patterns(6, 8, edit rng)
+  schema = generators.any_schema(6, edit rng)
+  found = generators.any_patterns(6, 8, edit rng)
   order = improve(schema, found, schema.declared_order())
-  expect examples.plain_total(schema, found, order) == examples.least_total(schema, found, [])
+  expect models.plain_total(schema, found, order) == models.least_total(schema, found, [])
 }
 
 test "with nothing to gain, the order stays as it was" {
   var rng = random.new(1)
-  schema = examples.any_schema(3, edit rng)
+  schema = generators.any_schema(3, edit rng)
   expect improve(schema, [], [2, 0, 1]) == [2, 0, 1]
   expect improve(schema, [Pattern { filled: [], count: 5 }], [2, 0, 1]) == [2, 0, 1]
 }
@@ -58,10 +60,10 @@ test "with nothing to gain, the order stays as it was" {
 test "the order that's found is never longer than the one that it started from" (seed: u32) {
   var rng = random.new(seed)
   count = 1 + rng.below(5)
-  schema = examples.any_schema(count, edit rng)
-  found = examples.any_patterns(count, rng.below(8), edit rng)
-  start = examples.any_order(count, edit rng)
+  schema = generators.any_schema(count, edit rng)
+  found = generators.any_patterns(count, rng.below(8), edit rng)
+  start = generators.any_order(count, edit rng)
   order = improve(schema, found, start)
   expect layouts.is_order(order, count)
-  expect examples.plain_total(schema, found, order) <= examples.plain_total(schema, found, start)
+  expect models.plain_total(schema, found, order) <= models.plain_total(schema, found, start)
 }

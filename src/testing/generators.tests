@@ -1,10 +1,10 @@
-// Generated schemas and records for the other tests, and a plain model of their sizes.
-import csv
+// Random fields, layouts and records for the other tests.
 import random
-import ./declarations { Field }
-import ./field_types { FieldType }
-import ./layouts { Layout, Schema }
-import ./patterns { Pattern }
+import ../declarations { Field }
+import ../field_types { FieldType }
+import ../layouts { Layout, Schema }
+import ../patterns { Pattern }
+import ./inputs
 
 const type_names: List<Text> = [
   "u8", "i16?", "u32", "u64?", "bool", "date?", "text(1)", "text(3)", "text(10)", "text(21)",
@@ -31,14 +31,8 @@ pub fn any_cell(field: Field, edit rng: random.Rng) -> Text {
   choices[rng.below(3)]
 }
 
-pub fn value_of(field: Field, cell: Str) -> List<u8> {
-  var value = List<u8>()
-  if not field.field_type.encode(cell, edit value) { panic("{cell} doesn't suit {field.name}") }
-  value
-}
-
 pub fn any_values(fields: [Field], edit rng: random.Rng) -> List<List<u8>> {
-  fields.map(field => value_of(field, any_cell(field, edit rng)))
+  fields.map(field => inputs.value_of(field, any_cell(field, edit rng)))
 }
 
 pub fn any_schema(count: Size, edit rng: random.Rng) -> Schema {
@@ -93,37 +87,10 @@ pub fn any_new_names(fields: [Field], edit rng: random.Rng) -> List<Text> {
   }
 }
 
-// Whether two fields swap names between the first list and the second, and again in the third.
-pub fn swaps_twice(first: [Text], second: [Text], third: [Text]) -> Bool {
-  for j in 0..first.size {
-    for i in 0..j {
-      pair = (first[i], first[j])
-      if (second[j], second[i]) == pair and (third[i], third[j]) == pair { return true }
-    }
-  }
-
-  false
-}
-
 // Grows a layout or renames it.
 pub fn any_step(layout: Layout, edit rng: random.Rng) -> Layout {
   if rng.below(2) == 0 { return any_growth(layout, edit rng) }
   layout.with_names(any_new_names(layout.schema.fields, edit rng))
-}
-
-// Follows the spec a byte at a time, and calls nothing of the layout's.
-pub fn plain_size(schema: Schema, order: [Size], filled: [Size]) -> Int {
-  var at = 0, size = 0
-  for position, column in order {
-    field_type = schema.fields[column].field_type
-    while schema.grew_from.has(position) and at % schema.boundary != 0 { at += 1 }
-    while at % field_type.alignment() != 0 { at += 1 }
-    at += field_type.size()
-    if filled.has(column) { size = at }
-  }
-
-  while size % schema.boundary != 0 { size += 1 }
-  size
 }
 
 pub fn any_patterns(field_count: Size, count: Size, edit rng: random.Rng) -> List<Pattern> {
@@ -133,24 +100,6 @@ pub fn any_patterns(field_count: Size, count: Size, edit rng: random.Rng) -> Lis
   })
 }
 
-pub fn plain_total(schema: Schema, found: [Pattern], order: [Size]) -> Int {
-  found.sum(pattern => pattern.count * plain_size(schema, order, pattern.filled))
-}
-
-// Tries every order that begins with `first`.
-pub fn least_total(schema: Schema, found: [Pattern], first: List<Size>) -> Int {
-  rest = schema.declared_order().filter(column => not first.has(column))
-  rest.map(column => least_total(schema, found, first + [column])).min()
-    else plain_total(schema, found, first)
-}
-
 pub fn any_rows(fields: [Field], count: Size, edit rng: random.Rng) -> List<List<Text>> {
   List.filled_by(count, _ => fields.map(field => any_cell(field, edit rng)))
-}
-
-pub fn csv_file(fields: [Field], rows: [List<Text>]) -> Text {
-  var text = ""
-  csv.add_exact_row(edit text, fields.map(field => field.name), ',', line_ending: :lf)
-  for row in rows { csv.add_exact_row(edit text, row, ',', line_ending: :lf) }
-  text
 }

@@ -1,0 +1,16 @@
+// Turns what a test has written or generated into the program's inputs.
+import csv
+import ../declarations { Field }
+
+pub fn value_of(field: Field, cell: Str) -> List<u8> {
+  var value = List<u8>()
+  if not field.field_type.encode(cell, edit value) { panic("{cell} doesn't suit {field.name}") }
+  value
+}
+
+pub fn csv_file(fields: [Field], rows: [List<Text>]) -> Text {
+  var text = ""
+  csv.add_exact_row(edit text, fields.map(field => field.name), ',', line_ending: :lf)
+  for row in rows { csv.add_exact_row(edit text, row, ',', line_ending: :lf) }
+  text
+}
