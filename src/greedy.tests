@@ -1,16 +1,11 @@
 import random
-import ./declarations
 import ./testing/generators
-
-fn schema_of(declared: Str) -> Schema {
-  fields = declarations.parse(declared).fields catch _ { panic("they're valid") }
-  Schema { fields, defaults: fields.map(field => field.field_type.empty_value()), boundary: 1 }
-}
+import ./testing/inputs
 
 test "the field that holds back the fewest records for its size goes last" {
   found = [Pattern { filled: [0], count: 2 }, Pattern { filled: [1], count: 3 }]
-  expect order(schema_of("a: u8\nb: u8\nnever: u8"), found) == [1, 0, 2]
-  expect order(schema_of("a: u8\nb: u16\nnever: u8"), found) == [0, 1, 2]
+  expect order(inputs.schema_of("a: u8\nb: u8\nnever: u8"), found) == [1, 0, 2]
+  expect order(inputs.schema_of("a: u8\nb: u16\nnever: u8"), found) == [0, 1, 2]
 }
 
 test "a field follows the one that it's filled with into the tail" {
@@ -20,11 +15,11 @@ test "a field follows the one that it's filled with into the tail" {
     Pattern { filled: [1], count: 4 },
     Pattern { filled: [2], count: 2 },
   ]
-  expect order(schema_of("a: u8\nb: u8\nc: u8"), found) == [1, 2, 0]
+  expect order(inputs.schema_of("a: u8\nb: u8\nc: u8"), found) == [1, 2, 0]
 }
 
 test "fields that tie keep their declared order" {
-  expect order(schema_of("a: u8\nb: u64\nc: u8"), []) == [0, 1, 2]
+  expect order(inputs.schema_of("a: u8\nb: u64\nc: u8"), []) == [0, 1, 2]
 }
 
 // Counts the records afresh for each field on each turn, and compares shares without floats.

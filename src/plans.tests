@@ -60,25 +60,28 @@ test "a fixed default is used whatever the sample holds, in the original order t
   expect total_size(plan.original, plan.patterns) == 3 * rows.count("\n")
 }
 
-test "the totals match the plain model's, and the proposal is never longer" (seed: u32) {
-  var rng = random.new(seed)
-  fields = generators.any_fields(1 + rng.below(8), edit rng)
-  rows = generators.any_rows(fields, rng.below(12), edit rng)
-  sample = samples.parse(fields, inputs.csv_file(fields, rows), 1 + rng.below(60))
-  plan = make(sample, List.filled(fields.size, none), 1 << rng.below(5))
-
+// Both of the plan's totals are the plain model's for these rows, and the proposal is no longer.
+fn expect_plain_totals(plan: Plan, rows: [List<Text>], original_order: [Size]) {
   schema = plan.proposed.schema
-  declared: List<Size> = List.filled_by(fields.size, column => column)
   var before = 0, after = 0
   for row in rows {
-    filled = declared.filter(at => inputs.value_of(fields[at], row[at]) != schema.defaults[at])
-    before += models.plain_size(schema, declared, filled)
+    filled = original_order.filter(column => row[column] != schema.default_cell(column))
+    before += models.plain_size(schema, original_order, filled)
     after += models.plain_size(schema, plan.proposed.order, filled)
   }
 
   expect total_size(plan.original, plan.patterns) == before
   expect total_size(plan.proposed, plan.patterns) == after
   expect after <= before
+}
+
+test "the totals match the plain model's, and the proposal is never longer" (seed: u32) {
+  var rng = random.new(seed)
+  fields = generators.any_fields(1 + rng.below(8), edit rng)
+  rows = generators.any_rows(fields, rng.below(12), edit rng)
+  sample = samples.parse(fields, inputs.csv_file(fields, rows), 1 + rng.below(60))
+  plan = make(sample, List.filled(fields.size, none), 1 << rng.below(5))
+  expect_plain_totals(plan, rows, List.filled_by(fields.size, column => column))
 }
 
 fn grown_plan(kept: Layout, declared: Str, text: Str) -> Plan {
@@ -125,19 +128,8 @@ test "a kept field never moves, and the totals match the plain model's" (seed: u
   kept = generators.any_layout(1 + rng.below(5), edit rng)
   (plan, rows) = any_kept_plan(kept, edit rng)
   expect plan.proposed.slots[..kept.slots.size] == kept.slots
-
-  schema = plan.proposed.schema
-  columns = schema.declared_order()
-  var before = 0, after = 0
-  for row in rows {
-    filled = columns.filter(at => row[at] != schema.default_cell(at))
-    before += models.plain_size(schema, kept.order + columns[kept.slots.size..], filled)
-    after += models.plain_size(schema, plan.proposed.order, filled)
-  }
-
-  expect total_size(plan.original, plan.patterns) == before
-  expect total_size(plan.proposed, plan.patterns) == after
-  expect after <= before
+  added = plan.proposed.schema.declared_order()[kept.slots.size..]
+  expect_plain_totals(plan, rows, kept.order + added)
 }
 
 test "with no added fields, the plan is the kept layout" (seed: u32) {

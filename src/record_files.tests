@@ -19,10 +19,9 @@ fn layout_of(sample: Sample, order: List<Size>, boundary: layouts.Boundary = 2) 
 fn small_layout() -> Layout { layout_of(small_sample(), [0, 1]) }
 fn small_file() -> List<u8> { encode(small_layout(), small_sample()).join([]) }
 
-// Changes a byte, and gives the file a checksum to match.
-fn forged(at: Size, byte: u8) -> List<u8> {
-  var file = small_file()
-  file[at] = byte
+// Overwrites a file's bytes from `at` on, and gives it a checksum to match.
+fn forged(take file: List<u8>, at: Size, bytes: [u8]) -> List<u8> {
+  file[at..at + bytes.size].copy_from(bytes)
   file.store_le32(file.size - 4, crc.crc32(0, file[..file.size - 4]))
   file
 }
@@ -105,7 +104,7 @@ test "a layout is refused if any one thing about any field differs" {
 
 test "impossible lengths, counts and values are refused, even with a true checksum" {
   (at, byte) = each((12, 2), (14, 1), (15, 0), (16, 3), (17, 2), (17, 10), (24, 255))
-  expect decode(small_layout(), forged(at, u8(byte))) fails :damaged
+  expect decode(small_layout(), forged(small_file(), at, [u8(byte)])) fails :damaged
 }
 
 test "a forged byte is accepted only in a value or in padding" {
@@ -113,7 +112,7 @@ test "a forged byte is accepted only in a value or in padding" {
   for at in 0..file.size - 4 {
     for byte in 0..256 {
       is_possible = byte == file[at] or at is 8..=11 | 13 or (at == 12 and byte == 0)
-      expect (problem_with(small_layout(), forged(at, u8(byte))) is none) == is_possible
+      expect (problem_with(small_layout(), forged(file, at, [u8(byte)])) is none) == is_possible
     }
   }
 }
@@ -121,9 +120,7 @@ test "a forged byte is accepted only in a value or in padding" {
 test "text that goes on after its padding begins is refused, even with a true checksum" {
   sample = sample_of("note: text(4)", "note\n\na\n")
   layout = layout_of(sample, [0])
-  var file = encode(layout, sample).join([])
-  file[each(10, 11)] = 'b'
-  file.store_le32(file.size - 4, crc.crc32(0, file[..file.size - 4]))
+  file = forged(encode(layout, sample).join([]), each(10, 11), "b")
   expect decode(layout, file) fails :damaged
 }
 
@@ -206,11 +203,9 @@ fn check_line(line: [Layout], edit rng: random.Rng) {
   }
 }
 
-// The fields are in their declared order, with blanks as their defaults.
-fn grown(declared: Str, grew_from: List<Size>, boundary: layouts.Boundary = 1) -> Layout {
-  fields = declarations.parse(declared).fields
-  defaults = fields.map(field => field.field_type.empty_value())
-  schema = Schema { fields, defaults, boundary, grew_from }
+// The fields are in their declared order.
+fn grown(declared: Str, grew_from: List<Size>) -> Layout {
+  schema = inputs.schema_of(declared, grew_from)
   Layout.new(schema, schema.declared_order())
 }
 
@@ -253,9 +248,7 @@ test "a renamed layout's fingerprint, worked by hand" {
 
 test "an old record can't reach into added fields, even with a true checksum" {
   // The two records' lengths are changed from 1 and 1 to 2 and 0.
-  var file = file_for(grown("a: u8", []), [["1"], ["2"]])
-  file[10..12].copy_from([2, 0])
-  file.store_le32(file.size - 4, crc.crc32(0, file[..file.size - 4]))
+  file = forged(file_for(grown("a: u8", []), [["1"], ["2"]]), 10, [2, 0])
   expect decode(grown("a: u8\nb: u8", [1]), file) fails :damaged
 }
 

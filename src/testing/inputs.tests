@@ -1,6 +1,14 @@
 // Turns what a test has written or generated into the program's inputs.
 import csv
 import ../declarations { Field }
+import ../layouts { Schema }
+
+// Each field's default is a blank, or zero if it can't be blank.
+pub fn schema_of(declared: Str, grew_from: List<Size> = []) -> Schema {
+  fields = declarations.parse(declared).fields catch _ { panic("they're valid") }
+  defaults = fields.map(field => field.field_type.empty_value())
+  Schema { fields, defaults, boundary: 1, grew_from }
+}
 
 pub fn value_of(field: Field, cell: Str) -> List<u8> {
   var value = List<u8>()
