@@ -1,5 +1,4 @@
 // These tests run the real main on a simulated machine.
-import codec
 import file_details
 import io
 import json
@@ -23,6 +22,61 @@ fn with_tool(scene: fn()) {
 fn failure(exit_code: Int, message: Str) -> CommandResult {
   CommandResult { exit_code, stderr: "tails: {message}\n" }
 }
+
+// What `read` prints for one folder's records, by another's layout. It has to succeed.
+fn csv_from(layout_folder: Str, records_folder: Str) -> Text {
+  result = run_command("read {layout_folder}/layout.json {records_folder}/records.bin")
+  expect result == CommandResult { stdout: result.stdout }
+  result.stdout
+}
+
+fn set_access(path: Path, mode: Int, group: Int) {
+  file_details.chown(path, none, group)
+  file_details.chmod(path, mode)
+  io.sync(path)  // Otherwise a power cut could undo the test's own change.
+}
+
+// A file, a folder or a link. `contents` is a file's bytes, or where a link leads.
+data Entry { name: Text, kind: system.FileKind, mode: Int, group: Int, contents: List<u8>? }
+
+// All that's in a folder and below it, at one moment.
+data Snapshot { entries: List<Entry> }
+
+// A folder that's missing has no entries.
+fn snapshot(name: Str) -> Snapshot {
+  folder: Path = "./{name}"
+  if not io.exists(folder) { return Snapshot { entries: [] } }
+  entries = io.walk(folder, _ => true).map(entry => {
+    path = folder.inside(entry.name) else panic("it was listed")
+    metadata = file_details.metadata(path, follow: false) else panic("it was listed")
+
+    // read_file_bytes would find a file that has a hard link under only one of its names.
+    contents: List<u8>? = match metadata.kind {
+      :file => io.read(path)
+      :link => file_details.link_target(path)
+      else => none
+    }
+
+    Entry {
+      name: entry.name,
+      kind: metadata.kind,
+      mode: metadata.mode,
+      group: metadata.group,
+      contents,
+    }
+  })
+
+  Snapshot { entries }
+}
+
+// Just the contents of layout.json, records.bin and savings.txt, in that order.
+fn Snapshot.outputs(self) -> List<List<u8>?> {
+  output_names.map(name => @entries.first_where(entry => entry.name == name)?.contents)
+}
+
+// All but the contents. The kinds matter too, since a file that took the place of a link would be
+// out of the folder that protected it.
+fn Snapshot.access(self) -> List<Entry> { @entries.map(entry => Entry { ..entry, contents: none }) }
 
 test "plan writes its three files, and read gives the sample back" with scenarios {
   with_tool(() => {
@@ -51,7 +105,7 @@ test "any sample reads back through the files, whatever its names and header ord
   )
 
   with_tool(() => {
-    write_file("fields", fields.map(field => "{field.name}: {field.field_type.name()}\n").join(""))
+    write_file("fields", inputs.declarations_file(fields))
     write_file("in.csv", shuffled)
     expect run_command("plan fields in.csv -o out --boundary {1 << rng.below(5)}").exit_code == 0
     expect run_command("read out/layout.json out/records.bin")
@@ -133,10 +187,10 @@ test "a fixed default is saved in the layout, and a bad one is reported on its l
 
 test "an input is never replaced" with scenarios {
   name = each(output_names) + each("", ".tails-new", ".tails-old")
-  (contents, inputs) = each((sample, "fields {name}"), (declared, "{name} in.csv"))
+  (contents, operands) = each((sample, "fields {name}"), (declared, "{name} in.csv"))
   with_tool(() => {
     write_file(name, contents)
-    expect run_command("plan {inputs} -o .")
+    expect run_command("plan {operands} -o .")
       == failure(2, "./{name} is an input, so it can't be replaced")
     expect read_file(name) == contents
   })
@@ -186,14 +240,6 @@ test "a run that can't write its layout keeps the earlier report, and leaves no 
   })
 }
 
-// read_file_bytes would find a file that has a hard link under only one of its names.
-fn outputs_in(folder: Str) -> List<List<u8>?> {
-  output_names.map(name => {
-    path: Path = "./{folder}/{name}"
-    if io.exists(path) { io.read(path) } else { none }
-  })
-}
-
 test "after a kill, a power cut or a disk fault, nothing is misreported or misread" with scenarios {
   with_tool(() => {
     // The two samples have different defaults, so either's records would read wrongly by the
@@ -202,19 +248,19 @@ test "after a kill, a power cut or a disk fault, nothing is misreported or misre
     write_file("later.csv", later)
     expect run_command("plan fields later.csv -o whole").exit_code == 0
     expect run_command("plan fields in.csv -o out").exit_code == 0
-    earlier_files = outputs_in("out")
+    earlier_files = snapshot("out").outputs()
 
     exit_code = simulate(() => run_command("plan fields later.csv -o out").exit_code)
-    files = outputs_in("out")
-    if exit_code == 0 { expect files == outputs_in("whole") }
+    files = snapshot("out").outputs()
+    if exit_code == 0 { expect files == snapshot("whole").outputs() }
     if read_file("out/savings.txt") is not none {
-      expect files == earlier_files or files == outputs_in("whole")
+      expect files == earlier_files or files == snapshot("whole").outputs()
     }
 
     expect run_command("read out/layout.json out/records.bin")
       == if files[..2] == earlier_files[..2] {
         CommandResult { stdout: sample }
-      } else if files[..2] == outputs_in("whole")[..2] {
+      } else if files[..2] == snapshot("whole").outputs()[..2] {
         CommandResult { stdout: later }
       } else {
         failure(1, "out/records.bin: it was written with another layout")
@@ -228,12 +274,6 @@ test "after a kill, a power cut or a disk fault, nothing is misreported or misre
 fn access_to(path: Path) -> (Int, Int) {
   metadata = file_details.metadata(path, follow: true) else panic("{path} is there")
   (metadata.mode, metadata.group)
-}
-
-fn set_access(path: Path, mode: Int, group: Int) {
-  file_details.chown(path, none, group)
-  file_details.chmod(path, mode)
-  io.sync(path)  // Otherwise a power cut could undo the test's own change.
 }
 
 test "planning again leaves a private report private" with scenarios {
@@ -263,22 +303,11 @@ test "each file keeps any mode and group, wherever it's linked to" (
       }
     }
 
-    before = access_in_out()
+    before = snapshot("out").access()
     option = if is_kept { "--keep first/layout.json" } else { "--boundary 8" }
     expect run_command("plan fields in.csv -o out {option}").exit_code == 0
     expect io.read("out/records.bin") == io.read("first/records.bin")
-    expect access_in_out() == before
-  })
-}
-
-// Every name in the folder, with its own kind, mode and group. A file that takes the place of a
-// link would be out of the folder that protected it.
-fn access_in_out() -> List<Text> {
-  folder: Path = "out"
-  io.walk(folder, _ => true).map(entry => {
-    path = folder.inside(entry.name) else panic("it was listed")
-    metadata = file_details.metadata(path, follow: false) else panic("it was listed")
-    "{entry.name} {metadata.kind} {metadata.mode.to_radix(8, 3)} {metadata.group}"
+    expect snapshot("out").access() == before
   })
 }
 
@@ -286,7 +315,7 @@ test "whatever stops a run, it opens no file to others, and nor does the next" w
   with_tool(() => {
     expect run_command("plan fields in.csv -o out").exit_code == 0
     for name in output_names { set_access("out/{name}", 0o640, 50) }
-    before = access_in_out()
+    before = snapshot("out").access()
 
     _ = simulate(() => run_command("plan fields in.csv -o out --boundary 8"))
     for name in io.list_names("out") {
@@ -295,7 +324,7 @@ test "whatever stops a run, it opens no file to others, and nor does the next" w
     }
 
     expect run_command("plan fields in.csv -o out --boundary 8").exit_code == 0
-    expect access_in_out() == before
+    expect snapshot("out").access() == before
   })
 }
 
@@ -319,22 +348,18 @@ test "a read-only layout or records.bin stops a run, and a read-only report is r
   with_tool(() => {
     expect run_command("plan fields in.csv -o out").exit_code == 0
     file_details.chmod("out/{name}", 0o400)
-    before = state_of_out()
+    before = snapshot("out")
     result = run_command("plan fields in.csv -o out --boundary 8")
     if name == "savings.txt" {
-      expect read_file("out/savings.txt") == result.stdout and access_in_out() == before.0
+      expect read_file("out/savings.txt") == result.stdout
+        and snapshot("out").access() == before.access()
     } else {
-      expect result == failure(2, "out/{name}: access is denied") and state_of_out() == before
+      expect result == failure(2, "out/{name}: access is denied") and snapshot("out") == before
     }
   })
 }
 
 // ## A save that fails
-
-// All that's in the folder: each name, who may read it, and each file's bytes.
-fn state_of_out() -> (List<Text>, List<List<u8>?>) {
-  (access_in_out(), io.list_names("out").map(name => read_file_bytes("out/{name}")))
-}
 
 test "a layout.json that's too large to write leaves the earlier files" with scenarios {
   names = List.filled_by(30, column => "f{column}")
@@ -344,12 +369,12 @@ test "a layout.json that's too large to write leaves the earlier files" with sce
     write_file("ones.csv", ones)
     write_file("twos.csv", "{names.join(",")}\n{names.map(_ => "2").join(",")}\n")
     expect run_command("plan fields ones.csv -o out").exit_code == 0
-    before = state_of_out()
+    before = snapshot("out")
 
     main_host().edit_disk(disk => { disk.max_file_size = 1024 })
     expect run_command("plan fields twos.csv -o out")
       == failure(2, "out/layout.json: it's too large")
-    expect state_of_out() == before
+    expect snapshot("out") == before
     expect csv_from("out", "out") == ones
   })
 }
@@ -371,7 +396,7 @@ fn expect_all_or_nothing(
       set_access("out/{name}", 0o640, 50)
     }
 
-    before = state_of_out()
+    before = snapshot("out")
     main_host().edit_disk(disk => set_fault(edit disk, step))
     result = run_command("plan fields in.csv -o out")
     has_met_fault = main_host().edit_disk(disk => was_met(disk))
@@ -382,14 +407,15 @@ fn expect_all_or_nothing(
     })
 
     if result.exit_code == 0 {
-      expect result.stdout == whole.stdout and outputs_in("out") == outputs_in("whole")
+      expect result.stdout == whole.stdout
+        and snapshot("out").outputs() == snapshot("whole").outputs()
 
       // An earlier file that couldn't be removed is named.
       for name in io.list_names("out") {
         expect output_names.has(name) or result.stderr.contains("out/{name}")
       }
     } else {
-      expect result.exit_code == 2 and result.stdout == "" and state_of_out() == before
+      expect result.exit_code == 2 and result.stdout == "" and snapshot("out") == before
     }
 
     if not has_met_fault {
@@ -428,17 +454,17 @@ test "if putting the earlier files back fails too, none is lost, and the run say
   with_tool(() => {
     expect run_command("plan fields in.csv -o whole").exit_code == 0
     expect run_command("plan fields in.csv -o out --boundary 8").exit_code == 0
-    before = outputs_in("out")
+    before = snapshot("out").outputs()
     main_host().edit_disk(disk => { disk.failing_changes = failing })
     result = run_command("plan fields in.csv -o out")
     expect failing[0] < 39 or result.stderr == ""  // Every change has had its turn.
 
-    files = outputs_in("out")
+    files = snapshot("out").outputs()
     if result.exit_code == 0 {
-      expect files == outputs_in("whole")
+      expect files == snapshot("whole").outputs()
     } else if files != before {
       expect result.exit_code == 2 and result.stderr.contains("NAME.tails-old")
-      expect files[2] is none or files == outputs_in("whole")
+      expect files[2] is none or files == snapshot("whole").outputs()
       for at, name in output_names {
         expect files[at] == before[at] or io.read("out/{name}.tails-old") == before[at]
       }
@@ -451,13 +477,13 @@ test "however little room there is, a run saves everything or changes nothing" w
   with_tool(() => {
     expect run_command("plan fields in.csv -o whole").exit_code == 0
     expect run_command("plan fields in.csv -o out --boundary 8").exit_code == 0
-    before = state_of_out()
+    before = snapshot("out")
     main_host().edit_disk(disk => { disk.free_bytes = room })
     exit_code = run_command("plan fields in.csv -o out").exit_code
-    if room >= outputs_in("whole").sum(file => file?.size else 0) {
-      expect exit_code == 0 and outputs_in("out") == outputs_in("whole")
+    if room >= snapshot("whole").outputs().sum(file => file?.size else 0) {
+      expect exit_code == 0 and snapshot("out").outputs() == snapshot("whole").outputs()
     } else {
-      expect exit_code == 2 and state_of_out() == before
+      expect exit_code == 2 and snapshot("out") == before
     }
   })
 }
@@ -474,9 +500,9 @@ test "a folder, a pipe or a bad link at one output's name leaves the other files
       else => file_details.make_symlink_below(folder, name, each(output_names))
     }
 
-    before = state_of_out()
+    before = snapshot("out")
     expect run_command("plan fields in.csv -o out --boundary 8").exit_code == 2
-    expect state_of_out() == before
+    expect snapshot("out") == before
   })
 }
 
@@ -681,7 +707,7 @@ test "a changed field, or a new one with no default, is named and nothing is wri
       == failure(1, `wider.fields: "team" must keep its type, text(8)`)
     expect run_command("plan may.fields may.csv --keep jan/layout.json --out refused")
       == failure(1, `may.fields: "ward" is new and can't be blank, so it needs a fixed default`)
-    expect outputs_in("refused") == [none, none, none]
+    expect not io.exists("refused")
   })
 }
 
@@ -689,7 +715,7 @@ test "--keep can't be used with --boundary, even the kept one" with scenarios {
   after_four_months(() => {
     expect run_command("plan jan.fields feb.csv --keep jan/layout.json --boundary 4 -o refused")
       == failure(2, "--keep can't be used with --boundary (see --help)")
-    expect outputs_in("refused") == [none, none, none]
+    expect not io.exists("refused")
   })
 }
 
@@ -697,10 +723,10 @@ test "a kept layout is never replaced" with scenarios {
   name = each("layout.json", "records.bin", "savings.txt")
   after_four_months(() => {
     write_file("jan/{name}", read_file("jan/layout.json") else panic("plan wrote it"))
-    before = outputs_in("jan")
+    before = snapshot("jan")
     expect run_command("plan mar.fields mar.csv --keep jan/{name} -o jan")
       == failure(2, "jan/{name} is an input, so it can't be replaced")
-    expect outputs_in("jan") == before
+    expect snapshot("jan") == before
   })
 }
 
@@ -709,7 +735,7 @@ test "a bad layout fails to be kept as it fails to be read" with scenarios {
   after_four_months(() => {
     result = run_command("plan jan.fields feb.csv --keep {layout} -o refused")
     expect result.exit_code == exit_code and result == run_command("read {layout} jan/records.bin")
-    expect outputs_in("refused") == [none, none, none]
+    expect not io.exists("refused")
   })
 }
 
@@ -718,7 +744,7 @@ test "files from before layouts could grow are still written, read and kept" wit
     + `{"name":"id","type":"u16","column":1,"offset":0,"size":2,"default":"1"},`
     + `{"name":"note","type":"text(6)","column":0,"offset":2,"size":6,"default":""}]}`
   hex = "5441494c5320310a020003006869000000000001040300000000000000f797e7f6984780de"
-  (layout, records) = ("{json.pretty(compact)}\n", codec.from_hex(hex) else panic("that's hex"))
+  (layout, records) = ("{json.pretty(compact)}\n", inputs.hex_bytes(hex))
   with_tool(() => {
     write_file("fields", "note: text(6)\nid: u16\n")
     write_file("in.csv", "note,id\n,1\n,2\nhi,3\n")
@@ -736,7 +762,7 @@ test "files from before layouts could grow are still written, read and kept" wit
 // A field's line, with a fixed default if it can't be blank and sometimes if it can, and the cell
 // that old records get for it.
 fn any_declaration(field: declarations.Field, edit rng: random.Rng) -> (Text, Text) {
-  line = "{field.name}: {field.field_type.name()}"
+  line = inputs.declaration(field)
   if field.field_type.may_be_blank() and rng.below(2) == 0 { return (line, "") }
   cell = generators.any_cell(field, edit rng).trim()
   ("{line} = {cell}", cell)
@@ -834,12 +860,6 @@ fn after_renames(scene: fn()) {
 
     scene()
   })
-}
-
-fn csv_from(layout_folder: Str, records_folder: Str) -> Text {
-  result = run_command("read {layout_folder}/layout.json {records_folder}/records.bin")
-  expect result == CommandResult { stdout: result.stdout }
-  result.stdout
 }
 
 test "a renamed field has its new name in the report and the header" with scenarios {
@@ -958,9 +978,9 @@ test "a rename that's refused says why, and leaves every file as it was" with sc
     ("--rename team=service_team", failure(2, "--rename needs --keep (see --help)")),
   )
   after_renames(() => {
-    before = ["jan", "feb", folder].map(name => outputs_in(name))
+    before = ["jan", "feb", folder].map(name => snapshot(name))
     expect run_command("plan feb.fields feb.csv {options} --out {folder}") == refusal
-    expect ["jan", "feb", folder].map(name => outputs_in(name)) == before
+    expect ["jan", "feb", folder].map(name => snapshot(name)) == before
   })
 }
 
@@ -977,7 +997,7 @@ test "--rename needs an = between two names, and takes each OLD once" with scena
     expect run_command("plan fields in.csv -o old").exit_code == 0
     expect run_command("plan fields in.csv --keep old/layout.json --rename {renames} -o new")
       == failure(2, "{message} (see --help)")
-    expect outputs_in("new") == [none, none, none]
+    expect not io.exists("new")
   })
 }
 
@@ -999,7 +1019,7 @@ test "a renamed layout is kept byte for byte, if nothing more is renamed" with s
   after_renames(() => {
     expect run_command("plan feb.fields feb.csv --keep feb/layout.json{option} -o again").exit_code
       == 0
-    expect outputs_in("again") == outputs_in("feb")
+    expect snapshot("again").outputs() == snapshot("feb").outputs()
   })
 }
 
@@ -1040,7 +1060,7 @@ fn plan_month(
   rows: [List<Text>],
   options: Str,
 ) -> List<u8> {
-  write_file("fields", fields.map(field => "{field.name}: {field.field_type.name()}\n").join(""))
+  write_file("fields", inputs.declarations_file(fields))
   write_file("in.csv", inputs.csv_file(fields, rows))
   keep: Text = if month == 0 { "" } else { " --keep {line}{month - 1}/layout.json" }
   expect run_command("plan fields in.csv -o {line}{month}{keep}{options}").exit_code == 0
@@ -1154,14 +1174,13 @@ test "quotes don't become part of a default" with scenarios {
   })
 }
 
-fn hex_bytes(hex: Str) -> List<u8> { codec.from_hex(hex) else panic("that's hex") }
-
 test "a # or quotes may still be the commonest value, and an old layout's default" with scenarios {
   compact = `{"boundary":1,"fields":[`
     + `{"name":"a","type":"text(4)","column":0,"offset":0,"size":4,"default":"\"\""},`
     + `{"name":"b","type":"text(4)","column":1,"offset":4,"size":4,"default":"#1"}]}`
-  records =
-    hex_bytes("5441494c5320310a78000000222200007900000000040803000000000000005fe1544607279ff9")
+  records = inputs.hex_bytes(
+    "5441494c5320310a78000000222200007900000000040803000000000000005fe1544607279ff9"
+  )
   rows = [`a,b`, `"""""",#1`, `x,#1`, `"""""",y`, ""].join("\n")
   option = each("", " --keep old/layout.json")
   with_tool(() => {
@@ -1172,7 +1191,7 @@ test "a # or quotes may still be the commonest value, and an old layout's defaul
     write_file("fields", "a: text(4)\nb: text(4)\n")
     write_file("in.csv", rows)
     expect run_command("plan fields in.csv -o new{option}").exit_code == 0
-    expect outputs_in("new")[..2] == outputs_in("old")[..2]
+    expect snapshot("new").outputs()[..2] == snapshot("old").outputs()[..2]
   })
 }
 
@@ -1287,7 +1306,7 @@ test "a layout that has already swapped twice still reads its records, and is ke
   )
   with_tool(() => {
     write_file("old/layout.json", "{json.pretty(compact)}\n")
-    write_file("old/records.bin", hex_bytes(hex))
+    write_file("old/records.bin", inputs.hex_bytes(hex))
     write_file("fields", "a: u8\nb: u8\n")
     write_file("in.csv", "a,b\n")
     expect run_command("plan fields in.csv --keep old/layout.json -o new").exit_code == 0

@@ -1,4 +1,5 @@
 // Turns what a test has written or generated into the program's inputs.
+import codec
 import csv
 import ../declarations { Field }
 import ../layouts { Schema }
@@ -16,9 +17,17 @@ pub fn value_of(field: Field, cell: Str) -> List<u8> {
   value
 }
 
+pub fn declaration(field: Field) -> Text { "{field.name}: {field.field_type.name()}" }
+
+pub fn declarations_file(fields: [Field]) -> Text {
+  fields.map(field => "{declaration(field)}\n").join("")
+}
+
 pub fn csv_file(fields: [Field], rows: [List<Text>]) -> Text {
   var text = ""
   csv.add_exact_row(edit text, fields.map(field => field.name), ',', line_ending: :lf)
   for row in rows { csv.add_exact_row(edit text, row, ',', line_ending: :lf) }
   text
 }
+
+pub fn hex_bytes(hex: Str) -> List<u8> { codec.from_hex(hex) else panic("that's hex") }
