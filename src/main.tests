@@ -78,6 +78,121 @@ fn Snapshot.outputs(self) -> List<List<u8>?> {
 // out of the folder that protected it.
 fn Snapshot.access(self) -> List<Entry> { @entries.map(entry => Entry { ..entry, contents: none }) }
 
+// A run of `plan` that reads NAME.fields and NAME.csv, and writes the folder NAME. No two have the
+// same name, so a file's name means the same in every test.
+data Month { name: Text, declared: Text, sample: Text, options: Text = "" }
+
+// Runs the scene once these months have been planned, in order.
+fn after_planning(months: [Month], scene: fn()) {
+  with_tool(() => {
+    for month in months {
+      name = month.name
+      write_file("{name}.fields", month.declared)
+      write_file("{name}.csv", month.sample)
+      result = run_command("plan {name}.fields {name}.csv --out {name} {month.options}".trim())
+      expect result == CommandResult { stdout: result.stdout }
+      expect read_file("{name}/savings.txt") == result.stdout
+    }
+
+    scene()
+  })
+}
+
+// February keeps January's layout as it is, and March and April each add to it.
+const jan = Month {
+  name: "jan",
+  declared: "ref: u32\nnotes: text(21)\nteam: text(8) =   # blank, though Roads is commoner\n"
+    + "opens: text(5) = 09:00\n",
+  sample: "ref,notes,team,opens\n1,,,09:00\n2,deep hole,Roads,10:30\n3,,Roads,10:30\n"
+    + "4,,Roads,10:30\n5,,,10:30\n6,,Roads,09:00\n7,,,08:00\n",
+}
+
+const feb = Month {
+  name: "feb",
+  declared: jan.declared,
+  sample: "opens,ref,team,notes\n09:00,11,,missed\n09:00,12,,missed\n09:00,13,,missed\n"
+    + "09:00,14,Waste,missed\n09:00,1,,\n",
+  options: "--keep jan/layout.json",
+}
+
+const mar = Month {
+  name: "mar",
+  declared: "officer: text(12)\nteam: text(8)\nref: u32\nstage: u8 = 1\nopens: text(5) = 09:00\n"
+    + "notes: text(21)\n",
+  sample: "ref,notes,team,opens,officer,stage\n21,,,09:00,,1\n22,,Roads,09:00,,2\n"
+    + "23,,,09:00,,2\n24,late,,09:00,Officer 4,2\n",
+  options: "--keep feb/layout.json",
+}
+
+const apr = Month {
+  name: "apr",
+  declared: "ref: u32\nnotes: text(21)\nteam: text(8)\nopens: text(5)\nofficer: text(12)\n"
+    + "stage: u8\npayment: u64?\n",
+  sample: "ref,notes,team,opens,officer,stage,payment\n31,,,09:00,,1,\n32,,,09:00,,1,900\n"
+    + "33,,,09:00,,1,900\n",
+  options: "--keep mar/layout.json",
+}
+
+// This renames one of January's fields, and the next two each rename its layout in their own way.
+const renamed = Month {
+  name: "renamed",
+  declared: "ref: u32\nnotes: text(21)\nservice_team: text(8)\nopens: text(5) = 09:00\n",
+  sample: "service_team,ref,notes,opens\n,11,,09:00\nWaste,12,missed,09:00\nRoads,13,,10:30\n"
+    + ",14,,09:00\n",
+  options: "--keep jan/layout.json --rename team=service_team",
+}
+
+const reused = Month {
+  name: "reused",
+  declared: "reference: u32\nsummary: text(21)\nservice_team: text(8)\nopens: text(5)\n"
+    + "notes: text(40)\n",
+  sample: "reference,summary,service_team,opens,notes\n21,,,09:00,\n"
+    + "22,lamp out,Roads,09:00,rang back twice\n23,,Waste,09:00,\n",
+  options: "--keep renamed/layout.json --rename notes=summary --rename ref=reference",
+}
+
+const swapped = Month {
+  name: "swapped",
+  declared: "ref: u32\nservice_team: text(21)\nnotes: text(8)\nopens: text(5)\n",
+  sample: "ref,service_team,notes,opens\n31,Parks and Cemeteries,,09:00\n32,,late,09:00\n"
+    + "33,,,09:00\n",
+  options: "--keep renamed/layout.json --rename notes=service_team --rename service_team=notes",
+}
+
+// Another record, whose two dates have each other's names. The next month swaps them and adds
+// fields with fixed defaults, and the one after keeps that layout.
+const dates = Month {
+  name: "dates",
+  declared: "ref: u32\nopened: date\nclosed: date\n",
+  sample: "ref,opened,closed\n1,2027-01-09,2027-01-02\n2,2027-01-09,2027-01-02\n"
+    + "3,2027-01-09,2027-01-05\n",
+}
+
+const swap_dates = "--rename opened=closed --rename closed=opened"
+
+const dates_swapped = Month {
+  name: "dates_swapped",
+  declared: dates.declared
+    + "address: text(9) = Flat 2  # ground floor\n"
+    + "pipe: text(3) = 12\"\n"
+    + "note: text(20) =\t#\n"
+    + "stage: u8 = 1#new\n",
+  sample: "ref,opened,closed,address,pipe,note,stage\n"
+    + "4,2027-02-02,2027-02-09,Flat 2,\"12\"\"\",,1\n"
+    + "5,2027-02-03,2027-02-04,Flat #2,\"9\"\"\",\"\"\"late\"\"\",2\n"
+    + "6,2027-02-05,2027-02-06,Flat 2,\"12\"\"\",,1\n",
+  options: "--keep dates/layout.json {swap_dates}",
+}
+
+const dates_kept = Month {
+  name: "dates_kept",
+  declared: dates_swapped.declared,
+  sample: "ref,opened,closed,address,pipe,note,stage\n"
+    + "7,2027-03-02,2027-03-09,Flat 2,\"12\"\"\",,1\n"
+    + "8,2027-03-03,2027-03-04,Flat 3,\"12\"\"\",,1\n",
+  options: "--keep dates_swapped/layout.json",
+}
+
 test "plan writes its three files, and read gives the sample back" with scenarios {
   with_tool(() => {
     result = run_command("plan fields in.csv --out out")
@@ -508,70 +623,15 @@ test "a folder, a pipe or a bad link at one output's name leaves the other files
 
 // ## Keeping a layout
 
-const months: List<(Text, Text)> = [
-  (
-    "jan.fields",
-    "ref: u32\nnotes: text(21)\nteam: text(8) =   # blank, though Roads is commoner\n"
-      + "opens: text(5) = 09:00\n",
-  ),
-  (
-    "jan.csv",
-    "ref,notes,team,opens\n1,,,09:00\n2,deep hole,Roads,10:30\n3,,Roads,10:30\n"
-      + "4,,Roads,10:30\n5,,,10:30\n6,,Roads,09:00\n7,,,08:00\n",
-  ),
-  (
-    "feb.csv",
-    "opens,ref,team,notes\n09:00,11,,missed\n09:00,12,,missed\n09:00,13,,missed\n"
-      + "09:00,14,Waste,missed\n09:00,1,,\n",
-  ),
-  (
-    "mar.fields",
-    "officer: text(12)\nteam: text(8)\nref: u32\nstage: u8 = 1\nopens: text(5) = 09:00\n"
-      + "notes: text(21)\n",
-  ),
-  (
-    "mar.csv",
-    "ref,notes,team,opens,officer,stage\n21,,,09:00,,1\n22,,Roads,09:00,,2\n"
-      + "23,,,09:00,,2\n24,late,,09:00,Officer 4,2\n",
-  ),
-  (
-    "apr.fields",
-    "ref: u32\nnotes: text(21)\nteam: text(8)\nopens: text(5)\nofficer: text(12)\n"
-      + "stage: u8\npayment: u64?\n",
-  ),
-  (
-    "apr.csv",
-    "ref,notes,team,opens,officer,stage,payment\n31,,,09:00,,1,\n32,,,09:00,,1,900\n"
-      + "33,,,09:00,,1,900\n",
-  ),
-  ("wider.fields", "ref: u32\nnotes: text(21)\nteam: text(9)\nopens: text(5)\n"),
-  ("may.fields", "ref: u32\nnotes: text(21)\nteam: text(8)\nopens: text(5)\nward: u8\n"),
-  ("may.csv", "ref,notes,team,opens,ward\n41,,,09:00,7\n"),
-]
-
-const monthly_plans: List<Text> = [
-  "plan jan.fields jan.csv --out jan",
-  "plan jan.fields feb.csv --keep jan/layout.json --out feb",
-  "plan mar.fields mar.csv --keep feb/layout.json --out mar",
-  "plan apr.fields apr.csv --keep mar/layout.json --out apr",
-]
-
-// Runs the scene once each month has been planned, with the layout of the month before.
-fn after_four_months(scene: fn()) {
-  with_tool(() => {
-    for (name, text) in months { write_file(name, text) }
-    for command in monthly_plans {
-      result = run_command(command)
-      expect result == CommandResult { stdout: result.stdout }
-      expect read_file("{command.last_bytes(3)}/savings.txt") == result.stdout
-    }
-
-    scene()
-  })
-}
+const january_layout = `{"boundary":4,"fields":[`
+  + `{"name":"ref","type":"u32","column":0,"offset":0,"size":4,"default":"1"},`
+  + `{"name":"opens","type":"text(5)","column":3,"offset":4,"size":5,"default":"09:00"},`
+  + `{"name":"team","type":"text(8)","column":2,"offset":9,"size":8,"default":""},`
+  + `{"name":"notes","type":"text(21)","column":1,"offset":17,"size":21,"default":""}]}`
 
 test "fixed defaults are used though others are commoner" with scenarios {
-  after_four_months(() => {
+  after_planning([jan], () => {
+    expect read_file("jan/layout.json") == "{json.pretty(january_layout)}\n"
     expect read_file("jan/savings.txt") == """
       Records: 7
       Patterns of filled fields: 5
@@ -596,7 +656,7 @@ test "fixed defaults are used though others are commoner" with scenarios {
 }
 
 test "a layout that's kept with no new fields is written again byte for byte" with scenarios {
-  after_four_months(() => {
+  after_planning([jan, feb], () => {
     expect read_file("feb/layout.json") == read_file("jan/layout.json")
     expect read_file("feb/savings.txt") == """
       Records: 5
@@ -623,7 +683,7 @@ test "a layout that's kept with no new fields is written again byte for byte" wi
 }
 
 test "new fields are searched, and start from a boundary after the kept ones" with scenarios {
-  after_four_months(() => {
+  after_planning([jan, feb, mar], () => {
     expect read_file("mar/savings.txt") == """
       Records: 4
       Patterns of filled fields: 4
@@ -652,7 +712,7 @@ test "new fields are searched, and start from a boundary after the kept ones" wi
 
 test "a layout grows again, and a new field is blank though another value is commoner"
     with scenarios {
-  after_four_months(() => {
+  after_planning([jan, feb, mar, apr], () => {
     expect read_file("apr/savings.txt") == """
       Records: 3
       Patterns of filled fields: 2
@@ -682,7 +742,7 @@ test "a layout grows again, and a new field is blank though another value is com
 
 test "old records are read with a grown layout, but new ones aren't with an old one"
     with scenarios {
-  after_four_months(() => {
+  after_planning([jan, feb, mar, apr], () => {
     result = run_command("read apr/layout.json jan/records.bin")
     expect result.exit_code == 0 and result.stdout == """
       ref,notes,team,opens,officer,stage,payment
@@ -702,9 +762,13 @@ test "old records are read with a grown layout, but new ones aren't with an old 
 
 test "a changed field, or a new one with no default, is named and nothing is written"
     with scenarios {
-  after_four_months(() => {
+  after_planning([jan, feb], () => {
+    write_file("wider.fields", "ref: u32\nnotes: text(21)\nteam: text(9)\nopens: text(5)\n")
     expect run_command("plan wider.fields feb.csv --keep jan/layout.json --out refused")
       == failure(1, `wider.fields: "team" must keep its type, text(8)`)
+
+    write_file("may.fields", "ref: u32\nnotes: text(21)\nteam: text(8)\nopens: text(5)\nward: u8\n")
+    write_file("may.csv", "ref,notes,team,opens,ward\n41,,,09:00,7\n")
     expect run_command("plan may.fields may.csv --keep jan/layout.json --out refused")
       == failure(1, `may.fields: "ward" is new and can't be blank, so it needs a fixed default`)
     expect not io.exists("refused")
@@ -712,7 +776,7 @@ test "a changed field, or a new one with no default, is named and nothing is wri
 }
 
 test "--keep can't be used with --boundary, even the kept one" with scenarios {
-  after_four_months(() => {
+  after_planning([jan, feb], () => {
     expect run_command("plan jan.fields feb.csv --keep jan/layout.json --boundary 4 -o refused")
       == failure(2, "--keep can't be used with --boundary (see --help)")
     expect not io.exists("refused")
@@ -721,7 +785,7 @@ test "--keep can't be used with --boundary, even the kept one" with scenarios {
 
 test "a kept layout is never replaced" with scenarios {
   name = each("layout.json", "records.bin", "savings.txt")
-  after_four_months(() => {
+  after_planning([jan, feb, mar], () => {
     write_file("jan/{name}", read_file("jan/layout.json") else panic("plan wrote it"))
     before = snapshot("jan")
     expect run_command("plan mar.fields mar.csv --keep jan/{name} -o jan")
@@ -732,7 +796,7 @@ test "a kept layout is never replaced" with scenarios {
 
 test "a bad layout fails to be kept as it fails to be read" with scenarios {
   (layout, exit_code) = each(("missing", 2), ("jan.csv", 1), ("jan/records.bin", 2), ("jan", 2))
-  after_four_months(() => {
+  after_planning([jan, feb], () => {
     result = run_command("plan jan.fields feb.csv --keep {layout} -o refused")
     expect result.exit_code == exit_code and result == run_command("read {layout} jan/records.bin")
     expect not io.exists("refused")
@@ -811,60 +875,9 @@ test "every month's records read back with the last layout, however it grew" (se
 
 // ## Renaming a kept field
 
-const january_layout = `{"boundary":4,"fields":[`
-  + `{"name":"ref","type":"u32","column":0,"offset":0,"size":4,"default":"1"},`
-  + `{"name":"opens","type":"text(5)","column":3,"offset":4,"size":5,"default":"09:00"},`
-  + `{"name":"team","type":"text(8)","column":2,"offset":9,"size":8,"default":""},`
-  + `{"name":"notes","type":"text(21)","column":1,"offset":17,"size":21,"default":""}]}`
-
-const renamed_months: List<(Text, Text)> = [
-  ("feb.fields", "ref: u32\nnotes: text(21)\nservice_team: text(8)\nopens: text(5) = 09:00\n"),
-  (
-    "feb.csv",
-    "service_team,ref,notes,opens\n,11,,09:00\nWaste,12,missed,09:00\nRoads,13,,10:30\n,14,,09:00\n",
-  ),
-  (
-    "mar.fields",
-    "reference: u32\nsummary: text(21)\nservice_team: text(8)\nopens: text(5)\nnotes: text(40)\n",
-  ),
-  (
-    "mar.csv",
-    "reference,summary,service_team,opens,notes\n21,,,09:00,\n22,lamp out,Roads,09:00,rang back twice\n23,,Waste,09:00,\n",
-  ),
-  ("apr.fields", "ref: u32\nservice_team: text(21)\nnotes: text(8)\nopens: text(5)\n"),
-  (
-    "apr.csv",
-    "ref,service_team,notes,opens\n31,Parks and Cemeteries,,09:00\n32,,late,09:00\n33,,,09:00\n",
-  ),
-]
-
-const renaming_plans: List<Text> = [
-  "plan feb.fields feb.csv --keep jan/layout.json --rename team=service_team --out feb",
-  "plan mar.fields mar.csv --keep feb/layout.json --rename notes=summary"
-    + " --rename ref=reference --out mar",
-  "plan apr.fields apr.csv --keep feb/layout.json --rename notes=service_team"
-    + " --rename service_team=notes --out apr",
-]
-
-// Runs the scene once February has renamed January's layout, and March and April each February's.
-fn after_renames(scene: fn()) {
-  with_tool(() => {
-    for (name, text) in months[..2] + renamed_months { write_file(name, text) }
-    expect run_command(monthly_plans[0]).exit_code == 0
-    expect read_file("jan/layout.json") == "{json.pretty(january_layout)}\n"
-    for command in renaming_plans {
-      result = run_command(command)
-      expect result == CommandResult { stdout: result.stdout }
-      expect read_file("{command.last_bytes(3)}/savings.txt") == result.stdout
-    }
-
-    scene()
-  })
-}
-
 test "a renamed field has its new name in the report and the header" with scenarios {
-  after_renames(() => {
-    expect read_file("feb/savings.txt") == """
+  after_planning([jan, renamed], () => {
+    expect read_file("renamed/savings.txt") == """
       Records: 4
       Patterns of filled fields: 3
       Boundary: 4 bytes
@@ -885,7 +898,7 @@ test "a renamed field has its new name in the report and the header" with scenar
           17  notes         text(21)       1  (blank)
 
       """
-    expect csv_from("feb", "feb") == """
+    expect csv_from("renamed", "renamed") == """
       ref,notes,service_team,opens
       11,,,09:00
       12,missed,Waste,09:00
@@ -897,8 +910,8 @@ test "a renamed field has its new name in the report and the header" with scenar
 }
 
 test "a new field may take a name that's freed in the same run" with scenarios {
-  after_renames(() => {
-    expect read_file("mar/savings.txt") == """
+  after_planning([jan, renamed, reused], () => {
+    expect read_file("reused/savings.txt") == """
       Records: 3
       Patterns of filled fields: 3
       Boundary: 4 bytes
@@ -920,7 +933,7 @@ test "a new field may take a name that's freed in the same run" with scenarios {
           40  notes         text(40)       1  (blank)
 
       """
-    expect csv_from("mar", "mar") == """
+    expect csv_from("reused", "reused") == """
       reference,summary,service_team,opens,notes
       21,,,09:00,
       22,lamp out,Roads,09:00,rang back twice
@@ -931,8 +944,8 @@ test "a new field may take a name that's freed in the same run" with scenarios {
 }
 
 test "two fields may swap names" with scenarios {
-  after_renames(() => {
-    expect read_file("apr/savings.txt") == """
+  after_planning([jan, renamed, swapped], () => {
+    expect read_file("swapped/savings.txt") == """
       Records: 3
       Patterns of filled fields: 3
       Boundary: 4 bytes
@@ -957,30 +970,30 @@ test "two fields may swap names" with scenarios {
 }
 
 test "a rename that's refused says why, and leaves every file as it was" with scenarios {
-  folder = each("refused", "mar")
+  folder = each("refused", "reused")
   (options, refusal) = each(
     (
       "--keep jan/layout.json --rename team=service_team --rename crew=gang",
       failure(1, `jan/layout.json: there's no field "crew" to rename`),
     ),
     (
-      "--keep feb/layout.json --rename notes=opens",
-      failure(1, `feb/layout.json: two fields would be named "opens"`),
+      "--keep renamed/layout.json --rename notes=opens",
+      failure(1, `renamed/layout.json: two fields would be named "opens"`),
     ),
     (
       "--keep jan/layout.json --rename team=crew",
-      failure(1, `feb.fields: "crew" is in the kept layout, but isn't declared`),
+      failure(1, `renamed.fields: "crew" is in the kept layout, but isn't declared`),
     ),
     (
       "--keep jan/layout.json --rename team=notes --rename notes=service_team",
-      failure(1, `feb.fields: "service_team" must keep its type, text(21)`),
+      failure(1, `renamed.fields: "service_team" must keep its type, text(21)`),
     ),
     ("--rename team=service_team", failure(2, "--rename needs --keep (see --help)")),
   )
-  after_renames(() => {
-    before = ["jan", "feb", folder].map(name => snapshot(name))
-    expect run_command("plan feb.fields feb.csv {options} --out {folder}") == refusal
-    expect ["jan", "feb", folder].map(name => snapshot(name)) == before
+  after_planning([jan, renamed, reused], () => {
+    before = ["jan", "renamed", folder].map(name => snapshot(name))
+    expect run_command("plan renamed.fields renamed.csv {options} --out {folder}") == refusal
+    expect ["jan", "renamed", folder].map(name => snapshot(name)) == before
   })
 }
 
@@ -1016,22 +1029,27 @@ test "OLD ends at the first =" with scenarios {
 
 test "a renamed layout is kept byte for byte, if nothing more is renamed" with scenarios {
   option = each("", " --rename service_team=service_team")
-  after_renames(() => {
-    expect run_command("plan feb.fields feb.csv --keep feb/layout.json{option} -o again").exit_code
-      == 0
-    expect snapshot("again").outputs() == snapshot("feb").outputs()
+  after_planning([jan, renamed], () => {
+    command = "plan renamed.fields renamed.csv --keep renamed/layout.json{option} -o again"
+    expect run_command(command).exit_code == 0
+    expect snapshot("again").outputs() == snapshot("renamed").outputs()
   })
 }
 
 test "old records are read under the new names, but new ones aren't with an old layout"
     with scenarios {
-  after_renames(() => {
+  after_planning([jan, renamed, reused, swapped], () => {
     rows = csv_from("jan", "jan").trim_prefix("ref,notes,team,opens\n")
-    expect csv_from("feb", "jan") == "ref,notes,service_team,opens\n{rows}"
-    expect csv_from("apr", "jan") == "ref,service_team,notes,opens\n{rows}"
-    expect csv_from("mar", "jan")
+    expect csv_from("renamed", "jan") == "ref,notes,service_team,opens\n{rows}"
+    expect csv_from("swapped", "jan") == "ref,service_team,notes,opens\n{rows}"
+    expect csv_from("reused", "jan")
       == "reference,summary,service_team,opens,notes\n{rows.replace("\n", ",\n")}"
-    for (layout, records) in [("jan", "feb"), ("feb", "apr"), ("mar", "apr"), ("apr", "mar")] {
+    for (layout, records) in [
+      ("jan", "renamed"),
+      ("renamed", "swapped"),
+      ("reused", "swapped"),
+      ("swapped", "reused"),
+    ] {
       expect run_command("read {layout}/layout.json {records}/records.bin")
         == failure(1, "{records}/records.bin: it was written with another layout")
     }
@@ -1042,10 +1060,10 @@ test "names that are exchanged by hand in a renamed layout are still noticed" wi
   names = ["reference", "summary", "service_team", "opens", "notes"]
   first = each(1..5)
   (one, other) = (`"name": "` + names[first], `"name": "` + names[each(0..first)])
-  after_renames(() => {
-    layout = read_file("mar/layout.json") else panic("plan wrote it")
+  after_planning([jan, renamed, reused], () => {
+    layout = read_file("reused/layout.json") else panic("plan wrote it")
     write_file("other.json", layout.replace(one, "?").replace(other, one).replace("?", other))
-    for month in ["jan", "feb", "mar"] {
+    for month in ["jan", "renamed", "reused"] {
       result = run_command("read other.json {month}/records.bin")
       expect result.exit_code == 1 and result.stdout == ""
     }
@@ -1113,48 +1131,12 @@ test "renames change no stored record, and every month reads back under the last
 
 // ## Defaults and swaps that can't be what was meant
 
-const requests = "ref: u32\nopened: date\nclosed: date\n"
-
-fn after_january(scene: fn()) {
-  with_tool(() => {
-    write_file("jan.fields", requests)
-    write_file(
-      "jan.csv",
-      "ref,opened,closed\n1,2027-01-09,2027-01-02\n2,2027-01-09,2027-01-02\n"
-        + "3,2027-01-09,2027-01-05\n",
-    )
-    expect run_command("plan jan.fields jan.csv --out jan") == CommandResult {
-      stdout: """
-        Records: 3
-        Patterns of filled fields: 3
-        Boundary: 4 bytes
-
-        Bytes                    Records  File
-        Original order, whole         36    36
-        Original order, trimmed       16    43
-        Proposed order, trimmed       12    39
-
-        Against whole records, the file costs 3 bytes more.
-        Against the original order trimmed, it saves 4 bytes (9.3%).
-
-        Offset  Field   Type  Filled  Default
-             0  ref     u32        2  1
-             4  closed  date       1  2027-01-02
-             8  opened  date       0  2027-01-09
-
-        """,
-    }
-
-    scene()
-  })
-}
-
 test "a default isn't cut short at a #" with scenarios {
   (name, size, cell) = each(("address", 9, "Flat #2"), ("colour", 7, "#ff0000"))
-  after_january(() => {
-    write_file("fields", "{requests}{name}: text({size}) = {cell}\n")
+  after_planning([dates], () => {
+    write_file("fields", "{dates.declared}{name}: text({size}) = {cell}\n")
     write_file("in.csv", "ref,opened,closed,{name}\n4,2027-02-02,2027-02-09,{cell}\n")
-    expect run_command("plan fields in.csv --keep jan/layout.json --out refused") == failure(
+    expect run_command("plan fields in.csv --keep dates/layout.json --out refused") == failure(
       1,
       "fields:4: a default can't hold #. To start a comment, put a space on each side of the #",
     )
@@ -1163,13 +1145,14 @@ test "a default isn't cut short at a #" with scenarios {
 }
 
 test "quotes don't become part of a default" with scenarios {
-  after_january(() => {
-    write_file("note.fields", "{requests}note: text(9) = \"\"\n")
+  after_planning([dates], () => {
+    write_file("note.fields", "{dates.declared}note: text(9) = \"\"\n")
     write_file("note.csv", "ref,opened,closed,note\n4,2027-02-02,2027-02-09,\n")
-    expect run_command("plan note.fields note.csv --keep jan/layout.json --out refused") == failure(
-      1,
-      `note.fields:4: write the default of "note" without quotes, or nothing for a blank`,
-    )
+    expect run_command("plan note.fields note.csv --keep dates/layout.json --out refused")
+      == failure(
+        1,
+        `note.fields:4: write the default of "note" without quotes, or nothing for a blank`,
+      )
     expect not io.exists("refused")
   })
 }
@@ -1195,38 +1178,33 @@ test "a # or quotes may still be the commonest value, and an old layout's defaul
   })
 }
 
-const swap_dates = "--rename opened=closed --rename closed=opened"
+test "a file that's larger than whole records is reported as a cost" with scenarios {
+  after_planning([dates], () => {
+    expect read_file("dates/savings.txt") == """
+      Records: 3
+      Patterns of filled fields: 3
+      Boundary: 4 bytes
 
-const swapped_months: List<(Text, Text)> = [
-  (
-    "feb.fields",
-    requests
-      + "address: text(9) = Flat 2  # ground floor\n"
-      + "pipe: text(3) = 12\"\n"
-      + "note: text(20) =\t#\n"
-      + "stage: u8 = 1#new\n",
-  ),
-  (
-    "feb.csv",
-    "ref,opened,closed,address,pipe,note,stage\n"
-      + "4,2027-02-02,2027-02-09,Flat 2,\"12\"\"\",,1\n"
-      + "5,2027-02-03,2027-02-04,Flat #2,\"9\"\"\",\"\"\"late\"\"\",2\n"
-      + "6,2027-02-05,2027-02-06,Flat 2,\"12\"\"\",,1\n",
-  ),
-  (
-    "mar.csv",
-    "ref,opened,closed,address,pipe,note,stage\n"
-      + "7,2027-03-02,2027-03-09,Flat 2,\"12\"\"\",,1\n"
-      + "8,2027-03-03,2027-03-04,Flat 3,\"12\"\"\",,1\n",
-  ),
-]
+      Bytes                    Records  File
+      Original order, whole         36    36
+      Original order, trimmed       16    43
+      Proposed order, trimmed       12    39
 
-test "a swap that's left in a later month's command is refused" with scenarios {
-  month = each("feb", "mar")
-  after_january(() => {
-    for (name, text) in swapped_months { write_file(name, text) }
-    february = run_command("plan feb.fields feb.csv --keep jan/layout.json {swap_dates} --out feb")
-    expect february.exit_code == 0 and february.stdout == """
+      Against whole records, the file costs 3 bytes more.
+      Against the original order trimmed, it saves 4 bytes (9.3%).
+
+      Offset  Field   Type  Filled  Default
+           0  ref     u32        2  1
+           4  closed  date       1  2027-01-02
+           8  opened  date       0  2027-01-09
+
+      """
+  })
+}
+
+test "a fixed default ends at a comment, and keeps a lone quote mark" with scenarios {
+  after_planning([dates, dates_swapped], () => {
+    expect read_file("dates_swapped/savings.txt") == """
       Records: 3
       Patterns of filled fields: 2
       Boundary: 4 bytes
@@ -1250,8 +1228,12 @@ test "a swap that's left in a later month's command is refused" with scenarios {
           44  stage    u8             1  1
 
       """
-    march = run_command("plan feb.fields mar.csv --keep feb/layout.json --out mar")
-    expect march.exit_code == 0 and march.stdout == """
+  })
+}
+
+test "swapped names stay swapped when their layout is kept" with scenarios {
+  after_planning([dates, dates_swapped, dates_kept], () => {
+    expect read_file("dates_kept/savings.txt") == """
       Records: 2
       Patterns of filled fields: 2
       Boundary: 4 bytes
@@ -1275,19 +1257,29 @@ test "a swap that's left in a later month's command is refused" with scenarios {
           44  stage    u8             0  1
 
       """
+  })
+}
 
-    again = "plan feb.fields mar.csv --keep {month}/layout.json {swap_dates} --out refused"
-    expect run_command(again) == failure(
-      1,
-      "{month}/layout.json: \"closed\" and \"opened\" swapped names in the latest rename, "
-        + "and can't swap again",
-    )
-    expect not io.exists("refused")
-    expect csv_from("mar", "jan")
+test "records from before a swap are read under the swapped names" with scenarios {
+  after_planning([dates, dates_swapped, dates_kept], () => {
+    expect csv_from("dates_kept", "dates")
       == "ref,closed,opened,address,pipe,note,stage\n"
         + "1,2027-01-09,2027-01-02,Flat 2,\"12\"\"\",,1\n"
         + "2,2027-01-09,2027-01-02,Flat 2,\"12\"\"\",,1\n"
         + "3,2027-01-09,2027-01-05,Flat 2,\"12\"\"\",,1\n"
+  })
+}
+
+test "a swap that's left in a later month's command is refused" with scenarios {
+  layout = each("dates_swapped/layout.json", "dates_kept/layout.json")
+  after_planning([dates, dates_swapped, dates_kept], () => {
+    command = "plan dates_kept.fields dates_kept.csv --keep {layout} {swap_dates} --out refused"
+    expect run_command(command) == failure(
+      1,
+      "{layout}: \"closed\" and \"opened\" swapped names in the latest rename, "
+        + "and can't swap again",
+    )
+    expect not io.exists("refused")
   })
 }
 
