@@ -3,47 +3,44 @@ import file_details
 import io
 import json
 import random
-import server/scenarios {
-  CommandResult, check_concurrent, main_host, read_file, read_file_bytes, run_command, write_file,
-}
-import system { FakeDisk }
+import server/scenarios { CommandResult, read_file, read_file_bytes, run_command, write_file }
 import ./testing/generators
 import ./testing/inputs
 import ./testing/models
 
-const declared = "note: text(40)\nid: u16\n"
-const sample = "note,id\n,1\n,2\n,3\n\"a, b\",4\n"
-const output_names: List<Text> = ["layout.json", "records.bin", "savings.txt"]
+pub const declared = "note: text(40)\nid: u16\n"
+pub const sample = "note,id\n,1\n,2\n,3\n\"a, b\",4\n"
+pub const output_names: List<Text> = ["layout.json", "records.bin", "savings.txt"]
 
-fn with_tool(scene: fn()) {
+pub fn with_tool(scene: fn()) {
   scenarios.run(main, autostart: false, files: [("fields", declared), ("in.csv", sample)], scene)
 }
 
-fn failure(exit_code: Int, message: Str) -> CommandResult {
+pub fn failure(exit_code: Int, message: Str) -> CommandResult {
   CommandResult { exit_code, stderr: "tails: {message}\n" }
 }
 
 // What `read` prints for one folder's records, by another's layout. It has to succeed.
-fn csv_from(layout_folder: Str, records_folder: Str) -> Text {
+pub fn csv_from(layout_folder: Str, records_folder: Str) -> Text {
   result = run_command("read {layout_folder}/layout.json {records_folder}/records.bin")
   expect result == CommandResult { stdout: result.stdout }
   result.stdout
 }
 
-fn set_access(path: Path, mode: Int, group: Int) {
+pub fn set_access(path: Path, mode: Int, group: Int) {
   file_details.chown(path, none, group)
   file_details.chmod(path, mode)
   io.sync(path)  // Otherwise a power cut could undo the test's own change.
 }
 
 // A file, a folder or a link. `contents` is a file's bytes, or where a link leads.
-data Entry { name: Text, kind: system.FileKind, mode: Int, group: Int, contents: List<u8>? }
+pub data Entry { name: Text, kind: system.FileKind, mode: Int, group: Int, contents: List<u8>? }
 
 // All that's in a folder and below it, at one moment.
-data Snapshot { entries: List<Entry> }
+pub data Snapshot { entries: List<Entry> }
 
 // A folder that's missing has no entries.
-fn snapshot(name: Str) -> Snapshot {
+pub fn snapshot(name: Str) -> Snapshot {
   folder: Path = "./{name}"
   if not io.exists(folder) { return Snapshot { entries: [] } }
   entries = io.walk(folder, _ => true).map(entry => {
@@ -70,20 +67,22 @@ fn snapshot(name: Str) -> Snapshot {
 }
 
 // Just the contents of layout.json, records.bin and savings.txt, in that order.
-fn Snapshot.outputs(self) -> List<List<u8>?> {
+pub fn Snapshot.outputs(self) -> List<List<u8>?> {
   output_names.map(name => @entries.first_where(entry => entry.name == name)?.contents)
 }
 
 // All but the contents. The kinds matter too, since a file that took the place of a link would be
 // out of the folder that protected it.
-fn Snapshot.access(self) -> List<Entry> { @entries.map(entry => Entry { ..entry, contents: none }) }
+pub fn Snapshot.access(self) -> List<Entry> {
+  @entries.map(entry => Entry { ..entry, contents: none })
+}
 
 // A run of `plan` that reads NAME.fields and NAME.csv, and writes the folder NAME. No two have the
 // same name, so a file's name means the same in every test.
-data Month { name: Text, declared: Text, sample: Text, options: Text = "" }
+pub data Month { name: Text, declared: Text, sample: Text, options: Text = "" }
 
 // Runs the scene once these months have been planned, in order.
-fn after_planning(months: [Month], scene: fn()) {
+pub fn after_planning(months: [Month], scene: fn()) {
   with_tool(() => {
     for month in months {
       name = month.name
@@ -99,7 +98,7 @@ fn after_planning(months: [Month], scene: fn()) {
 }
 
 // February keeps January's layout as it is, and March and April each add to it.
-const jan = Month {
+pub const jan = Month {
   name: "jan",
   declared: "ref: u32\nnotes: text(21)\nteam: text(8) =   # blank, though Roads is commoner\n"
     + "opens: text(5) = 09:00\n",
@@ -107,7 +106,7 @@ const jan = Month {
     + "4,,Roads,10:30\n5,,,10:30\n6,,Roads,09:00\n7,,,08:00\n",
 }
 
-const feb = Month {
+pub const feb = Month {
   name: "feb",
   declared: jan.declared,
   sample: "opens,ref,team,notes\n09:00,11,,missed\n09:00,12,,missed\n09:00,13,,missed\n"
@@ -115,7 +114,7 @@ const feb = Month {
   options: "--keep jan/layout.json",
 }
 
-const mar = Month {
+pub const mar = Month {
   name: "mar",
   declared: "officer: text(12)\nteam: text(8)\nref: u32\nstage: u8 = 1\nopens: text(5) = 09:00\n"
     + "notes: text(21)\n",
@@ -300,17 +299,6 @@ test "a fixed default is saved in the layout, and a bad one is reported on its l
   })
 }
 
-test "an input is never replaced" with scenarios {
-  name = each(output_names) + each("", ".tails-new", ".tails-old")
-  (contents, operands) = each((sample, "fields {name}"), (declared, "{name} in.csv"))
-  with_tool(() => {
-    write_file(name, contents)
-    expect run_command("plan {operands} -o .")
-      == failure(2, "./{name} is an input, so it can't be replaced")
-    expect read_file(name) == contents
-  })
-}
-
 test "records aren't read with another run's layout" with scenarios {
   with_tool(() => {
     _ = run_command("plan fields in.csv -o a")
@@ -337,291 +325,6 @@ test "values aren't put under the wrong headings if a layout's names are exchang
       == failure(1, "out/records.bin: it was written with another layout")
   })
 }
-
-test "two plans for one folder act as if one ran after the other" with scenarios {
-  with_tool(() => {
-    check_concurrent("plan fields in.csv -o out", "plan fields in.csv -o out --boundary 8")
-  })
-}
-
-test "a run that can't write its layout keeps the earlier report, and leaves no records"
-    with scenarios {
-  with_tool(() => {
-    write_file("out/savings.txt", "an earlier report")
-    write_file("out/layout.json/obstacle", "")
-    expect run_command("plan fields in.csv -o out").exit_code == 2
-    expect read_file("out/records.bin") is none
-    expect read_file("out/savings.txt") == "an earlier report"
-  })
-}
-
-test "after a kill, a power cut or a disk fault, nothing is misreported or misread" with scenarios {
-  with_tool(() => {
-    // The two samples have different defaults, so either's records would read wrongly by the
-    // other's layout.
-    later = "note,id\nx,4\nx,4\nx,5\n"
-    write_file("later.csv", later)
-    expect run_command("plan fields later.csv -o whole").exit_code == 0
-    expect run_command("plan fields in.csv -o out").exit_code == 0
-    earlier_files = snapshot("out").outputs()
-
-    exit_code = simulate(() => run_command("plan fields later.csv -o out").exit_code)
-    files = snapshot("out").outputs()
-    if exit_code == 0 { expect files == snapshot("whole").outputs() }
-    if read_file("out/savings.txt") is not none {
-      expect files == earlier_files or files == snapshot("whole").outputs()
-    }
-
-    expect run_command("read out/layout.json out/records.bin")
-      == if files[..2] == earlier_files[..2] {
-        CommandResult { stdout: sample }
-      } else if files[..2] == snapshot("whole").outputs()[..2] {
-        CommandResult { stdout: later }
-      } else {
-        failure(1, "out/records.bin: it was written with another layout")
-      }
-  })
-}
-
-// ## Who may read the files
-
-// A file's mode and group.
-fn access_to(path: Path) -> (Int, Int) {
-  metadata = file_details.metadata(path, follow: true) else panic("{path} is there")
-  (metadata.mode, metadata.group)
-}
-
-test "planning again leaves a private report private" with scenarios {
-  (mode, group) = each((0o600, 0), (0o640, 50), (0o2640, 50))
-  with_tool(() => {
-    expect run_command("plan fields in.csv -o out").exit_code == 0
-    set_access("out/savings.txt", mode, group)
-    expect run_command("plan fields in.csv -o out").exit_code == 0
-    expect access_to("out/savings.txt") == (mode, group)
-  })
-}
-
-test "each file keeps any mode and group, wherever it's linked to" (
-  wanted: [(u16, u8, Bool); 3],
-  is_kept: Bool,
-) with scenarios {
-  with_tool(() => {
-    expect run_command("plan fields in.csv -o first --boundary 8").exit_code == 0
-    expect run_command("plan fields in.csv -o out").exit_code == 0
-    io.make_folders("out/private")
-    for at, (mode, group, is_linked) in wanted {
-      name = output_names[at]
-      set_access("out/{name}", Int((mode & 0o7777) | 0o600), group)
-      if is_linked {
-        io.rename("out/{name}", "out/private/{name}")
-        file_details.make_symlink_below(io.Folder.open_to_edit("out"), name, "private/{name}")
-      }
-    }
-
-    before = snapshot("out").access()
-    option = if is_kept { "--keep first/layout.json" } else { "--boundary 8" }
-    expect run_command("plan fields in.csv -o out {option}").exit_code == 0
-    expect io.read("out/records.bin") == io.read("first/records.bin")
-    expect snapshot("out").access() == before
-  })
-}
-
-test "whatever stops a run, it opens no file to others, and nor does the next" with scenarios {
-  with_tool(() => {
-    expect run_command("plan fields in.csv -o out").exit_code == 0
-    for name in output_names { set_access("out/{name}", 0o640, 50) }
-    before = snapshot("out").access()
-
-    _ = simulate(() => run_command("plan fields in.csv -o out --boundary 8"))
-    for name in io.list_names("out") {
-      access = access_to("out/{name}")
-      expect access == (0o640, 50) or access.0 == 0o600
-    }
-
-    expect run_command("plan fields in.csv -o out --boundary 8").exit_code == 0
-    expect snapshot("out").access() == before
-  })
-}
-
-test "a run fails if its user can't give a file its group" with scenarios {
-  (name, mode) = (each(output_names), each(0o640, 0o604, 0o644))
-  with_tool(() => {
-    main_host().edit_disk(disk => { disk.user = 1000 })
-    expect run_command("plan fields in.csv -o out").exit_code == 0
-    main_host().edit_disk(disk => { disk.user = 0 })
-    set_access("out/{name}", mode, 50)
-    main_host().edit_disk(disk => { disk.user = 1000 })
-
-    expect run_command("plan fields in.csv -o out") == failure(2, "out/{name}: access is denied")
-    expect access_to("out/{name}") == (mode, 50)
-  })
-}
-
-test "a read-only layout or records.bin stops a run, and a read-only report is replaced"
-    with scenarios {
-  name = each(output_names)
-  with_tool(() => {
-    expect run_command("plan fields in.csv -o out").exit_code == 0
-    file_details.chmod("out/{name}", 0o400)
-    before = snapshot("out")
-    result = run_command("plan fields in.csv -o out --boundary 8")
-    if name == "savings.txt" {
-      expect read_file("out/savings.txt") == result.stdout
-        and snapshot("out").access() == before.access()
-    } else {
-      expect result == failure(2, "out/{name}: access is denied") and snapshot("out") == before
-    }
-  })
-}
-
-// ## A save that fails
-
-test "a layout.json that's too large to write leaves the earlier files" with scenarios {
-  names = List.filled_by(30, column => "f{column}")
-  ones = "{names.join(",")}\n{names.map(_ => "1").join(",")}\n"
-  with_tool(() => {
-    write_file("fields", names.map(name => "{name}: u8\n").join(""))
-    write_file("ones.csv", ones)
-    write_file("twos.csv", "{names.join(",")}\n{names.map(_ => "2").join(",")}\n")
-    expect run_command("plan fields ones.csv -o out").exit_code == 0
-    before = snapshot("out")
-
-    main_host().edit_disk(disk => { disk.max_file_size = 1024 })
-    expect run_command("plan fields twos.csv -o out")
-      == failure(2, "out/layout.json: it's too large")
-    expect snapshot("out") == before
-    expect csv_from("out", "out") == ones
-  })
-}
-
-// Plans into a folder that has some earlier files, with the fault that `set_fault` gives for 0, 1,
-// 2 and so on, until a run meets none. Each has to save all three files, or else change nothing.
-fn expect_all_or_nothing(
-  set_fault: nonblocking fn(edit FakeDisk, Int),
-  was_met: nonblocking fn(FakeDisk) -> Bool,
-) {
-  earlier: List<Text> = each(output_names, [], ["records.bin"])
-  whole = run_command("plan fields in.csv -o whole")
-  var step = 0
-  loop {
-    io.remove_tree("out")
-    io.make_folders("out")
-    for name in earlier {
-      io.save("out/{name}", "the earlier {name}")
-      set_access("out/{name}", 0o640, 50)
-    }
-
-    before = snapshot("out")
-    main_host().edit_disk(disk => set_fault(edit disk, step))
-    result = run_command("plan fields in.csv -o out")
-    has_met_fault = main_host().edit_disk(disk => was_met(disk))
-    main_host().edit_disk(disk => {
-      disk.failing_calls = []
-      disk.syncs_before_failure = none
-      disk.has_met_fault = false
-    })
-
-    if result.exit_code == 0 {
-      expect result.stdout == whole.stdout
-        and snapshot("out").outputs() == snapshot("whole").outputs()
-
-      // An earlier file that couldn't be removed is named.
-      for name in io.list_names("out") {
-        expect output_names.has(name) or result.stderr.contains("out/{name}")
-      }
-    } else {
-      expect result.exit_code == 2 and result.stdout == "" and snapshot("out") == before
-    }
-
-    if not has_met_fault {
-      expect step > 0 and result == whole
-      return
-    }
-
-    step += 1
-  }
-}
-
-test "whichever call to the disk fails, a run saves everything or changes nothing" with scenarios {
-  supports_links = each(true, false)
-  with_tool(() => {
-    main_host().edit_disk(disk => { disk.supports_links = supports_links })
-    expect_all_or_nothing(
-      (edit disk, passed) => { disk.failing_calls = [passed] },
-      disk => disk.failing_calls.is_empty(),
-    )
-  })
-}
-
-test "a disk that stops syncing for good is left with all the new files or all the old"
-    with scenarios {
-  with_tool(
-    () => expect_all_or_nothing(
-      (edit disk, passed) => { disk.syncs_before_failure = passed },
-      disk => disk.has_met_fault,
-    )
-  )
-}
-
-test "if putting the earlier files back fails too, none is lost, and the run says where they are"
-    with scenarios {
-  failing: List<Int> = [each(0..40), each(0..8)]
-  with_tool(() => {
-    expect run_command("plan fields in.csv -o whole").exit_code == 0
-    expect run_command("plan fields in.csv -o out --boundary 8").exit_code == 0
-    before = snapshot("out").outputs()
-    main_host().edit_disk(disk => { disk.failing_changes = failing })
-    result = run_command("plan fields in.csv -o out")
-    expect failing[0] < 39 or result.stderr == ""  // Every change has had its turn.
-
-    files = snapshot("out").outputs()
-    if result.exit_code == 0 {
-      expect files == snapshot("whole").outputs()
-    } else if files != before {
-      expect result.exit_code == 2 and result.stderr.contains("NAME.tails-old")
-      expect files[2] is none or files == snapshot("whole").outputs()
-      for at, name in output_names {
-        expect files[at] == before[at] or io.read("out/{name}.tails-old") == before[at]
-      }
-    }
-  })
-}
-
-test "however little room there is, a run saves everything or changes nothing" with scenarios {
-  room = 50 * each(0..20)
-  with_tool(() => {
-    expect run_command("plan fields in.csv -o whole").exit_code == 0
-    expect run_command("plan fields in.csv -o out --boundary 8").exit_code == 0
-    before = snapshot("out")
-    main_host().edit_disk(disk => { disk.free_bytes = room })
-    exit_code = run_command("plan fields in.csv -o out").exit_code
-    if room >= snapshot("whole").outputs().sum(file => file?.size else 0) {
-      expect exit_code == 0 and snapshot("out").outputs() == snapshot("whole").outputs()
-    } else {
-      expect exit_code == 2 and snapshot("out") == before
-    }
-  })
-}
-
-test "a folder, a pipe or a bad link at one output's name leaves the other files" with scenarios {
-  (name, obstacle) = (each(output_names), each("folder", "pipe", "link"))
-  with_tool(() => {
-    expect run_command("plan fields in.csv -o out").exit_code == 0
-    io.remove("out/{name}")
-    folder = io.Folder.open_to_edit("out")
-    match obstacle {
-      "folder" => folder.make_folders(name)
-      "pipe" => file_details.make_pipe("out/{name}", 0o644)
-      else => file_details.make_symlink_below(folder, name, each(output_names))
-    }
-
-    before = snapshot("out")
-    expect run_command("plan fields in.csv -o out --boundary 8").exit_code == 2
-    expect snapshot("out") == before
-  })
-}
-
-// ## Keeping a layout
 
 const january_layout = `{"boundary":4,"fields":[`
   + `{"name":"ref","type":"u32","column":0,"offset":0,"size":4,"default":"1"},`
@@ -783,17 +486,6 @@ test "--keep can't be used with --boundary, even the kept one" with scenarios {
   })
 }
 
-test "a kept layout is never replaced" with scenarios {
-  name = each("layout.json", "records.bin", "savings.txt")
-  after_planning([jan, feb, mar], () => {
-    write_file("jan/{name}", read_file("jan/layout.json") else panic("plan wrote it"))
-    before = snapshot("jan")
-    expect run_command("plan mar.fields mar.csv --keep jan/{name} -o jan")
-      == failure(2, "jan/{name} is an input, so it can't be replaced")
-    expect snapshot("jan") == before
-  })
-}
-
 test "a bad layout fails to be kept as it fails to be read" with scenarios {
   (layout, exit_code) = each(("missing", 2), ("jan.csv", 1), ("jan/records.bin", 2), ("jan", 2))
   after_planning([jan, feb], () => {
@@ -872,8 +564,6 @@ test "every month's records read back with the last layout, however it grew" (se
     }
   })
 }
-
-// ## Renaming a kept field
 
 test "a renamed field has its new name in the report and the header" with scenarios {
   after_planning([jan, renamed], () => {
@@ -1128,8 +818,6 @@ test "renames change no stored record, and every month reads back under the last
     }
   })
 }
-
-// ## Defaults and swaps that can't be what was meant
 
 test "a default isn't cut short at a #" with scenarios {
   (name, size, cell) = each(("address", 9, "Flat #2"), ("colour", 7, "#ff0000"))
