@@ -1,7 +1,7 @@
 // Planning a fresh layout, and reading its records back.
 import random
 import server/scenarios { CommandResult, read_file, read_file_bytes, run_command, write_file }
-import ../main { after_planning, dates, failure, sample, with_tool }
+import ../main { after_planning, csv_from, dates, failure, sample, snapshot, with_tool }
 import ../testing/generators
 import ../testing/inputs
 
@@ -40,11 +40,77 @@ test "any sample reads back through the files, whatever its names and header ord
   })
 }
 
+test "a sample may have a byte-order mark, CR LF, blank lines and any quotes" with scenarios {
+  with_tool(() => {
+    write_file("fields", "note: text(12)\nfee: i32?\nward: u8\nseen: date\n")
+    write_file(
+      "in.csv",
+      "\u{feff}\r\nward,seen,note,fee\r\n7,2027-01-04,,\r\n"
+        + "3,2027-01-04,\"bin, \"\"big\"\"\",-250\r\n\r\n\"3\",2027-01-04,\"\",-250\r\n"
+        + "7,2027-01-05,,\r\n9,2027-01-04,,0\r\n8,2027-01-04,,12",
+    )
+    result = run_command("plan fields in.csv --boundary 1 --out out")
+    expect result.exit_code == 0 and result.stdout == """
+      Records: 6
+      Patterns of filled fields: 4
+      Boundary: 1 byte
+
+      Bytes                    Records  File
+      Original order, whole        144   144
+      Original order, trimmed       92   122
+      Proposed order, trimmed       51    81
+
+      Against whole records, the file saves 63 bytes (43.7%).
+      Against the original order trimmed, it saves 41 bytes (33.6%).
+
+      Offset  Field  Type      Filled  Default
+           0  fee    i32?           4  (blank)
+           4  ward   u8             4  7
+           8  seen   date           1  2027-01-04
+          12  note   text(12)       1  (blank)
+
+      """
+    expect csv_from("out", "out")
+      == "note,fee,ward,seen\n,,7,2027-01-04\n\"bin, \"\"big\"\"\",-250,3,2027-01-04\n"
+        + ",-250,3,2027-01-04\n,,7,2027-01-05\n,0,9,2027-01-04\n,12,8,2027-01-04\n"
+  })
+}
+
 test "a sample may have no records" with scenarios {
   with_tool(() => {
     write_file("in.csv", "note,id\n")
     expect run_command("plan fields in.csv -o out").exit_code == 0
     expect run_command("read out/layout.json out/records.bin").stdout == "note,id\n"
+  })
+}
+
+test "with no records, the order is the declared one, and defaults are blanks and zeros"
+    with scenarios {
+  with_tool(() => {
+    write_file("fields", "is_open: bool\npayment: u64?\nseen: date\nnote: text(3)\nstage: u16\n")
+    write_file("in.csv", "is_open,payment,seen,note,stage\n")
+    result = run_command("plan fields in.csv --out out")
+    expect result.exit_code == 0 and result.stdout == """
+      Records: 0
+      Patterns of filled fields: 0
+      Boundary: 8 bytes
+
+      Bytes                    Records  File
+      Original order, whole          0     0
+      Original order, trimmed        0    24
+      Proposed order, trimmed        0    24
+
+      Against whole records, the file costs 24 bytes more.
+      Against the original order trimmed, it saves nothing.
+
+      Offset  Field    Type     Filled  Default
+           0  is_open  bool          0  false
+           8  payment  u64?          0  (blank)
+          16  seen     date          0  1970-01-01
+          20  note     text(3)       0  (blank)
+          24  stage    u16           0  0
+
+      """
   })
 }
 
@@ -83,6 +149,24 @@ test "bad input is reported with its place, and nothing is written" with scenari
     expect run_command("plan fields nope -o out") == failure(2, "nope: no such file or folder")
     expect run_command("plan fields in.csv -o bad.csv") == failure(2, "bad.csv: it isn't a folder")
     expect read_file("out/records.bin") is none
+  })
+}
+
+test "the number that stands for a blank is refused, before a later mistake" with scenarios {
+  with_tool(() => {
+    expect run_command("plan fields in.csv --out out").exit_code == 0
+    before = snapshot("out")
+    write_file("fields", "note: text(12)\nfee: i32?\nward: u8\nseen: date\n")
+    write_file(
+      "bad.csv",
+      "note,fee,ward,seen\n,,7,2027-01-04\n\n,-2147483648,7,2027-01-04\n,,007,2027-01-04\n",
+    )
+    expect run_command("plan fields bad.csv --out out") == failure(
+      1,
+      `bad.csv:4: "fee" must be a whole number from -2147483647 to 2147483647 `
+        + "with no + or leading zeros, or a blank",
+    )
+    expect snapshot("out") == before
   })
 }
 

@@ -1,5 +1,6 @@
 // Renaming a kept layout's fields with --rename.
 import io
+import json
 import random
 import server/scenarios { read_file, read_file_bytes, run_command, write_file }
 import ../declarations { Field }
@@ -316,5 +317,42 @@ test "a swap that's left in a later month's command is refused" with scenarios {
         + "and can't swap again",
     )
     expect not io.exists("refused")
+  })
+}
+
+test "a pair may swap again once another rename has come between" with scenarios {
+  compact = `{"boundary":1,"renamed":[`
+    + `{"field_count":3,"renames":[{"column":0,"old_name":"a","new_name":"b"},`
+    + `{"column":1,"old_name":"b","new_name":"a"}]},`
+    + `{"field_count":3,"renames":[{"column":2,"old_name":"c","new_name":"d"}]}],"fields":[`
+    + `{"name":"b","type":"u8","column":0,"offset":0,"size":1,"default":"0"},`
+    + `{"name":"a","type":"u8","column":1,"offset":1,"size":1,"default":"0"},`
+    + `{"name":"d","type":"u8","column":2,"offset":2,"size":1,"default":"0"}]}`
+  with_tool(() => {
+    write_file("old/layout.json", "{json.pretty(compact)}\n")
+    write_file("fields", "a: u8\nb: u8\nd: u8\n")
+    write_file("in.csv", "a,b,d\n1,0,0\n1,2,0\n0,0,0\n")
+    result =
+      run_command("plan fields in.csv --keep old/layout.json --rename a=b --rename b=a --out out")
+    expect result.exit_code == 0 and result.stdout == """
+      Records: 3
+      Patterns of filled fields: 3
+      Boundary: 1 byte
+
+      Bytes                    Records  File
+      Original order, whole          9     9
+      Original order, trimmed        3    30
+      Proposed order, trimmed        3    30
+
+      Against whole records, the file costs 21 bytes more.
+      Against the original order trimmed, it saves nothing.
+      A fresh plan's file would take 30 bytes.
+
+      Offset  Field  Type  Filled  Default
+           0  a      u8         2  0
+           1  b      u8         1  0
+           2  d      u8         0  0
+
+      """
   })
 }
