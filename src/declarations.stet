@@ -12,6 +12,9 @@ pub data Declarations { fields: List<Field>, fixed: List<List<u8>?> }
 // A mistake in a file that the user wrote. The message may hold any text from that file.
 pub data InputError { line: Int?, message: Text }
 
+// A mistake that isn't on any one line.
+pub fn InputError.new(message: Str) -> InputError { InputError { line: none, message } }
+
 const type_names = "u8 to u64, i8 to i64, bool or date, with ? if it may be blank, or text(BYTES)"
 
 pub spec fn have_distinct_names(fields: [Field]) -> Bool {
@@ -51,9 +54,7 @@ pub fn parse(text: Str) -> Declarations fails InputError {
     fields.push(field)
   }
 
-  if fields.is_empty() {
-    fail InputError { line: none, message: "no fields are declared" }
-  }
+  if fields.is_empty() { fail InputError("no fields are declared") }
 
   Declarations { fields, fixed }
 }

@@ -24,7 +24,7 @@ pub fn rename(kept: Layout, new_names: Map<Text, Text>) -> Layout fails InputErr
   refuse_second_swap(kept.schema, new_names)
   columns = columns_by_name(kept.schema.fields)
   for old_name, _ in new_names {
-    if not columns.has(old_name) { fail mismatch("there's no field \"{old_name}\" to rename") }
+    if not columns.has(old_name) { fail InputError("there's no field \"{old_name}\" to rename") }
   }
 
   var names = List<Text>(), taken = Set<Text>()
@@ -34,7 +34,7 @@ pub fn rename(kept: Layout, new_names: Map<Text, Text>) -> Layout fails InputErr
     invariant (every name in names { taken.has(name) }) and every name in taken { names.has(name) }
 
     name = new_names.get(field.name) else field.name
-    if taken.has(name) { fail mismatch("two fields would be named \"{name}\"") }
+    if taken.has(name) { fail InputError("two fields would be named \"{name}\"") }
     taken.add(name)
     names.push(name)
   }
@@ -59,7 +59,7 @@ fn refuse_second_swap(kept: Schema, new_names: Map<Text, Text>) {
         and (new_names.get(field.name) else field.name) == name
         and (new_names.get(name) else name) == field.name {
       pair = "\"{field.name}\" and \"{name}\""
-      fail mismatch("{pair} swapped names in the latest rename, and can't swap again")
+      fail InputError("{pair} swapped names in the latest rename, and can't swap again")
     }
   }
 }
@@ -118,7 +118,7 @@ pub fn schema_for(kept: Schema, declared: Declarations) -> Schema fails InputErr
     invariant every earlier in 0..column { is_declared(kept, earlier, declared) }
 
     at = declared_columns.get(field.name)
-      else fail mismatch("\"{field.name}\" is in the kept layout, but isn't declared")
+      else fail InputError("\"{field.name}\" is in the kept layout, but isn't declared")
     check_unchanged(kept, column, declared.fields[at], declared.fixed[at])
   }
 
@@ -184,13 +184,13 @@ fn columns_by_name(fields: [Field]) -> Map<Text, Size> {
 fn check_unchanged(kept: Schema, column: Size, field: Field, fixed: List<u8>?) {
   kept_type = kept.fields[column].field_type
   if field.field_type != kept_type {
-    fail mismatch("\"{field.name}\" must keep its type, {kept_type.name()}")
+    fail InputError("\"{field.name}\" must keep its type, {kept_type.name()}")
   }
 
   if fixed is some(value) and value != kept.defaults[column] {
     cell = kept.default_cell(column)
     shown: Text = if cell.is_empty() { "blank" } else { "\"{cell}\"" }
-    fail mismatch("\"{field.name}\" must keep its default, which is {shown}")
+    fail InputError("\"{field.name}\" must keep its default, which is {shown}")
   }
 }
 
@@ -198,10 +198,8 @@ fn check_unchanged(kept: Schema, column: Size, field: Field, fixed: List<u8>?) {
 fn new_default(field: Field, fixed: List<u8>?) -> List<u8> {
   if fixed is some(value) { return value }
   if not field.field_type.may_be_blank() {
-    fail mismatch("\"{field.name}\" is new and can't be blank, so it needs a fixed default")
+    fail InputError("\"{field.name}\" is new and can't be blank, so it needs a fixed default")
   }
 
   field.field_type.empty_value()
 }
-
-fn mismatch(message: Str) -> InputError { InputError { line: none, message } }

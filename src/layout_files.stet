@@ -31,15 +31,15 @@ pub fn decode(text: Str) -> Layout fails InputError {
     result.slots.size > 0 and declarations.have_distinct_names(result.schema.fields)
   }
 
-  saved = json.decode_strict<SavedLayout>(text) catch e { fail invalid("{e}") }
-  if saved.fields.is_empty() { fail invalid("there are no fields") }
+  saved = json.decode_strict<SavedLayout>(text) catch e { fail InputError("{e}") }
+  if saved.fields.is_empty() { fail InputError("there are no fields") }
   order: List<Size> = saved.fields.map(field => field.column)
-  if not layouts.is_order(order, order.size) { fail invalid("a column is missing or repeated") }
+  if not layouts.is_order(order, order.size) { fail InputError("a column is missing or repeated") }
   grew_from = saved.grew_from else []
   if not layouts.is_history(grew_from, order.size)
       or not layouts.has_older_fields_first(order, grew_from)
       or saved.grew_from == [] {
-    fail invalid("\"grew_from\" doesn't match the fields")
+    fail InputError("\"grew_from\" doesn't match the fields")
   }
 
   var fields = List<Field>(), defaults = List<List<u8>>(), names = Set<Text>()
@@ -47,13 +47,13 @@ pub fn decode(text: Str) -> Layout fails InputError {
     invariant declarations.have_distinct_names(fields)
       and every earlier in fields { names.has(earlier.name) }
 
-    if names.has(field.name) { fail invalid("\"{field.name}\" is listed twice") }
+    if names.has(field.name) { fail InputError("\"{field.name}\" is listed twice") }
     names.add(field.name)
     field_type =
-      FieldType.parse(field.type_name) else fail invalid("\"{field.name}\" has an unknown type")
+      FieldType.parse(field.type_name) else fail InputError("\"{field.name}\" has an unknown type")
     var value = List<u8>()
     if not field_type.encode(field.cell, edit value) {
-      fail invalid("the default of \"{field.name}\" must be {field_type.expectation()}")
+      fail InputError("the default of \"{field.name}\" must be {field_type.expectation()}")
     }
 
     fields.push(Field { name: field.name, field_type })
@@ -64,19 +64,17 @@ pub fn decode(text: Str) -> Layout fails InputError {
   if not renamings.is_history(renamed, grew_from, fields.size)
       or not renamings.lead_to(renamed, fields)
       or saved.renamed == [] {
-    fail invalid("\"renamed\" doesn't match the fields")
+    fail InputError("\"renamed\" doesn't match the fields")
   }
 
   schema = Schema { fields, defaults, boundary: saved.boundary, grew_from, renamed }
   layout = Layout.new(schema, order)
   if to_saved(layout) != saved {
-    fail invalid("the offsets and sizes don't follow from the types")
+    fail InputError("the offsets and sizes don't follow from the types")
   }
 
   layout
 }
-
-fn invalid(message: Str) -> InputError { InputError { line: none, message } }
 
 fn to_saved(layout: Layout) -> SavedLayout {
   fields = layout.order.map(column => {

@@ -235,7 +235,7 @@ fn Rows.go_to_header(edit self) {
     if not @is_at_blank_line() { return }
   }
 
-  fail InputError { line: none, message: "there's no header row" }
+  fail InputError("there's no header row")
 }
 
 // A failure's line is counted from the start of `text`.
