@@ -122,3 +122,13 @@ fn parse_field(content: Str, line: Int) -> Field {
 }
 
 pub fn without_byte_order_mark(text: Str) -> Str { text.trim_prefix("\u{feff}") }
+
+pub fn columns_by_name(fields: [Field]) -> Map<Text, Size> {
+  claim every field in fields { result.has(field.name) }
+  claim every name, column in result { column < fields.size and fields[column].name == name }
+
+  var columns = Map<Text, Size>()
+  for column, field in fields { columns[field.name] = column }
+
+  columns
+}

@@ -1,98 +1,6 @@
-// Renames the fields of a layout that's kept, matches declarations with them, and finds the fields
-// that those add.
-import ./declarations { Declarations, Field, InputError, have_distinct_names }
-import ./layouts { Layout, Schema }
-import ./renamings
-
-// `new_names` is keyed by the names in `kept`, so the renames take effect together.
-pub fn rename(kept: Layout, new_names: Map<Text, Text>) -> Layout fails InputError {
-  claim succeeds
-    == (can_rename(kept.schema.fields, new_names) and not swaps_again(kept.schema, new_names))
-  claim if succeeds {
-    result.differs_only_in_names(kept) and result.descends_from(kept)
-  }
-
-  claim if succeeds { have_distinct_names(result.schema.fields) }
-  claim if succeeds {
-    every column, field in kept.schema.fields {
-      result.schema.fields[column].name == new_name(field, new_names)
-    }
-  }
-
-  claim if succeeds and every old_name, name in new_names { name == old_name } { result == kept }
-
-  refuse_second_swap(kept.schema, new_names)
-  columns = columns_by_name(kept.schema.fields)
-  for old_name, _ in new_names {
-    if not columns.has(old_name) { fail InputError("there's no field \"{old_name}\" to rename") }
-  }
-
-  var names = List<Text>(), taken = Set<Text>()
-  for column, field in kept.schema.fields {
-    invariant names.size == column
-      and every at in 0..column { names[at] == new_name(kept.schema.fields[at], new_names) }
-    invariant (every name in names { taken.has(name) }) and every name in taken { names.has(name) }
-
-    name = new_names.get(field.name) else field.name
-    if taken.has(name) { fail InputError("two fields would be named \"{name}\"") }
-    taken.add(name)
-    names.push(name)
-  }
-
-  kept.with_names(names)
-}
-
-// A swap frees no name, so nothing else shows that it was left in from an earlier run's command.
-fn refuse_second_swap(kept: Schema, new_names: Map<Text, Text>) {
-  claim if fails { swaps_again(kept, new_names) }
-  claim if succeeds and have_distinct_names(kept.fields) { not swaps_again(kept, new_names) }
-
-  latest = kept.renamed.last() else return
-  var before = copy kept.fields
-  latest.undo(edit before)
-  columns = columns_by_name(kept.fields)
-  for column, field in kept.fields {
-    other = columns.get(before[column].name) else continue
-    name = kept.fields[other].name
-    if column < other
-        and before[other].name == field.name
-        and (new_names.get(field.name) else field.name) == name
-        and (new_names.get(name) else name) == field.name {
-      pair = "\"{field.name}\" and \"{name}\""
-      fail InputError("{pair} swapped names in the latest rename, and can't swap again")
-    }
-  }
-}
-
-// Whether each old name is a field's, and no two fields would end up with one name.
-spec fn can_rename(fields: [Field], new_names: Map<Text, Text>) -> Bool {
-  (every old_name, _ in new_names {
-    any field in fields { field.name == old_name }
-  })
-    and every j in 0..fields.size {
-      every i in 0..j {
-        new_name(fields[i], new_names) != new_name(fields[j], new_names)
-      }
-    }
-}
-
-// Whether two fields each had the other's name before the latest renaming, and would have it again.
-spec fn swaps_again(kept: Schema, new_names: Map<Text, Text>) -> Bool {
-  latest = kept.renamed.last() else return false
-  any j, second in kept.fields {
-    any i, first in kept.fields {
-      i < j
-        and (renamings.old_name(latest.renames, i) else first.name) == second.name
-        and (renamings.old_name(latest.renames, j) else second.name) == first.name
-        and new_name(first, new_names) == second.name
-        and new_name(second, new_names) == first.name
-    }
-  }
-}
-
-spec fn new_name(field: Field, new_names: Map<Text, Text>) -> Text {
-  new_names.get(field.name) else field.name
-}
+// Matches declarations with the fields of a layout that's kept, and finds the fields that they add.
+import ./declarations { Declarations, Field, InputError, columns_by_name, have_distinct_names }
+import ./layouts { Schema }
 
 // The kept columns as they are, and then the new ones in declared order.
 pub fn schema_for(kept: Schema, declared: Declarations) -> Schema fails InputError {
@@ -169,16 +77,6 @@ spec fn is_declared(kept: Schema, column: Int, declared: Declarations) -> Bool {
 spec fn is_default_for(kept: Schema, field: Field, fixed: List<u8>?, default: [u8]) -> Bool {
   if fixed is some(value) { return default == value }
   not is_new(kept, field) or field.field_type.cell_of(default) == some([])
-}
-
-fn columns_by_name(fields: [Field]) -> Map<Text, Size> {
-  claim every field in fields { result.has(field.name) }
-  claim every name, column in result { column < fields.size and fields[column].name == name }
-
-  var columns = Map<Text, Size>()
-  for column, field in fields { columns[field.name] = column }
-
-  columns
 }
 
 fn check_unchanged(kept: Schema, column: Size, field: Field, fixed: List<u8>?) {

@@ -13,6 +13,7 @@ import ./layout_files
 import ./layouts
 import ./plans
 import ./record_files
+import ./renamings
 import ./samples
 import ./savings
 
@@ -87,11 +88,11 @@ fn run_keep(
     file_details.resolve_link,
     save_outputs,
   ]
-  claim before save_outputs { growth.rename returned _ and growth.schema_for returned _ }
+  claim before save_outputs { renamings.rename returned _ and growth.schema_for returned _ }
 
   wanted = read_declarations(declared)
   given = read_layout(layout_path)
-  kept = growth.rename(given, new_names) catch e { fail bad_input(layout_path, e) }
+  kept = renamings.rename(given, new_names) catch e { fail bad_input(layout_path, e) }
   schema = growth.schema_for(kept.schema, wanted) catch e { fail bad_input(declared, e) }
   text = io.read_text(sampled)
   refuse_to_replace([declared, sampled, layout_path], folder)

@@ -11,6 +11,12 @@ pub fn schema_of(declared: Str, grew_from: List<Size> = []) -> Schema {
   Schema { fields, defaults, boundary: 1, grew_from }
 }
 
+// A small schema that has grown once, for the tests that add to it or rename its fields.
+pub fn kept_schema() -> Schema {
+  fields = declarations.parse("id: u8\nteam: text(8)\nward: u8?").fields
+  Schema { fields, defaults: [[1], ['N'], [255]], boundary: 2, grew_from: [2] }
+}
+
 pub fn value_of(field: Field, cell: Str) -> List<u8> {
   var value = List<u8>()
   if not field.field_type.encode(cell, edit value) { panic("{cell} doesn't suit {field.name}") }
