@@ -36,7 +36,7 @@ pub fn decode(text: Str) -> Layout fails InputError {
   order: List<Size> = saved.fields.map(field => field.column)
   if not layouts.is_order(order, order.size) { fail InputError("a column is missing or repeated") }
   grew_from = saved.grew_from else []
-  if not layouts.is_history(grew_from, order.size)
+  if not layouts.is_growth_history(grew_from, order.size)
       or not layouts.has_older_fields_first(order, grew_from)
       or saved.grew_from == [] {
     fail InputError("\"grew_from\" doesn't match the fields")
@@ -61,8 +61,8 @@ pub fn decode(text: Str) -> Layout fails InputError {
   }
 
   renamed = saved.renamed else []
-  if not renamings.is_history(renamed, grew_from, fields.size)
-      or not renamings.lead_to(renamed, fields)
+  if not renamings.are_consistent_with_growth(renamed, grew_from, fields.size)
+      or not renamings.are_consistent_with_names(renamed, fields)
       or saved.renamed == [] {
     fail InputError("\"renamed\" doesn't match the fields")
   }

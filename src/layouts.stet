@@ -26,11 +26,11 @@ pub data Schema {
 }
   where defaults.size == fields.size
     and (every column in 0..fields.size { fields[column].field_type.fits(defaults[column]) })
-    and is_history(grew_from, fields.size)
-    and renamings.is_history(renamed, grew_from, fields.size)
+    and is_growth_history(grew_from, fields.size)
+    and renamings.are_consistent_with_growth(renamed, grew_from, fields.size)
 
 // Whether each earlier layout had some fields, and fewer than any later one.
-pub fn is_history(grew_from: [Size], field_count: Size) -> Bool {
+pub fn is_growth_history(grew_from: [Size], field_count: Size) -> Bool {
   every step in 0..grew_from.size {
     0 < grew_from[step] < field_count and every i in 0..step { grew_from[i] < grew_from[step] }
   }

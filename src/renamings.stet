@@ -103,7 +103,11 @@ pub data Rename { column: Size, old_name: Text, new_name: Text }
 pub data Renaming { field_count: Size, renames: List<Rename> }
 
 // Whether each renaming was made in this layout or one that it grew from, oldest first.
-pub fn is_history(renamings: [Renaming], grew_from: [Size], field_count: Size) -> Bool {
+pub fn are_consistent_with_growth(
+  renamings: [Renaming],
+  grew_from: [Size],
+  field_count: Size,
+) -> Bool {
   every step, renaming in renamings {
     (renaming.field_count == field_count or grew_from.has(renaming.field_count))
       and (renaming.renames.all(rename => rename.column < renaming.field_count))
@@ -156,7 +160,7 @@ pub spec fn old_name(renames: [Rename], column: Int) -> Text? {
 }
 
 // Whether runs could have made these renamings, and left the fields with the names that they have.
-pub fn lead_to(renamings: [Renaming], fields: [Field]) -> Bool {
+pub fn are_consistent_with_names(renamings: [Renaming], fields: [Field]) -> Bool {
   var later = copy fields
   for renaming in reverse renamings {
     later.truncate(renaming.field_count)

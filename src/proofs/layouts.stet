@@ -154,7 +154,7 @@ pub proof fn old_record_reads_back(layout: Layout, earlier: Layout, values: [Lis
 }
 
 proof fn older_order(order: [Size], grew_from: [Size], step: Size) {
-  require step < grew_from.size, is_history(grew_from, order.size)
+  require step < grew_from.size, is_growth_history(grew_from, order.size)
   require is_order(order, order.size), has_older_fields_first(order, grew_from)
 
   spec count = grew_from[step]
