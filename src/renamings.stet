@@ -45,21 +45,43 @@ fn refuse_second_swap(kept: Schema, new_names: Map<Text, Text>) {
   claim if fails { swaps_again(kept, new_names) }
   claim if succeeds and have_distinct_names(kept.fields) { not swaps_again(kept, new_names) }
 
-  latest = kept.renamed.last() else return
-  var before = copy kept.fields
-  latest.undo(edit before)
-  columns = columns_by_name(kept.fields)
-  for column, field in kept.fields {
-    other = columns.get(before[column].name) else continue
-    name = kept.fields[other].name
-    if column < other
-        and before[other].name == field.name
-        and (new_names.get(field.name) else field.name) == name
-        and (new_names.get(name) else name) == field.name {
-      pair = "\"{field.name}\" and \"{name}\""
+  for (i, j) in latest_swaps(kept) {
+    (first, second) = (kept.fields[i].name, kept.fields[j].name)
+    if new_names.get(first) == some(second) and new_names.get(second) == some(first) {
+      pair = "\"{first}\" and \"{second}\""
       fail InputError("{pair} swapped names in the latest rename, and can't swap again")
     }
   }
+}
+
+// The pairs of columns whose fields swapped names in the latest renaming, lower column first.
+fn latest_swaps(kept: Schema) -> List<(Size, Size)> {
+  claim every pair in result { swapped_last(kept, pair.0, pair.1) }
+  claim if have_distinct_names(kept.fields) {
+    every j in 0..kept.fields.size {
+      every i in 0..j { not swapped_last(kept, i, j) or result.has((i, j)) }
+    }
+  }
+
+  latest = kept.renamed.last() else return []
+  var before = copy kept.fields
+  latest.undo(edit before)
+
+  columns = columns_by_name(kept.fields)
+  var pairs = List<(Size, Size)>()
+  for column, field in kept.fields {
+    invariant every pair in pairs { swapped_last(kept, pair.0, pair.1) }
+    invariant if have_distinct_names(kept.fields) {
+      every j in 0..kept.fields.size {
+        every i in 0..column { not swapped_last(kept, i, j) or pairs.has((i, j)) }
+      }
+    }
+
+    heir = columns.get(before[column].name) else continue  // It has this field's old name.
+    if column < heir and before[heir].name == field.name { pairs.push((column, heir)) }
+  }
+
+  pairs
 }
 
 // Whether each old name is a field's, and no two fields would end up with one name.
@@ -76,16 +98,22 @@ spec fn can_rename(fields: [Field], new_names: Map<Text, Text>) -> Bool {
 
 // Whether two fields each had the other's name before the latest renaming, and would have it again.
 spec fn swaps_again(kept: Schema, new_names: Map<Text, Text>) -> Bool {
-  latest = kept.renamed.last() else return false
   any j, second in kept.fields {
     any i, first in kept.fields {
-      i < j
-        and (old_name(latest.renames, i) else first.name) == second.name
-        and (old_name(latest.renames, j) else second.name) == first.name
+      swapped_last(kept, i, j)
         and new_name(first, new_names) == second.name
         and new_name(second, new_names) == first.name
     }
   }
+}
+
+// Whether the fields in these columns, lower first, each had the other's name before the latest
+// renaming.
+spec fn swapped_last(kept: Schema, i: Int, j: Int) -> Bool {
+  latest = kept.renamed.last() else return false
+  0 <= i < j < kept.fields.size
+    and (old_name(latest.renames, i) else kept.fields[i].name) == kept.fields[j].name
+    and (old_name(latest.renames, j) else kept.fields[j].name) == kept.fields[i].name
 }
 
 spec fn new_name(field: Field, new_names: Map<Text, Text>) -> Text {
