@@ -6,7 +6,7 @@
 // A layout *grows* by adding columns. Their fields start at a boundary after all the earlier ones,
 // which is where the longest earlier record ends. A layout is *renamed* by changing some fields'
 // names and nothing else.
-part proofs/layouts
+part promises/layouts, proofs/layouts
 
 import ./declarations { Field }
 import ./field_types
@@ -327,37 +327,6 @@ spec fn Schema.name_before(self, step: Int, column: Int) -> Text {
 
   renaming = @renamed.get(step) else return @fields.get(column)?.name else ""
   renamings.old_name(renaming.renames, column) else @name_before(step + 1, column)
-}
-
-// Kept fields stay where they are, and added ones are past the end of every earlier record.
-pub proof fn kept_fields_stay(layout: Layout, earlier: Layout) {
-  require layout.descends_from(earlier)
-  claim layout.slots[..earlier.slots.size] == earlier.slots
-  claim every column in earlier.slots.size..layout.slots.size {
-    layout.slots[column].offset >= earlier.exact_size(earlier.order)
-  }
-
-  spec count = earlier.slots.size
-  slots_agree(layout, earlier, count)
-  prove every column in 0..count { layout.slots[column] == earlier.slots[column] }
-  prove every at in count..layout.slots.size {
-    layout.slots[layout.order[at]].offset >= earlier.exact_size(earlier.order)
-  } by {
-    added_field_is_past_the_end(layout, earlier, at)
-  }
-}
-
-// So all that holds after one step holds after any number.
-pub proof fn steps_add_up(last: Layout, middle: Layout, first: Layout) {
-  require last.descends_from(middle), middle.descends_from(first)
-  claim last.descends_from(first)
-
-  spec renames = first.schema.renamed.size
-  prove every column in 0..first.slots.size {
-    last.schema.name_before(renames, column) == middle.schema.name_before(renames, column)
-  } by {
-    old_names_agree(last.schema, middle.schema, renames, column)
-  }
 }
 
 // The size of a record that leaves nothing off.

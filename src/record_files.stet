@@ -8,7 +8,7 @@
 //   4 bytes   the CRC-32 of everything before it
 //
 // Numbers are little-endian. The lengths are kept apart so that they cost no padding.
-part record_rules, proofs/record_files
+part promises/record_files, proofs/record_files
 
 import crc
 import csv

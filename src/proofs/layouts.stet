@@ -12,24 +12,6 @@ pub proof fn size_is_bounded(layout: Layout, filled: [Size]) {
   prove layout.last_end(filled) <= layout.last_end(layout.order)
 }
 
-pub proof fn record_reads_back(layout: Layout, values: [List<u8>]) {
-  require values.size == layout.slots.size
-  require every column, field in layout.schema.fields {
-    field.field_type.cell_of(values[column]) is not none
-  }
-
-  claim layout.values_in(layout.record_of(values)) == values
-
-  spec blank = repeated_byte(0, layout.exact_size(layout.schema.filled_in(values)))
-  prove every column in 0..values.size {
-    layout.value_in(layout.record_of(values), column) == values[column]
-  } by {
-    filled_is_listed(layout.schema, values, column)
-    written_holds(layout, blank, values, column)
-    field_types.padding_comes_off(layout.schema.fields[column].field_type, values[column])
-  }
-}
-
 proof fn filled_is_listed(schema: Schema, values: [List<u8>], column: Int) {
   require 0 <= column < values.size <= schema.defaults.size
   claim values[column] == schema.defaults[column] or schema.filled_in(values).has(column)
@@ -137,20 +119,6 @@ proof fn room_ignores_names(a: Layout, b: Layout, count: Int) {
   claim a.schema.most_before(count) == b.schema.most_before(count)
 
   if count > 0 { room_ignores_names(a, b, count - 1) }
-}
-
-pub proof fn old_record_reads_back(layout: Layout, earlier: Layout, values: [List<u8>]) {
-  require layout.descends_from(earlier), values.size == earlier.slots.size
-  require every column, field in earlier.schema.fields {
-    field.field_type.cell_of(values[column]) is not none
-  }
-
-  claim layout.values_in(earlier.record_of(values))
-    == values + layout.schema.defaults[values.size..]
-
-  record_reads_back(earlier, values)
-  size_is_bounded(earlier, earlier.schema.filled_in(values))
-  kept_fields_stay(layout, earlier)
 }
 
 proof fn older_order(order: [Size], grew_from: [Size], step: Size) {

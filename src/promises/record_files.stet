@@ -1,5 +1,5 @@
-// What the claims of record_files.stet say: its promises, and then the file and the CSV that
-// they're about. None of this is built into the program.
+// What README.md promises about records.bin, and then the file and the CSV that those promises are
+// about. None of this is built into the program.
 part of record_files
 
 // Reading the file gives every cell of every record, in order, under its own heading.
