@@ -152,7 +152,7 @@ pub spec fn padded(value: [u8], size: Int) -> List<u8> {
 // The value in a field's bytes. Text that goes on after a zero is left for `decode` to refuse.
 pub fn FieldType.without_padding(self, stored: [u8]) -> [u8] {
   claim never panics
-  claim result == @unpadded(stored)
+  claim result == @without_padding_spec(stored)
 
   if self is not :text(_) { return stored }
   end = stored.find_or_end(0)
@@ -160,7 +160,7 @@ pub fn FieldType.without_padding(self, stored: [u8]) -> [u8] {
 }
 
 // The same value, for claims about many records.
-pub spec fn FieldType.unpadded(self, stored: [u8]) -> List<u8> {
+pub spec fn FieldType.without_padding_spec(self, stored: [u8]) -> List<u8> {
   end = stored.find_or_end(0)
   is_padded = self is :text(_) and every byte in stored[end..] { byte == 0 }
   if is_padded { stored[..end] } else { stored }
@@ -168,7 +168,7 @@ pub spec fn FieldType.unpadded(self, stored: [u8]) -> List<u8> {
 
 pub proof fn padding_comes_off(field_type: FieldType, value: [u8]) {
   require field_type.cell_of(value) is not none
-  claim field_type.unpadded(padded(value, field_type.size())) == value
+  claim field_type.without_padding_spec(padded(value, field_type.size())) == value
 }
 
 // This has no early exit, so that it's vectorized.

@@ -24,7 +24,7 @@ pub type Layout {
   claim @order.size == @slots.size and every column in @order { column < @slots.size }
   claim is_packed(@schema, @order, @slots, @order.size)
   claim is_order(@order, @slots.size) and has_older_fields_first(@order, @schema.grew_from)
-  claim every slot in @slots { slot.end <= @schema.most_bytes() }
+  claim every slot in @slots { slot.end <= @schema.most_bytes_spec() }
 
 spec fn is_slot_for(slot: Slot, field: Field) -> Bool {
   slot.end == slot.offset + field.field_type.size()

@@ -9,7 +9,7 @@ pub data Pattern { filled: List<Size>, count: Size }
 // Whether the patterns have as many records as these, and as many bytes in any order of the fields.
 pub spec fn stand_for(patterns: [Pattern], schema: Schema, records: [List<List<u8>>]) -> Bool {
   record_count(patterns) == records.size and every layout: Layout {
-    layout.schema != schema or exact_total(layout, patterns) == layout.exact_total(records)
+    layout.schema != schema or total_size_spec(layout, patterns) == layout.trimmed_total(records)
   }
 }
 
@@ -22,7 +22,7 @@ pub fn find(schema: Schema, sample: Sample) -> List<Pattern> {
   for at, found in found_by_batch {
     spec done = sample.batches[..at].flat_map(batch => batch.records())
 
-    invariant stand_for(tally.listed(), schema, done)
+    invariant stand_for(tally.patterns_spec(), schema, done)
 
     spec next = sample.batches[at].records()
     prove stand_for(found, schema, next)
@@ -38,7 +38,7 @@ fn find_in_batch(schema: Schema, batch: Batch) -> List<Pattern> {
   var tally = Tally {}
   batch.each_record((row, values) => {
     // The tally stands for the records so far.
-    invariant stand_for(tally.listed(), schema, batch.records()[..row])
+    invariant stand_for(tally.patterns_spec(), schema, batch.records()[..row])
 
     tally.add(schema.filled_columns(values), 1)
     spec records = batch.records()
@@ -61,35 +61,36 @@ pub fn from_column(found: [Pattern], first: Size) -> List<Pattern> {
 // How many records fill each list of columns.
 type Tally { counts: Map<List<Size>, Size> = Map() }
 
-spec fn Tally.listed(self) -> List<Pattern> {
+spec fn Tally.patterns_spec(self) -> List<Pattern> {
   @counts.entry_list().map(entry => Pattern { filled: entry.key, count: entry.value })
 }
 
 fn Tally.patterns(self) -> List<Pattern> {
-  claim result == @listed()
+  claim result == @patterns_spec()
 
   @counts.map((filled, count) => Pattern { filled, count })
 }
 
 fn Tally.add(edit self, filled: [Size], count: Size) {
-  spec before = (old self).listed()
-  claim record_count(@listed()) == record_count(before) + count
+  spec before = (old self).patterns_spec()
+  claim record_count(@patterns_spec()) == record_count(before) + count
   claim every layout: Layout {
-    exact_total(layout, @listed())
-      == exact_total(layout, before) + count * layout.exact_size(filled)
+    total_size_spec(layout, @patterns_spec())
+      == total_size_spec(layout, before) + count * layout.trimmed_size_spec(filled)
   } by {
-    total_after_adding(layout, before, @listed(), Pattern { filled, count })
+    total_after_adding(layout, before, @patterns_spec(), Pattern { filled, count })
   }
 
   @counts.get_or_insert(filled, 0) += count
-  prove is_added(before, @listed(), Pattern { filled, count })
+  prove is_added(before, @patterns_spec(), Pattern { filled, count })
 }
 
 fn Tally.add_all(edit self, found: [Pattern]) {
-  spec before = (old self).listed()
-  claim record_count(@listed()) == record_count(before) + record_count(found)
+  spec before = (old self).patterns_spec()
+  claim record_count(@patterns_spec()) == record_count(before) + record_count(found)
   claim every layout: Layout {
-    exact_total(layout, @listed()) == exact_total(layout, before) + exact_total(layout, found)
+    total_size_spec(layout, @patterns_spec())
+      == total_size_spec(layout, before) + total_size_spec(layout, found)
   }
 
   for pattern in found { @add(pattern.filled, pattern.count) }
@@ -107,15 +108,15 @@ spec fn is_added(before: [Pattern], after: [Pattern], added: Pattern) -> Bool {
 
 proof fn total_after_adding(layout: Layout, before: [Pattern], after: [Pattern], added: Pattern) {
   require after == before + [added] or is_added(before, after, added)
-  claim exact_total(layout, after)
-    == exact_total(layout, before) + added.count * layout.exact_size(added.filled)
+  claim total_size_spec(layout, after)
+    == total_size_spec(layout, before) + added.count * layout.trimmed_size_spec(added.filled)
 }
 
 pub spec fn record_count(patterns: [Pattern]) -> Int { patterns.sum(pattern => pattern.count) }
 
 // The bytes that these records take once they're shortened.
 pub fn total_size(layout: Layout, patterns: [Pattern]) -> Int {
-  claim result == exact_total(layout, patterns)
+  claim result == total_size_spec(layout, patterns)
 
   var total = 0
   for pattern in patterns { total += pattern.count * layout.trimmed_size(pattern.filled) }
@@ -123,8 +124,8 @@ pub fn total_size(layout: Layout, patterns: [Pattern]) -> Int {
   total
 }
 
-pub spec fn exact_total(layout: Layout, patterns: [Pattern]) -> Int {
-  patterns.sum(pattern => pattern.count * layout.exact_size(pattern.filled))
+pub spec fn total_size_spec(layout: Layout, patterns: [Pattern]) -> Int {
+  patterns.sum(pattern => pattern.count * layout.trimmed_size_spec(pattern.filled))
 }
 
 // How many records fill each field, listed by column.

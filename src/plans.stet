@@ -13,9 +13,11 @@ pub type Plan {
   pub readonly patterns: List<Pattern>,
 }
   claim @proposed.schema == @original.schema
-  claim patterns.exact_total(@proposed, @patterns) <= patterns.exact_total(@original, @patterns)
+  claim patterns.total_size_spec(@proposed, @patterns)
+    <= patterns.total_size_spec(@original, @patterns)
   claim @proposed == @original
-    or patterns.exact_total(@proposed, @patterns) < patterns.exact_total(@original, @patterns)
+    or patterns.total_size_spec(@proposed, @patterns)
+      < patterns.total_size_spec(@original, @patterns)
 
 // `fixed` has any fixed default of each of the sample's fields.
 pub fn make(sample: Sample, fixed: [List<u8>?], boundary: Boundary) -> Plan {
@@ -34,7 +36,7 @@ pub fn make(sample: Sample, fixed: [List<u8>?], boundary: Boundary) -> Plan {
   }
 
   // The sample's own records never take more bytes than they would in the declared order.
-  claim result.proposed.exact_total(records) <= result.original.exact_total(records)
+  claim result.proposed.trimmed_total(records) <= result.original.trimmed_total(records)
 
   commonest = sample.commonest_values()
   defaults = List.filled_by(fixed.size, column => fixed[column] else commonest[column])
@@ -60,7 +62,7 @@ pub fn keep(kept: Layout, schema: Schema, sample: Sample) -> Plan {
   }
 
   claim patterns.stand_for(result.patterns, schema, records)
-  claim result.proposed.exact_total(records) <= result.original.exact_total(records)
+  claim result.proposed.trimmed_total(records) <= result.original.trimmed_total(records)
 
   found = patterns.find(schema, sample)
   original = Layout.new(schema, kept.order + schema.declared_order()[kept.order.size..])

@@ -31,20 +31,20 @@ pub table Problem | message: Str {
 // The bytes that a file has besides its records. This doesn't depend on the order of the fields,
 // so shorter records always make a shorter file.
 pub fn overhead(schema: Schema, record_count: Size) -> Int {
-  claim result == exact_overhead(schema, record_count)
+  claim result == overhead_spec(schema, record_count)
 
   signature.size + record_count * length_size(schema) + trailer_size
 }
 
 // The bytes that a length needs, if the order has the most padding that any could.
 fn length_size(schema: Schema) -> Int {
-  claim result == length_width(schema) and result <= 8
+  claim result == length_size_spec(schema) and result <= 8
 
-  byte_count(u64(schema.longest().ceil_div(schema.boundary)))
+  byte_count(u64(schema.most_bytes().ceil_div(schema.boundary)))
 }
 
 fn byte_count(number: u64) -> Int {
-  claim result == bytes_to_hold(number) and result <= 8
+  claim result == byte_count_spec(number) and result <= 8
 
   number.bit_width().ceil_div(8)
 }
@@ -86,8 +86,8 @@ pub fn encode(layout: Layout, sample: Sample) -> List<List<u8>> {
   claim joined(result)
     == file_of(layout.schema, fingerprint(layout), shortened(layout, sample.records()))
   claim result.sum(piece => piece.size)
-      == layout.exact_total(sample.records())
-        + exact_overhead(layout.schema, sample.records().size) by {
+      == layout.trimmed_total(sample.records())
+        + overhead_spec(layout.schema, sample.records().size) by {
     size_of_joined(result)
     size_of_file(layout, fingerprint(layout), sample.records())
   }
@@ -138,7 +138,7 @@ fn encode_batch(layout: Layout, batch: Batch) -> (List<u8>, List<u8>) {
     prove batch.records()[row] == values
     proof parts_with_next(layout, batch.records(), row)
     size = layout.shorten(values, edit records)
-    proof layouts.size_is_bounded(layout, layout.schema.filled_in(values))
+    proof layouts.size_is_bounded(layout, layout.schema.filled_columns_spec(values))
     put_number(edit lengths, u64(size / layout.schema.boundary), width)
   })
 
@@ -162,7 +162,7 @@ pub fn decode(layout: Layout, file: [u8]) -> List<Text> fails Problem {
   claim writer_of(layout, file) returns _
   claim if succeeds { is_sealed(file, fingerprint(writer)) }
   claim every stored: Stored {
-    if holds(file, writer, fingerprint(writer), stored.records)
+    if is_file_for(file, writer, fingerprint(writer), stored.records)
         and are_readable(layout, stored.records) {
       succeeds
         and result.flat_map(piece => piece.bytes)
@@ -235,7 +235,7 @@ fn csv_pieces(layout: Layout, records: [[u8]]) -> List<Text> fails Problem {
 // Checks the file, and finds its records.
 fn split(layout: Layout, file: [u8]) -> List<[u8]> fails Problem {
   claim every stored: Stored {
-    if holds(file, layout, fingerprint(layout), stored.records) {
+    if is_file_for(file, layout, fingerprint(layout), stored.records) {
       succeeds and result == stored.records
     }
   }
@@ -245,11 +245,11 @@ fn split(layout: Layout, file: [u8]) -> List<[u8]> fails Problem {
 
   mark = fingerprint(layout)
   prove every stored: Stored {
-    if holds(file, layout, mark, stored.records) {
+    if is_file_for(file, layout, mark, stored.records) {
       has_parts(file, layout.schema, mark, stored.records)
     }
   } by {
-    if holds(file, layout, mark, stored.records) {
+    if is_file_for(file, layout, mark, stored.records) {
       parts_of_file(file, layout, mark, stored.records)
     }
   }
@@ -283,7 +283,7 @@ fn unseal(file: [u8], mark: u32) -> ([u8], u64) fails Problem {
 // Cuts `bytes` into `count` records, by the lengths that are stored for them.
 fn cut_records(layout: Layout, bytes: [u8], lengths: [u8], count: Size, width: Size) -> List<[u8]>
     fails Problem {
-  proved require width == length_width(layout.schema) and width <= 8
+  proved require width == length_size_spec(layout.schema) and width <= 8
   proved require lengths.size == count * width
   claim every stored: Stored {
     if are_parts(layout, bytes, lengths, count, stored.records) {

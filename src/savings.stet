@@ -11,8 +11,8 @@ import ./samples { Sample }
 // The size of the records file that these records make.
 pub fn file_size(layout: Layout, found: [Pattern]) -> Int {
   claim result
-    == patterns.exact_total(layout, found)
-      + record_files.exact_overhead(layout.schema, patterns.record_count(found))
+    == patterns.total_size_spec(layout, found)
+      + record_files.overhead_spec(layout.schema, patterns.record_count(found))
 
   count = found.sum(pattern => pattern.count)
   patterns.total_size(layout, found) + record_files.overhead(layout.schema, count)

@@ -11,7 +11,7 @@ pub fn Schema.filled_columns(self, values: [[u8]]) -> List<Size> {
   require values.size == @fields.size
   claim every column in result { column < values.size and values[column] != @defaults[column] }
   claim every column in 0..values.size { values[column] == @defaults[column] or result.has(column) }
-  claim result == @filled_in(values)
+  claim result == @filled_columns_spec(values)
 
   var filled = List<Size>()
   for column, value in values {
@@ -22,10 +22,10 @@ pub fn Schema.filled_columns(self, values: [[u8]]) -> List<Size> {
 }
 
 // The same columns, for claims that add up many records.
-pub spec fn Schema.filled_in(self, values: [[u8]]) -> List<Size> {
+pub spec fn Schema.filled_columns_spec(self, values: [[u8]]) -> List<Size> {
   value = values.last() else return []
   column = values.size - 1
-  earlier = @filled_in(values[..column])
+  earlier = @filled_columns_spec(values[..column])
   if column < @defaults.size and value != @defaults[column] { earlier + [column] } else { earlier }
 }
 
@@ -37,7 +37,7 @@ pub fn Layout.trimmed_size(self, filled: [Size]) -> Size {
   claim result % @schema.boundary == 0
   claim every column in filled { @slots[column].end <= result }
   claim result == 0 or any column in filled { @slots[column].end > result - @schema.boundary }
-  claim result == @exact_size(filled)
+  claim result == @trimmed_size_spec(filled)
 
   var end: Size = 0
   for at, column in filled {
@@ -50,7 +50,7 @@ pub fn Layout.trimmed_size(self, filled: [Size]) -> Size {
 }
 
 // The same size, for claims that add up many of them.
-pub spec fn Layout.exact_size(self, filled: [Size]) -> Int {
+pub spec fn Layout.trimmed_size_spec(self, filled: [Size]) -> Int {
   (@last_end(filled) + @schema.boundary - 1) / @schema.boundary * @schema.boundary
 }
 
@@ -65,14 +65,14 @@ spec fn Layout.last_end(self, filled: [Size]) -> Int {
 
 // The size of a record that leaves nothing off.
 pub fn Layout.full_size(self) -> Size {
-  claim result == @exact_size(@order)
+  claim result == @trimmed_size_spec(@order)
 
   @trimmed_size(@order)
 }
 
 // The bytes that these records take in all, with each one shortened by itself.
-pub spec fn Layout.exact_total(self, records: [List<List<u8>>]) -> Int {
-  records.sum(values => @exact_size(@schema.filled_in(values)))
+pub spec fn Layout.trimmed_total(self, records: [List<List<u8>>]) -> Int {
+  records.sum(values => @trimmed_size_spec(@schema.filled_columns_spec(values)))
 }
 
 // ## Writing
@@ -102,7 +102,7 @@ pub fn Layout.shorten(self, values: [[u8]], edit out: List<u8>) -> Size {
   }
 
   // Plans are compared by this size.
-  claim result == @exact_size(@schema.filled_in(values))
+  claim result == @trimmed_size_spec(@schema.filled_columns_spec(values))
   claim out[old out.size..] == @record_of(values)
 
   size = @trimmed_size(@schema.filled_columns(values))
@@ -112,20 +112,20 @@ pub fn Layout.shorten(self, values: [[u8]], edit out: List<u8>) -> Size {
   size
 }
 
-// The bytes of a shortened record. Those that belong to no whole field are zeros.
+// The bytes that `shorten` appends. Those that belong to no whole field are zeros.
 pub spec fn Layout.record_of(self, values: [[u8]]) -> List<u8> {
   opaque
 
-  claim result.size == @exact_size(@schema.filled_in(values))
+  claim result.size == @trimmed_size_spec(@schema.filled_columns_spec(values))
 
-  @written(repeated_byte(0, @exact_size(@schema.filled_in(values))), values)
+  @write_spec(repeated_byte(0, @trimmed_size_spec(@schema.filled_columns_spec(values))), values)
 }
 
 // Writes each field that the record has room for. Any other bytes are left as they are.
 fn Layout.write(self, values: [[u8]], edit record: [u8]) {
   require values.size == @slots.size
-  claim every column in 0..values.size { holds(record, @slots[column], values[column]) }
-  claim record == @written(old record, values)
+  claim every column in 0..values.size { slot_has_value(record, @slots[column], values[column]) }
+  claim record == @write_spec(old record, values)
 
   for column, slot in @slots {
     if slot.end <= record.size {
@@ -134,17 +134,18 @@ fn Layout.write(self, values: [[u8]], edit record: [u8]) {
   }
 }
 
-spec fn Layout.written(self, record: [u8], values: [[u8]]) -> List<u8> {
+spec fn Layout.write_spec(self, record: [u8], values: [[u8]]) -> List<u8> {
   claim result.size == record.size
 
   value = values.last() else return record
-  earlier = @written(record, values[..values.size - 1])
+  earlier = @write_spec(record, values[..values.size - 1])
   slot = @slots.get(values.size - 1) else return earlier
   if slot.end > record.size or slot.offset + value.size > slot.end { return earlier }
   earlier[..slot.offset] + field_types.padded(value, slot.end - slot.offset) + earlier[slot.end..]
 }
 
-spec fn holds(record: [u8], slot: Slot, value: [u8]) -> Bool {
+// Whether the slot has this value and its padding, unless the record ends before the slot does.
+spec fn slot_has_value(record: [u8], slot: Slot, value: [u8]) -> Bool {
   slot.end > record.size
     or record[slot.offset..slot.end] == field_types.padded(value, slot.end - slot.offset)
 }
@@ -155,7 +156,7 @@ spec fn holds(record: [u8], slot: Slot, value: [u8]) -> Bool {
 pub fn Layout.value(self, record: [u8], column: Size) -> [u8] {
   require column < @slots.size
   claim never panics
-  claim result == @value_in(record, column)
+  claim result == @value_spec(record, column)
 
   slot = @slots[column]
   if slot.end > record.size { return @schema.defaults[column] }
@@ -163,15 +164,15 @@ pub fn Layout.value(self, record: [u8], column: Size) -> [u8] {
 }
 
 // The same value, for claims about many records.
-pub spec fn Layout.value_in(self, record: [u8], column: Int) -> List<u8> {
+pub spec fn Layout.value_spec(self, record: [u8], column: Int) -> List<u8> {
   slot = @slots.get(column) else return []
   if slot.end > record.size { return @schema.defaults[column] }
-  @schema.fields[column].field_type.unpadded(record[slot.offset..slot.end])
+  @schema.fields[column].field_type.without_padding_spec(record[slot.offset..slot.end])
 }
 
 pub spec fn Layout.values_in(self, record: [u8]) -> List<List<u8>> {
   claim result.size == @slots.size
-  claim every column in 0..result.size { result[column] == @value_in(record, column) }
+  claim every column in 0..result.size { result[column] == @value_spec(record, column) }
 
-  range_list(0, @slots.size).map(column => @value_in(record, column))
+  range_list(0, @slots.size).map(column => @value_spec(record, column))
 }

@@ -46,8 +46,8 @@ pub fn Schema.default_cell(self, column: Size) -> Text {
 }
 
 // Where the last field would end if the order had the most padding that any could.
-pub fn Schema.longest(self) -> Size {
-  claim result == @most_bytes()
+pub fn Schema.most_bytes(self) -> Size {
+  claim result == @most_bytes_spec()
 
   var end: Size = 0
   for column, field in @fields {
@@ -58,8 +58,10 @@ pub fn Schema.longest(self) -> Size {
   end
 }
 
-pub spec fn Schema.most_bytes(self) -> Int { @most_before(@fields.size) }
+// The same number, for claims.
+pub spec fn Schema.most_bytes_spec(self) -> Int { @most_before(@fields.size) }
 
+// The same for just the first `count` columns.
 spec fn Schema.most_before(self, count: Int) -> Int {
   decreases count
   claim result >= 0

@@ -12,12 +12,12 @@ pub proof fn record_reads_back(layout: Layout, values: [List<u8>]) {
 
   claim layout.values_in(layout.record_of(values)) == values
 
-  spec blank = repeated_byte(0, layout.exact_size(layout.schema.filled_in(values)))
+  spec blank = repeated_byte(0, layout.trimmed_size_spec(layout.schema.filled_columns_spec(values)))
   prove every column in 0..values.size {
-    layout.value_in(layout.record_of(values), column) == values[column]
+    layout.value_spec(layout.record_of(values), column) == values[column]
   } by {
     filled_is_listed(layout.schema, values, column)
-    written_holds(layout, blank, values, column)
+    value_is_written(layout, blank, values, column)
     field_types.padding_comes_off(layout.schema.fields[column].field_type, values[column])
   }
 }
@@ -34,7 +34,7 @@ pub proof fn old_record_reads_back(layout: Layout, earlier: Layout, values: [Lis
     == values + layout.schema.defaults[values.size..]
 
   record_reads_back(earlier, values)
-  size_is_bounded(earlier, earlier.schema.filled_in(values))
+  size_is_bounded(earlier, earlier.schema.filled_columns_spec(values))
   kept_fields_stay(layout, earlier)
 }
 
@@ -43,14 +43,14 @@ pub proof fn kept_fields_stay(layout: Layout, earlier: Layout) {
   require layout.descends_from(earlier)
   claim layout.slots[..earlier.slots.size] == earlier.slots
   claim every column in earlier.slots.size..layout.slots.size {
-    layout.slots[column].offset >= earlier.exact_size(earlier.order)
+    layout.slots[column].offset >= earlier.trimmed_size_spec(earlier.order)
   }
 
   spec count = earlier.slots.size
   slots_agree(layout, earlier, count)
   prove every column in 0..count { layout.slots[column] == earlier.slots[column] }
   prove every at in count..layout.slots.size {
-    layout.slots[layout.order[at]].offset >= earlier.exact_size(earlier.order)
+    layout.slots[layout.order[at]].offset >= earlier.trimmed_size_spec(earlier.order)
   } by {
     added_field_is_past_the_end(layout, earlier, at)
   }

@@ -22,7 +22,7 @@ pub proof fn sample_reads_back(layout: Layout, sample: Sample, file: [u8]) {
   prove if encode(layout, sample) returns written
       and file == joined(written)
       and fingerprint(layout) returns mark {
-    holds(file, layout, mark, stored.records)
+    is_file_for(file, layout, mark, stored.records)
   }
 }
 
@@ -60,7 +60,7 @@ pub proof fn old_sample_reads_back(layout: Layout, earlier: Layout, sample: Samp
   prove if encode(earlier, sample) returns written
       and file == joined(written)
       and fingerprint(earlier) returns mark {
-    holds(file, earlier, mark, stored.records) and is_sealed(file, mark)
+    is_file_for(file, earlier, mark, stored.records) and is_sealed(file, mark)
   }
 
   prove if encode(earlier, sample) returns written
@@ -115,18 +115,18 @@ spec fn shortened(layout: Layout, records: [List<List<u8>>]) -> List<List<u8>> {
 }
 
 spec fn lengths_of(schema: Schema, records: [List<u8>]) -> List<u8> {
-  records.flat_map(record => bytes_of(record.size / schema.boundary, length_width(schema)))
+  records.flat_map(record => bytes_of(record.size / schema.boundary, length_size_spec(schema)))
 }
 
 // The fewest bytes that hold the longest length that any order could need.
-spec fn length_width(schema: Schema) -> Int {
-  bytes_to_hold((schema.most_bytes() + schema.boundary - 1) / schema.boundary)
+spec fn length_size_spec(schema: Schema) -> Int {
+  byte_count_spec((schema.most_bytes_spec() + schema.boundary - 1) / schema.boundary)
 }
 
-spec fn bytes_to_hold(number: Int) -> Int {
+spec fn byte_count_spec(number: Int) -> Int {
   claim result >= 0 and number < pow256(result)
 
-  if number <= 0 { 0 } else { 1 + bytes_to_hold(number / 256) }
+  if number <= 0 { 0 } else { 1 + byte_count_spec(number / 256) }
 }
 
 // The lowest `count` bytes of a number, in little-endian.
@@ -141,8 +141,8 @@ spec fn bytes_of(number: Int, count: Int) -> List<u8> {
 
 spec fn joined(pieces: [List<u8>]) -> List<u8> { pieces.flat_map(piece => piece) }
 
-pub spec fn exact_overhead(schema: Schema, record_count: Int) -> Int {
-  8 + record_count * length_width(schema) + 16
+pub spec fn overhead_spec(schema: Schema, record_count: Int) -> Int {
+  8 + record_count * length_size_spec(schema) + 16
 }
 
 // Whether a file has the signature, this fingerprint and a true checksum.
@@ -157,14 +157,14 @@ spec fn is_sealed(file: [u8], mark: u32) -> Bool {
 spec data Stored { records: List<List<u8>> }
 
 // Whether this is the file that holds these records, and each ends at a boundary of the layout.
-spec fn holds(file: [u8], layout: Layout, mark: u32, records: [List<u8>]) -> Bool {
+spec fn is_file_for(file: [u8], layout: Layout, mark: u32, records: [List<u8>]) -> Bool {
   layout.slots.size > 0
     and file == file_of(layout.schema, mark, records)
     and every record in records { fits(layout, record.size) }
 }
 
 spec fn fits(layout: Layout, size: Int) -> Bool {
-  size % layout.schema.boundary == 0 and size <= layout.exact_size(layout.order)
+  size % layout.schema.boundary == 0 and size <= layout.trimmed_size_spec(layout.order)
 }
 
 // Whether these are the bytes, the lengths and the count that a file has for these records.

@@ -4,26 +4,26 @@ part of layouts
 // No record is longer than a full one, or than the longest that any order could make.
 pub proof fn size_is_bounded(layout: Layout, filled: [Size]) {
   spec boundary = layout.schema.boundary
-  claim 0 <= layout.exact_size(filled) <= layout.exact_size(layout.order)
-  claim layout.exact_size(filled) % boundary == 0
-  claim layout.exact_size(filled) / boundary
-    <= (layout.schema.most_bytes() + boundary - 1) / boundary
+  claim 0 <= layout.trimmed_size_spec(filled) <= layout.trimmed_size_spec(layout.order)
+  claim layout.trimmed_size_spec(filled) % boundary == 0
+  claim layout.trimmed_size_spec(filled) / boundary
+    <= (layout.schema.most_bytes_spec() + boundary - 1) / boundary
 
   prove layout.last_end(filled) <= layout.last_end(layout.order)
 }
 
 proof fn filled_is_listed(schema: Schema, values: [List<u8>], column: Int) {
   require 0 <= column < values.size <= schema.defaults.size
-  claim values[column] == schema.defaults[column] or schema.filled_in(values).has(column)
+  claim values[column] == schema.defaults[column] or schema.filled_columns_spec(values).has(column)
 }
 
-proof fn written_holds(layout: Layout, record: [u8], values: [List<u8>], column: Int) {
+proof fn value_is_written(layout: Layout, record: [u8], values: [List<u8>], column: Int) {
   require 0 <= column < values.size <= layout.slots.size
   require values[column].size <= layout.schema.fields[column].field_type.size()
-  claim holds(layout.written(record, values), layout.slots[column], values[column])
+  claim slot_has_value(layout.write_spec(record, values), layout.slots[column], values[column])
 
   if column < values.size - 1 {
-    written_holds(layout, record, values[..values.size - 1], column)
+    value_is_written(layout, record, values[..values.size - 1], column)
   }
 }
 
@@ -56,7 +56,7 @@ proof fn ends_rise(layout: Layout, at: Int) {
 proof fn added_field_is_past_the_end(layout: Layout, earlier: Layout, at: Int) {
   require layout.descends_from(earlier), earlier.slots.size <= at < layout.slots.size
   require layout.slots[..earlier.slots.size] == earlier.slots
-  claim layout.slots[layout.order[at]].offset >= earlier.exact_size(earlier.order)
+  claim layout.slots[layout.order[at]].offset >= earlier.trimmed_size_spec(earlier.order)
 
   ends_rise(earlier, earlier.order.size)
   if at > earlier.slots.size { added_field_is_past_the_end(layout, earlier, at - 1) }
@@ -108,8 +108,8 @@ proof fn old_names_agree(later: Schema, earlier: Schema, step: Int, column: Int)
 
 pub proof fn sizes_ignore_names(a: Layout, b: Layout, records: [List<List<u8>>]) {
   require a.differs_only_in_names(b)
-  claim a.exact_total(records) == b.exact_total(records)
-  claim a.schema.most_bytes() == b.schema.most_bytes()
+  claim a.trimmed_total(records) == b.trimmed_total(records)
+  claim a.schema.most_bytes_spec() == b.schema.most_bytes_spec()
 
   room_ignores_names(a, b, a.slots.size)
 }

@@ -17,7 +17,7 @@ proof fn parts_with_next(layout: Layout, records: [List<List<u8>>], at: Int) {
     == joined(shortened(layout, records[..at])) + record
   claim lengths_of(layout.schema, shortened(layout, records[..at + 1]))
     == lengths_of(layout.schema, shortened(layout, records[..at]))
-      + bytes_of(record.size / layout.schema.boundary, length_width(layout.schema))
+      + bytes_of(record.size / layout.schema.boundary, length_size_spec(layout.schema))
 
   prove shortened(layout, records[..at + 1]) == shortened(layout, records[..at]) + [record]
 }
@@ -27,12 +27,12 @@ proof fn size_of_joined(pieces: [List<u8>]) {
 }
 
 proof fn size_of_lengths(schema: Schema, records: [List<u8>]) {
-  claim lengths_of(schema, records).size == records.size * length_width(schema)
+  claim lengths_of(schema, records).size == records.size * length_size_spec(schema)
 }
 
 proof fn size_of_file(layout: Layout, mark: u32, records: [List<List<u8>>]) {
   claim file_of(layout.schema, mark, shortened(layout, records)).size
-    == layout.exact_total(records) + exact_overhead(layout.schema, records.size)
+    == layout.trimmed_total(records) + overhead_spec(layout.schema, records.size)
 
   size_of_joined(shortened(layout, records))
   size_of_lengths(layout.schema, shortened(layout, records))
@@ -42,11 +42,11 @@ spec fn has_parts(file: [u8], schema: Schema, mark: u32, records: [List<u8>]) ->
   is_sealed(file, mark)
     and file[8..file.size - 16] == joined(records) + lengths_of(schema, records)
     and little_endian(file[file.size - 16..file.size - 8]) == records.size
-    and lengths_of(schema, records).size == records.size * length_width(schema)
+    and lengths_of(schema, records).size == records.size * length_size_spec(schema)
 }
 
 proof fn parts_of_file(file: [u8], layout: Layout, mark: u32, records: [List<u8>]) {
-  require holds(file, layout, mark, records), file.size <= 1 << 56
+  require is_file_for(file, layout, mark, records), file.size <= 1 << 56
   claim has_parts(file, layout.schema, mark, records)
 
   size_of_lengths(layout.schema, records)
@@ -63,7 +63,7 @@ proof fn piece_of_joined(pieces: [List<u8>], at: Int) {
 proof fn piece_of_lengths(schema: Schema, records: [List<u8>], at: Int) {
   require 0 <= at < records.size
 
-  spec width = length_width(schema)
+  spec width = length_size_spec(schema)
   claim (at + 1) * width <= lengths_of(schema, records).size
   claim lengths_of(schema, records)[at * width..(at + 1) * width]
     == bytes_of(records[at].size / schema.boundary, width)
@@ -75,12 +75,12 @@ proof fn piece_of_lengths(schema: Schema, records: [List<u8>], at: Int) {
 proof fn length_reads_back(layout: Layout, records: [List<u8>], at: Int) {
   require 0 <= at < records.size, fits(layout, records[at].size)
 
-  spec width = length_width(layout.schema)
+  spec width = length_size_spec(layout.schema)
   spec boundary = layout.schema.boundary
   spec length = records[at].size / boundary
   claim (at + 1) * width <= lengths_of(layout.schema, records).size
   claim little_endian(lengths_of(layout.schema, records)[at * width..(at + 1) * width]) == length
-  claim length <= layout.exact_size(layout.order) / boundary
+  claim length <= layout.trimmed_size_spec(layout.order) / boundary
     and length * boundary == records[at].size
 
   piece_of_lengths(layout.schema, records, at)
@@ -103,7 +103,7 @@ proof fn records_are_restored(layout: Layout, records: [List<List<u8>>]) {
       and fits(layout, layout.record_of(records[at]).size)
   } by {
     layouts.record_reads_back(layout, records[at])
-    layouts.size_is_bounded(layout, layout.schema.filled_in(records[at]))
+    layouts.size_is_bounded(layout, layout.schema.filled_columns_spec(records[at]))
   }
 }
 
