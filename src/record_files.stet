@@ -18,9 +18,14 @@ import ./layouts { Layout, Schema }
 import ./samples { Batch, Sample }
 
 const signature = "TAILS 1\n"
-const trailer_size = 16
 const records_per_job = 4096
 const zeros = [u8(0); 4096]
+
+// The trailer is the last three numbers. These are its size, and where each starts within it.
+const trailer_size = 16
+const count_at = 0
+const fingerprint_at = 8
+const checksum_at = 12
 
 pub table Problem | message: Str {
   not_records     | "it isn't a file of shortened records"
@@ -192,7 +197,10 @@ fn writer_of(layout: Layout, file: [u8]) -> Layout {
     }
   }
 
-  mark = file.le32(file.size - 8) else return layout
+  mark = stored_fingerprint(file) else return layout
+
+  // With no history there's no other candidate. `split` works out the fingerprint anyway, and
+  // that's slow for very wide fields, as it covers all their padding.
   if layout.schema.step_count() == 0 {
     proof layouts.only_ancestor_at_its_step(layout, layout)
     return layout
@@ -216,6 +224,9 @@ fn writer_of(layout: Layout, file: [u8]) -> Layout {
 
   candidate
 }
+
+// The fingerprint in a file's trailer, before anything about the file has been checked.
+fn stored_fingerprint(file: [u8]) -> u32? { file.le32(file.size - trailer_size + fingerprint_at) }
 
 fn csv_pieces(layout: Layout, records: [[u8]]) -> List<Text> fails Problem {
   claim if are_readable(layout, records) { succeeds }
@@ -275,9 +286,10 @@ fn unseal(file: [u8], mark: u32) -> ([u8], u64) fails Problem {
   if not file.starts_with(signature) { fail :not_records }
   trailer = file.size - trailer_size
   if trailer < signature.size { fail :damaged }
-  if crc.crc32(0, file[..trailer + 12]) != file.load_le32(trailer + 12) { fail :damaged }
-  if mark != file.load_le32(trailer + 8) { fail :other_layout }
-  (file[signature.size..trailer], file.load_le64(trailer))
+  checked = file[..trailer + checksum_at]
+  if crc.crc32(0, checked) != file.load_le32(trailer + checksum_at) { fail :damaged }
+  if stored_fingerprint(file) != mark { fail :other_layout }
+  (file[signature.size..trailer], file.load_le64(trailer + count_at))
 }
 
 // Cuts `bytes` into `count` records, by the lengths that are stored for them.
