@@ -29,29 +29,13 @@ pub fn parse(text: Str) -> Declarations fails InputError {
   }
 
   var fields = List<Field>(), fixed = List<List<u8>?>(), names = Set<Text>()
-  for index, whole_line in without_byte_order_mark(text).lines() {
+  for index, line in without_byte_order_mark(text).lines() {
     invariant have_distinct_names(fields) and every field in fields { names.has(field.name) }
 
-    (before_comment, comment) = whole_line.cut('#')
-    content = before_comment.trim()
-    if content.is_empty() { continue }
-
-    (declaration, cell) = cut_default(content)
-    field = parse_field(declaration, index + 1)
-    if names.has(field.name) {
-      fail InputError { line: index + 1, message: "\"{field.name}\" is declared twice" }
-    }
-
-    if cell is not none
-        and field.field_type is :text(_)
-        and not stands_alone(before_comment, comment) {
-      message = "a default can't hold #. To start a comment, put a space on each side of the #"
-      fail InputError { line: index + 1, message }
-    }
-
+    (field, default) = parse_line(line, index + 1, names) else continue
     names.add(field.name)
-    fixed.push(if cell is some(given) { parse_default(field, given, index + 1) } else { none })
     fields.push(field)
+    fixed.push(default)
   }
 
   if fields.is_empty() { fail InputError("no fields are declared") }
@@ -59,10 +43,26 @@ pub fn parse(text: Str) -> Declarations fails InputError {
   Declarations { fields, fixed }
 }
 
-// Whether a line's first #, if it has one, is plainly not a part of the text before or after it.
-fn stands_alone(before: Str, comment: Str?) -> Bool {
-  after = comment else return true
-  before.bytes.last() is some(' ' | '\t') and after.bytes.first() is none | some(' ' | '\t')
+// Returns a line's field and any fixed default, or none if the line is blank or only a comment.
+// `taken` has the names of the earlier lines' fields.
+fn parse_line(text: Str, line: Int, taken: Set<Text>) -> (Field, List<u8>?)? {
+  (before_comment, comment) = text.cut('#')
+  content = before_comment.trim()
+  if content.is_empty() { return none }
+
+  (declaration, default) = cut_default(content)
+  field = parse_field(declaration, line)
+  if taken.has(field.name) {
+    fail InputError { line, message: "\"{field.name}\" is declared twice" }
+  }
+
+  cell = default else return (field, none)
+  if field.field_type is :text(_) {
+    check_text_default(field, cell, before_comment, comment, line)
+  }
+
+  value = parse_default(field, cell, line)
+  (field, value)
 }
 
 // Cuts a line into its `NAME: TYPE` and any default. Both a name and a default may contain : and =,
@@ -91,13 +91,17 @@ fn cut_around(content: Str, equals_sign: Size) -> (Str, Str?) {
   (content.first_bytes(equals_sign), content.last_bytes(content.size - equals_sign - 1).trim())
 }
 
+fn parse_field(content: Str, line: Int) -> Field {
+  (name, after_colon) = content.cut_last(':')
+  type_name = after_colon else fail InputError { line, message: "expected NAME: TYPE" }
+  if name.is_blank() { fail InputError { line, message: "the field has no name" } }
+  field_type = FieldType.parse(type_name.trim())
+    else fail InputError { line, message: "\"{type_name.trim()}\" isn't a type. Use {type_names}" }
+  Field { name: name.trim(), field_type }
+}
+
 fn parse_default(field: Field, cell: Str, line: Int) -> List<u8> {
   claim if succeeds { field.field_type.cell_of(result) == some(cell.bytes) }
-
-  if field.field_type is :text(_) and is_quoted(cell) {
-    message = "write the default of \"{field.name}\" without quotes, or nothing for a blank"
-    fail InputError { line, message }
-  }
 
   var value = List<u8>()
   if not field.field_type.encode(cell, edit value) {
@@ -108,17 +112,28 @@ fn parse_default(field: Field, cell: Str, line: Int) -> List<u8> {
   value
 }
 
-fn is_quoted(cell: Str) -> Bool {
-  cell.size >= 2 and cell[0] is '"' | '\'' and cell[cell.size - 1] == cell[0]
+// Text can hold a # or quotes, so a default is refused if it's unclear whether they're a part of
+// it. `before` and `comment` are the line on each side of its first #.
+fn check_text_default(field: Field, cell: Str, before: Str, comment: Str?, line: Int) {
+  if not stands_alone(before, comment) {
+    message = "a default can't hold #. To start a comment, put a space on each side of the #"
+    fail InputError { line, message }
+  }
+
+  if is_quoted(cell) {
+    message = "write the default of \"{field.name}\" without quotes, or nothing for a blank"
+    fail InputError { line, message }
+  }
 }
 
-fn parse_field(content: Str, line: Int) -> Field {
-  (name, after_colon) = content.cut_last(':')
-  type_name = after_colon else fail InputError { line, message: "expected NAME: TYPE" }
-  if name.is_blank() { fail InputError { line, message: "the field has no name" } }
-  field_type = FieldType.parse(type_name.trim())
-    else fail InputError { line, message: "\"{type_name.trim()}\" isn't a type. Use {type_names}" }
-  Field { name: name.trim(), field_type }
+// Whether a line's first #, if it has one, is plainly not a part of the text before or after it.
+fn stands_alone(before: Str, comment: Str?) -> Bool {
+  after = comment else return true
+  before.bytes.last() is some(' ' | '\t') and after.bytes.first() is none | some(' ' | '\t')
+}
+
+fn is_quoted(cell: Str) -> Bool {
+  cell.size >= 2 and cell[0] is '"' | '\'' and cell[cell.size - 1] == cell[0]
 }
 
 pub fn without_byte_order_mark(text: Str) -> Str { text.trim_prefix("\u{feff}") }

@@ -120,3 +120,8 @@ test "a # or quotes are named as the mistake, even if the default is too long as
   expect mistake_in("a: text(1) = {each("ab#", `"#"`)}").message.contains("can't hold #")
   expect mistake_in("a: text(1) = {each(`""`, "'ab'")}").message.contains("without quotes")
 }
+
+test "a repeated name is the mistake, whatever is wrong with its default" {
+  expect mistake_in("a: u8\na: text(1) = {each("x#", `""`, "xy")}")
+    == InputError { line: 2, message: `"a" is declared twice` }
+}

@@ -199,8 +199,8 @@ fn writer_of(layout: Layout, file: [u8]) -> Layout {
 
   mark = stored_fingerprint(file) else return layout
 
-  // With no history there's no other candidate. `split` works out the fingerprint anyway, and
-  // that's slow for very wide fields, as it covers all their padding.
+  // With no history there's no other candidate, so this spares working out a fingerprint that
+  // `split` needs again. That's slow for a very wide field, since it covers all the padding.
   if layout.schema.step_count() == 0 {
     proof layouts.only_ancestor_at_its_step(layout, layout)
     return layout
