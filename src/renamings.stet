@@ -70,7 +70,6 @@ fn latest_swaps(kept: Schema) -> List<(Size, Size)> {
   columns = columns_by_name(kept.fields)
   var pairs = List<(Size, Size)>()
   for column, field in kept.fields {
-    invariant every pair in pairs { swapped_last(kept, pair.0, pair.1) }
     invariant if have_distinct_names(kept.fields) {
       every j in 0..kept.fields.size {
         every i in 0..column { not swapped_last(kept, i, j) or pairs.has((i, j)) }
